@@ -1,0 +1,46 @@
+// What a filing is made of: statements, and the control totals over them.
+import time
+
+pub type Money = Decimal(2)
+
+pub data Employer { id: Text, name: Text }
+pub data Period { start: time.Date, end: time.Date }
+
+// `reference` is the provider's own name for the statement. It's the one thing that a correction
+// can't change, so a wrong tax id, employer or period can be corrected too.
+pub data Employee { reference: Text, tax_id: Text, name: Text, wages: Money, withheld: Money }
+pub data Detail { code: Text, amount: Money }
+
+// A statement carries its own context, so it means the same in whichever part it ends up.
+pub data Statement { employer: Employer, period: Period, employee: Employee, details: List<Detail> }
+
+// The amounts are in cents, and wide enough that no filing can overflow them.
+pub data Totals { statements: Int = 0, wages: i128 = 0, withheld: i128 = 0, details: i128 = 0 }
+
+pub fn Totals.plus(self, statement: Statement) -> Totals {
+  var details = @details
+  for detail in statement.details { details += detail.amount.units }
+
+  Totals {
+    statements: @statements + 1,
+    wages: @wages + statement.employee.wages.units,
+    withheld: @withheld + statement.employee.withheld.units,
+    details,
+  }
+}
+
+pub fn Totals.of(statements: [Statement]) -> Totals {
+  var totals = Totals {}
+  for statement in statements { totals = totals.plus(statement) }
+  totals
+}
+
+// The count and the amounts, as they're written in a TOTAL record or a report.
+pub fn Totals.fields(self) -> List<Text> {
+  ["{@statements}", cents_text(@wages), cents_text(@withheld), cents_text(@details)]
+}
+
+fn cents_text(cents: i128) -> Text {
+  sign = if cents < 0 { "-" } else { "" }
+  "{sign}{cents.abs() / 100}.{Int(cents.abs() % 100).zero_pad(2)}"
+}
