@@ -1,0 +1,56 @@
+// Divides statements into parts that fit a limit.
+import ./layout { Heading }
+import ./statements { Statement, Totals }
+
+// A finished part. Only this module can make one.
+pub type Transmission {
+  pub readonly number: Int,
+  pub readonly statements: List<Statement>,
+  pub readonly totals: Totals,
+  pub readonly text: Text,
+}
+
+// A statement that doesn't fit in a part by itself, and the size that such a part would have.
+pub data TooLarge { statement: Statement, size: Int, limit: Int }
+
+// Keeps the statements in order, and starts a new part only when the next one doesn't fit. The
+// parts are numbered from `first_number`, and `limit` counts every byte of one.
+pub fn divide(
+  statements: [Statement],
+  heading: Heading,
+  first_number: Int,
+  limit: Int,
+) -> List<Transmission> {
+  var parts = List<Transmission>(), start = 0
+  while start < statements.size {
+    part = fill_part(statements[start..], heading, first_number + parts.size, limit)
+    start += part.statements.size
+    parts.push(part)
+  }
+
+  parts
+}
+
+// Makes a part from as many of the first statements as fit.
+fn fill_part(waiting: [Statement], heading: Heading, number: Int, limit: Int) -> Transmission {
+  var text = layout.header_line(heading, number), totals = Totals {}, count = 0
+  while count < waiting.size {
+    statement = waiting[count]
+    lines = layout.lines_of(layout.records_for(waiting[..count], statement))
+
+    // The TOTAL record gets longer as its amounts do, so it's measured again each time.
+    new_totals = totals.plus(statement)
+    size = text.size + lines.size + layout.total_line(new_totals).size
+    if size > limit {
+      if count == 0 { fail TooLarge { statement, size, limit } }
+      break
+    }
+
+    text.add(lines)
+    totals = new_totals
+    count += 1
+  }
+
+  text.add(layout.total_line(totals))
+  Transmission { number, statements: copy waiting[..count], totals, text }
+}
