@@ -1,0 +1,80 @@
+// A submission's folder, which holds the ledger and a folder of parts for each batch.
+//
+// A batch is written under a hidden name, then the ledger is saved, and only then is the batch
+// renamed. So nobody can send a part that the ledger doesn't know of. A batch is never written
+// again either, so parts that have been sent and moved away don't come back.
+import bytes
+import io
+import ./dividing { Transmission }
+import ./ledger { Ledger }
+
+const ledger_name = "ledger"
+
+// These files hold tax ids and pay, so only their owner may read them.
+const file_mode = 0o600
+const folder_mode = 0o700
+
+// Other runs wait for as long as this exists.
+pub type Folder { files: io.Folder, lock: io.Lock }
+
+pub table FolderProblem | message: Str {
+  damaged               | "the ledger is damaged, or was saved by a newer version"
+  out_of_date           | "it has a batch that the ledger doesn't know of, which may have been sent"
+}
+
+pub fn Folder.open(path: Path) -> Folder {
+  files = io.Folder.open_to_edit(path)
+  lock = files.lock()
+  Folder { files, lock }
+}
+
+pub fn Folder.open_or_create(path: Path) -> Folder {
+  io.make_folders(path)
+  Folder.open(path)
+}
+
+// Returns none if nothing has been divided here. Finishes the work of a run that was interrupted
+// after it had saved the ledger.
+pub fn Folder.load(self) -> Ledger? {
+  saved = @files.read(ledger_name) catch io.Error { reason: :missing, .. } { return none }
+  ledger = bytes.try_decode<Ledger>(saved) else fail FolderProblem.damaged
+
+  // That run may not have synced it, and nothing may rely on a ledger that could still be lost.
+  @files.sync()
+  if @files.exists(hidden_name(ledger.last_batch())) { @publish(ledger.last_batch()) }
+  ledger
+}
+
+// Saves a ledger whose last batch is new, and that batch's parts.
+pub fn Folder.save_with_batch(self, ledger: Ledger, parts: [Transmission]) {
+  batch = ledger.last_batch()
+  if @files.exists(batch_name(batch)) { fail FolderProblem.out_of_date }
+
+  @write_hidden(batch, parts)
+  @save(ledger)
+  @publish(batch)
+}
+
+pub fn Folder.save(self, ledger: Ledger) {
+  @files.save(ledger_name, bytes.encode(ledger), mode: file_mode)
+}
+
+fn Folder.write_hidden(self, batch: Int, parts: [Transmission]) {
+  hidden = hidden_name(batch)
+  @files.remove_tree(hidden)  // An interrupted run may have left other parts there.
+  @files.make_folders(hidden, mode: folder_mode)
+  for part in parts {
+    @files.save("{hidden}/{part_name(part.number)}", part.text, mode: file_mode, durable: false)
+  }
+
+  @files.sync_tree(hidden)
+}
+
+fn Folder.publish(self, batch: Int) { @files.rename_new(hidden_name(batch), batch_name(batch)) }
+
+// Where a part is, inside the submission's folder.
+pub fn part_file(batch: Int, number: Int) -> Text { "{batch_name(batch)}/{part_name(number)}" }
+
+fn part_name(number: Int) -> Text { "part-{number.zero_pad(4)}.txt" }
+fn batch_name(batch: Int) -> Text { "batch-{batch}" }
+fn hidden_name(batch: Int) -> Text { ".unfinished-{batch}" }
