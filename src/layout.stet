@@ -50,3 +50,42 @@ fn Record.line(self) -> Text {
     :detail(detail) => "DETAIL|{detail.code}|{detail.amount}\n"
   }
 }
+
+// Positions count a part's records from 1, as the receiver does.
+pub const header_position = 1
+
+// The positions of the headers that are in force for a statement, and of its own records.
+pub data Placement { employer: Int, period: Int, first: Int, last: Int }
+
+// Where each of a part's statements is, and where its TOTAL record is.
+pub data Placements { statements: List<Placement>, total: Int }
+
+pub fn place(statements: [Statement]) -> Placements {
+  var placed = List<Placement>(), employer = 0, period = 0, last = header_position
+  for index, statement in statements {
+    if starts_employer(statements[..index], statement) {
+      last += 1
+      employer = last
+    }
+
+    if starts_period(statements[..index], statement) {
+      last += 1
+      period = last
+    }
+
+    first = last + 1
+    last = first + statement.details.size
+    placed.push(Placement { employer, period, first, last })
+  }
+
+  Placements { statements: placed, total: last + 1 }
+}
+
+// The positions at which an error affects this statement: its own records, the headers that it
+// takes its meaning from, and the two records that stand for the whole part.
+pub fn Placement.positions(self, total: Int) -> List<Int> {
+  var positions: List<Int> = [header_position, @employer, @period]
+  for position in @first..@last + 1 { positions.push(position) }
+  positions.push(total)
+  positions
+}
