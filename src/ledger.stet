@@ -1,7 +1,9 @@
-// What has been handed out for sending. It's the only state that the program keeps.
+// What has been handed out for sending, and what the receiver has said of it. It's the only state
+// that the program keeps.
 import bytes { Bytes }
 import codec
 import sha256
+import ./acknowledgments { Acknowledgment }
 import ./dividing { Transmission }
 import ./filing { Filing }
 import ./layout { Heading }
@@ -48,4 +50,32 @@ fn Ledger.add_batch(edit self, statements: [Statement], limit: Limit) -> List<Tr
   }
 
   transmissions
+}
+
+// Why an acknowledgment can't be the answer to the part that it names.
+pub type Mismatch =
+  | other_submission
+  | unknown_part
+  | unknown_record(position: Int, records: Int)
+  | already_answered
+
+// Records the receiver's answer to a part. The same answer may come again, but never another.
+pub fn Ledger.acknowledge(edit self, acknowledgment: Acknowledgment) {
+  if acknowledgment.submission != @heading.submission { fail Mismatch.other_submission }
+  index = acknowledgment.part - 1
+  part = @parts.get(index) else fail Mismatch.unknown_part
+  if part.acknowledgment is some(earlier) {
+    if earlier != acknowledgment { fail Mismatch.already_answered }
+    return
+  }
+
+  // An error that points at nothing was meant for somebody, who would be taken as accepted.
+  records = layout.place(part.statements).total
+  for fault in acknowledgment.faults {
+    if not (1 <= fault.position <= records) {
+      fail Mismatch.unknown_record(fault.position, records)
+    }
+  }
+
+  @parts[index].acknowledgment = acknowledgment
 }

@@ -2,15 +2,20 @@
 import cli
 import io
 import system
+import ./acknowledgments { Acknowledgment }
 import ./dividing { TooLarge }
-import ./filing { Filing }
+import ./filing
 import ./folder { Folder, FolderProblem }
-import ./ledger { Ledger, Limit }
+import ./ledger { Ledger, Limit, Mismatch }
+import ./lines { Malformed }
 import ./report
 
 // Divides a year-end filing into parts that fit a size limit, and tracks what the receiver accepts.
 type Command =
   | split(folder: cli.File, filing: cli.File, Split)  // divide a filing into parts, in FOLDER
+  | ack(folder: cli.File, acknowledgments: Files)     // record the receiver's answers
+
+type Files = List<cli.File> where it.size > 0
 
 data Split {
   limit: Limit,  // the most bytes that a part may have
@@ -27,7 +32,7 @@ const exit_file_error: u8 = 2
 
 fn split(path: cli.File, source_file: cli.File, limit: Limit) -> Text {
   source = io.read(source_file.path())
-  original = parse_filing(source, source_file)
+  original = filing.parse(source) catch e { fail malformed(source_file, e) }
   if original.statements.is_empty() {
     fail Refusal { message: "{source_file.text()} has no statements" }
   }
@@ -42,15 +47,48 @@ fn split(path: cli.File, source_file: cli.File, limit: Limit) -> Text {
   report.new_batch(ledger, parts)
 }
 
-fn parse_filing(contents: [u8], file: cli.File) -> Filing {
-  filing.parse(contents) catch e {
-    fail Refusal { message: "{file.text()}:{e.line}: {e.problem}" }
+// Records all of the acknowledgments, or none.
+fn acknowledge(path: cli.File, files: [cli.File]) -> Text {
+  folder = Folder.open(path.path())
+  var ledger = load_ledger(folder, path), output = ""
+  for file in files {
+    contents = io.read(file.path())
+    answers = acknowledgments.parse(contents) catch e { fail malformed(file, e) }
+    for answer in answers {
+      ledger.acknowledge(answer) catch e {
+        fail Refusal { message: "{file.text()}: {mismatch_text(ledger, answer, e)}" }
+      }
+
+      output.add(report.answer(ledger, answer.part))
+    }
   }
+
+  folder.save(ledger)
+  output
+}
+
+fn mismatch_text(ledger: Ledger, answer: Acknowledgment, mismatch: Mismatch) -> Text {
+  match mismatch {
+    :other_submission => "it answers {answer.submission}, and not {ledger.heading.submission}"
+    :unknown_part => "there is no part {answer.part}"
+    :unknown_record(position, records) =>
+      "part {answer.part} has records 1 to {records}, and no record {position}"
+    :already_answered => "part {answer.part} already has a different acknowledgment"
+  }
+}
+
+fn load_ledger(folder: Folder, path: cli.File) -> Ledger {
+  folder.load() else fail Refusal { message: "no filing has been split into {path.text()}" }
+}
+
+fn malformed(file: cli.File, error: Malformed) -> Refusal {
+  Refusal { message: "{file.text()}:{error.line}: {error.problem}" }
 }
 
 fn run(command: Command) -> u8 {
   output = match command {
     :split(path, source, options) => split(path, source, options.limit)
+    :ack(path, files) => acknowledge(path, files)
   }
 
   io.write_stdout(output) catch e {

@@ -2,11 +2,30 @@
 import server/scenarios { CommandResult, read_file, run_command, write_file }
 
 const example: Str = embed "../example/filing.txt"
+const example_acks: Str = embed "../example/acks.txt"
 const submission = "PAY26-29115c56"
 const split_example = "split out filing --limit 300"
 
 fn with_example(scene: fn()) {
-  scenarios.run(main, autostart: false, files: [("filing", example)], scene)
+  scenarios.run(main, autostart: false, files: [("filing", example), ("acks", example_acks)], scene)
+}
+
+// Runs these commands first, which have to succeed.
+fn after(commands: [Str], scene: fn()) {
+  with_example(() => {
+    for command in commands { expect run_command(command).exit_code == 0 }
+    scene()
+  })
+}
+
+fn ack_text(part: Int, verdict: Str, positions: [Int] = []) -> Text {
+  errors = positions.map(position => "ERROR|{position}|E{position}|wrong\n").join("")
+  "ACK|{submission}|{part}|{verdict}\n{errors}END|{positions.size}\n"
+}
+
+fn run_ack(contents: Str) -> CommandResult {
+  write_file("answer", contents)
+  run_command("ack out answer")
 }
 
 fn refused(message: Str) -> CommandResult {
@@ -70,4 +89,79 @@ test "a folder takes only one filing, even if its ledger is damaged or gone" wit
 
 fn folder_problem(problem: FolderProblem) -> CommandResult {
   CommandResult { exit_code: 2, stderr: "divider: can't use the folder: {problem.message}\n" }
+}
+
+test "ack names the people behind each position, and may be repeated" with scenarios {
+  after([split_example], () => {
+    expected = """
+      Part 1: 1 accepted, 1 rejected
+        Ben Okafor (S2), Acme Tools, 2026-01-01 to 2026-12-31
+          part 1, record 6 (EMPLOYEE): E12 tax id is not valid
+      Part 3: 1 accepted, 1 rejected
+        Di Moreau (S4), Bolt Café, 2026-01-01 to 2026-06-30
+          part 3, record 5 (DETAIL TIPS): E40 tips are more than were reported
+
+      """
+    for _ in 0..2 {
+      expect run_command("ack out acks") == CommandResult { stdout: expected }
+    }
+  })
+}
+
+test "ack lists an error in a header or the totals for each person under it" with scenarios {
+  after([split_example], () => {
+    expect run_ack(ack_text(3, "REJECTED", [8, 6, 2, 1])).stdout == """
+      Part 3: 0 accepted, 2 rejected
+        Di Moreau (S4), Bolt Café, 2026-01-01 to 2026-06-30
+          part 3 was rejected whole
+          part 3, record 1 (PART): E1 wrong
+          part 3, record 2 (EMPLOYER): E2 wrong
+          part 3, record 8 (TOTAL): E8 wrong
+        Ed Silva (S5), Bolt Café, 2026-07-01 to 2026-12-31
+          part 3 was rejected whole
+          part 3, record 1 (PART): E1 wrong
+          part 3, record 2 (EMPLOYER): E2 wrong
+          part 3, record 6 (PERIOD): E6 wrong
+          part 3, record 8 (TOTAL): E8 wrong
+
+      """
+  })
+}
+
+test "the receiver's message can't control the terminal" with scenarios {
+  after([split_example], () => {
+    result = run_ack(ack_text(2, "PARTIAL", [6]).replace("wrong", "\u{1b}[2J"))
+    expect result.stdout.ends_with("record 6 (DETAIL HEALTH): E6 \u{fffd}[2J\n")
+  })
+}
+
+test "ack records nothing if one answer doesn't fit" with scenarios {
+  after([split_example, "ack out acks"], () => {
+    before = scenarios.read_file_bytes("out/ledger")
+    good = ack_text(2, "ACCEPTED")
+    expect run_ack(good + good.replace(submission, "PAY26-00000000"))
+      == refused("answer: it answers PAY26-00000000, and not {submission}")
+    expect run_ack(good + ack_text(1, "ACCEPTED"))
+      == refused("answer: part 1 already has a different acknowledgment")
+    expect run_ack(good + "ACK|{submission}|1|ACCEPTED")
+      == refused("answer:3: the file ends without an END record")
+    for part in [0, 4] {
+      expect run_ack(good + ack_text(part, "ACCEPTED"))
+        == refused("answer: there is no part {part}")
+    }
+
+    for position in [0, 8] {
+      expect run_ack(ack_text(2, "PARTIAL", [position]))
+        == refused("answer: part 2 has records 1 to 7, and no record {position}")
+    }
+
+    expect scenarios.read_file_bytes("out/ledger") == before
+  })
+}
+
+test "an answer to another division of the same filing is refused" with scenarios {
+  after(["split out filing --limit 400"], () => {
+    result = run_command("ack out acks")
+    expect result.exit_code == 1 and result.stderr.contains("it answers {submission}, and not")
+  })
 }
