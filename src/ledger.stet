@@ -7,7 +7,7 @@ import ./acknowledgments { Acknowledgment }
 import ./dividing { Transmission }
 import ./filing { Filing }
 import ./layout { Heading }
-import ./part { Part }
+import ./part { Part, Standing }
 import ./statements { Statement }
 
 pub type Limit = Int where it >= 1
@@ -78,4 +78,26 @@ pub fn Ledger.acknowledge(edit self, acknowledgment: Acknowledgment) {
   }
 
   @parts[index].acknowledgment = acknowledgment
+}
+
+// One time that a statement was sent, as indexes into the ledger's parts and that part's
+// statements.
+pub data Sending { part: Size, index: Size, standing: Standing }
+
+// The sending that counts for each reference. A later one takes the place only of a rejected one.
+pub fn Ledger.current(self) -> Map<Text, Sending> {
+  var current = Map<Text, Sending>()
+  for part_index, part in @parts {
+    for index, standing in part.standings() {
+      reference = part.statements[index].employee.reference
+      if current.get(reference) is some(earlier) and earlier.standing != :rejected { continue }
+      current[reference] = Sending { part: part_index, index, standing }
+    }
+  }
+
+  current
+}
+
+pub fn Ledger.statement(self, sending: Sending) -> read Statement {
+  @parts[sending.part].statements[sending.index]
 }

@@ -13,7 +13,8 @@ import ./report
 // Divides a year-end filing into parts that fit a size limit, and tracks what the receiver accepts.
 type Command =
   | split(folder: cli.File, filing: cli.File, Split)  // divide a filing into parts, in FOLDER
-  | ack(folder: cli.File, acknowledgments: Files)     // record the receiver's answers
+  | ack(folder: cli.File, acknowledgments: Files)  // record the receiver's answers
+  | status(folder: cli.File)  // show what's accepted, rejected and unacknowledged
 
 type Files = List<cli.File> where it.size > 0
 
@@ -24,13 +25,16 @@ data Split {
 Command is cli.Cli
 Split is cli.Cli { limit as "--limit BYTES" }
 
+data Outcome { output: Text, exit_code: u8 = 0 }
+
 // Why a command's input can't be used. Nothing has been changed.
 data Refusal { message: Text }
 
 const exit_refused: u8 = 1
 const exit_file_error: u8 = 2
+const exit_incomplete: u8 = 3
 
-fn split(path: cli.File, source_file: cli.File, limit: Limit) -> Text {
+fn split(path: cli.File, source_file: cli.File, limit: Limit) -> Outcome {
   source = io.read(source_file.path())
   original = filing.parse(source) catch e { fail malformed(source_file, e) }
   if original.statements.is_empty() {
@@ -44,11 +48,11 @@ fn split(path: cli.File, source_file: cli.File, limit: Limit) -> Text {
   }
 
   folder.save_with_batch(ledger, parts)
-  report.new_batch(ledger, parts)
+  Outcome { output: report.new_batch(ledger, parts) }
 }
 
 // Records all of the acknowledgments, or none.
-fn acknowledge(path: cli.File, files: [cli.File]) -> Text {
+fn acknowledge(path: cli.File, files: [cli.File]) -> Outcome {
   folder = Folder.open(path.path())
   var ledger = load_ledger(folder, path), output = ""
   for file in files {
@@ -64,7 +68,17 @@ fn acknowledge(path: cli.File, files: [cli.File]) -> Text {
   }
 
   folder.save(ledger)
-  output
+  Outcome { output }
+}
+
+fn status(path: cli.File) -> Outcome {
+  ledger = load_ledger(Folder.open(path.path()), path)
+  current = ledger.current()
+  is_complete = current.all((_, sending) => sending.standing == :accepted)
+  Outcome {
+    output: report.status(ledger, current),
+    exit_code: if is_complete { 0 } else { exit_incomplete },
+  }
 }
 
 fn mismatch_text(ledger: Ledger, answer: Acknowledgment, mismatch: Mismatch) -> Text {
@@ -86,16 +100,17 @@ fn malformed(file: cli.File, error: Malformed) -> Refusal {
 }
 
 fn run(command: Command) -> u8 {
-  output = match command {
+  outcome = match command {
     :split(path, source, options) => split(path, source, options.limit)
     :ack(path, files) => acknowledge(path, files)
+    :status(path) => status(path)
   }
 
-  io.write_stdout(output) catch e {
+  io.write_stdout(outcome.output) catch e {
     return stop(exit_file_error, "the command was carried out, but its report was lost: {e}")
   }
 
-  0
+  outcome.exit_code
 }
 
 fn stop(exit_code: u8, message: Str) -> u8 {

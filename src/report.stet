@@ -5,8 +5,8 @@ import ./acknowledgments { Fault }
 import ./dividing { Transmission }
 import ./folder
 import ./layout { Placement }
-import ./ledger { Ledger }
-import ./part { Part }
+import ./ledger { Ledger, Sending }
+import ./part { Part, Standing }
 import ./statements { Statement, Totals }
 
 // Lists the parts of the ledger's last batch.
@@ -32,6 +32,49 @@ pub fn answer(ledger: Ledger, number: Int) -> Text {
   rejected = standings.count(standing => standing == :rejected)
   "Part {number}: {accepted} accepted, {rejected} rejected\n"
     + rejections(part, number, index => standings[index] == :rejected)
+}
+
+// Lists what's still open, and divides the filing's totals by standing.
+pub fn status(ledger: Ledger, current: Map<Text, Sending>) -> Text {
+  var rejected = "", unacknowledged = ""
+  for part_index, part in ledger.parts {
+    number = part_index + 1
+    rejected.add(rejections(part, number, index => {
+      current.get(part.statements[index].employee.reference)
+        == Sending { part: part_index, index, standing: :rejected }
+    }))
+
+    if part.acknowledgment is none {
+      count = part.statements.size.with_noun("statement", "statements")
+      unacknowledged.add("  {folder.part_file(part.batch, number)}: {count}\n")
+    }
+  }
+
+  "Submission {ledger.heading.submission}\n"
+    + section("Rejected", rejected)
+    + section("Unacknowledged", unacknowledged)
+    + totals_by_standing(ledger, current)
+}
+
+fn totals_by_standing(ledger: Ledger, current: Map<Text, Sending>) -> Text {
+  var by_standing = Standing.all.map(_ => Totals {}), all = Totals {}
+  for _, sending in current {
+    edit totals = by_standing[Int(sending.standing)]
+    totals = totals.plus(ledger.statement(sending))
+    all = all.plus(ledger.statement(sending))
+  }
+
+  var rows: List<List<Text>> = [["standing", "statements", "wages", "withheld", "details"]]
+  for standing in Standing.all {
+    rows.push(["{standing.name}"] + by_standing[Int(standing)].fields())
+  }
+
+  rows.push(["total"] + all.fields())
+  unicode.format_table(rows, [:left, :right, :right, :right, :right])
+}
+
+fn section(title: Str, lines: Str) -> Text {
+  if lines.is_empty() { "" } else { "{title}:\n{lines}" }
 }
 
 // Names each statement whose index is listed, with the errors that affect it.
