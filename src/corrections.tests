@@ -1,0 +1,58 @@
+import ./acknowledgments { Acknowledgment, Fault }
+import ./filing { Filing }
+import ./samples { bolt, sample, second_half }
+
+fn originals() -> List<Statement> { ["Ann", "Ben", "Cyd", "Dee"].map(name => sample(name)) }
+
+// Ann is accepted, Ben and Cyd are rejected, and Dee's part is unacknowledged.
+fn answered_ledger() -> Ledger {
+  var ledger = Ledger.start(Filing { id: "F1", year: 2026, statements: originals() }, "", 220).0
+  expect ledger.parts.map(part => part.statements.size) == [3, 1]
+
+  faults = [Size(5), 6].map(position => Fault { position, code: "E1", message: "" })
+  submission = ledger.heading.submission
+  ledger.acknowledge(Acknowledgment { submission, part: 1, verdict: :partial, faults })
+  ledger
+}
+
+fn with_reference(take statement: Statement, reference: Str) -> Statement {
+  statement.employee.reference = reference
+  statement
+}
+
+test "only a rejected statement that has changed is sent" {
+  changed = ["Ann", "Ben", "Dee", "Eve"].map(name => sample(name, wages: 5))
+  selection = select(answered_ledger(), changed + [sample("Cyd")], false)
+  expect selection.to_send == [changed[1]]
+  expect selection.omitted.map(((statement, why)) => "{statement.employee.name} {why.name}")
+    == ["Ann accepted", "Dee unacknowledged", "Eve unknown", "Cyd unchanged"]
+}
+
+test "an unchanged statement is sent on request, if it was rejected" {
+  selection = select(answered_ledger(), originals(), true)
+  expect selection.to_send == originals()[1..3] and selection.omitted.is_empty()
+}
+
+test "a correction may change the employer, the period or the tax id" {
+  corrections = [sample("Ben", bolt(), second_half()), with_reference(sample("Eve"), "rCyd")]
+  expect select(answered_ledger(), corrections, false).to_send == corrections
+}
+
+test "two tax ids that were swapped can be put right together" {
+  corrections = [with_reference(sample("Cyd"), "rBen"), with_reference(sample("Ben"), "rCyd")]
+  expect select(answered_ledger(), corrections, false).to_send == corrections
+}
+
+test "another person's statement can't be sent under a rejected reference" {
+  name = each("Ann", "Cyd", "Dee")
+  correction = with_reference(sample(name), "rBen")
+  expect select(answered_ledger(), [correction], false) fails Duplicate { .. }
+}
+
+test "two corrections can't become the same person" {
+  corrections = [with_reference(sample("Eve"), "rBen"), with_reference(sample("Eve"), "rCyd")]
+  expect select(answered_ledger(), corrections, false) fails Duplicate {
+    other_reference: "rBen",
+    ..,
+  }
+}
