@@ -42,6 +42,13 @@ fn stamp(source: [u8], limit: Limit) -> Text {
 // Batches are numbered from 1.
 pub fn Ledger.last_batch(self) -> Int { @parts.last()?.batch else 0 }
 
+// Divides corrected statements, as a new batch. Its limit is kept for later ones.
+pub fn Ledger.resend(edit self, statements: [Statement], limit: Limit) -> List<Transmission> {
+  batch = @add_batch(statements, limit)
+  @limit = limit
+  batch
+}
+
 fn Ledger.add_batch(edit self, statements: [Statement], limit: Limit) -> List<Transmission> {
   transmissions = dividing.divide(statements, @heading, @parts.size + 1, limit)
   batch = @last_batch() + 1

@@ -3,6 +3,7 @@ import cli
 import io
 import system
 import ./acknowledgments { Acknowledgment }
+import ./corrections { Duplicate }
 import ./dividing { TooLarge }
 import ./filing
 import ./folder { Folder, FolderProblem }
@@ -14,6 +15,7 @@ import ./report
 type Command =
   | split(folder: cli.File, filing: cli.File, Split)  // divide a filing into parts, in FOLDER
   | ack(folder: cli.File, acknowledgments: Files)  // record the receiver's answers
+  | follow_up(folder: cli.File, corrections: cli.File, FollowUp)  // divide corrected statements
   | status(folder: cli.File)  // show what's accepted, rejected and unacknowledged
 
 type Files = List<cli.File> where it.size > 0
@@ -22,8 +24,14 @@ data Split {
   limit: Limit,  // the most bytes that a part may have
 }
 
+data FollowUp {
+  limit: Limit?,    // a new limit, for this batch and later ones
+  unchanged: Bool,  // also send rejected statements that haven't changed
+}
+
 Command is cli.Cli
 Split is cli.Cli { limit as "--limit BYTES" }
+FollowUp is cli.Cli { limit as "--limit BYTES" }
 
 data Outcome { output: Text, exit_code: u8 = 0 }
 
@@ -71,6 +79,27 @@ fn acknowledge(path: cli.File, files: [cli.File]) -> Outcome {
   Outcome { output }
 }
 
+fn follow_up(path: cli.File, file: cli.File, options: FollowUp) -> Outcome {
+  contents = io.read(file.path())
+  corrected = filing.parse(contents) catch e { fail malformed(file, e) }
+  folder = Folder.open(path.path())
+  var ledger = load_ledger(folder, path)
+  if corrected.id != ledger.filing_id or corrected.year != ledger.heading.year {
+    fail Refusal {
+      message: "{file.text()} doesn't begin with FILING|{ledger.filing_id}|{ledger.heading.year}",
+    }
+  }
+
+  selection = corrections.select(ledger, corrected.statements, options.unchanged)
+  if selection.to_send.is_empty() {
+    return Outcome { output: "Nothing to send\n" + report.left_out(ledger, selection.omitted) }
+  }
+
+  parts = ledger.resend(selection.to_send, options.limit else ledger.limit)
+  folder.save_with_batch(ledger, parts)
+  Outcome { output: report.new_batch(ledger, parts) + report.left_out(ledger, selection.omitted) }
+}
+
 fn status(path: cli.File) -> Outcome {
   ledger = load_ledger(Folder.open(path.path()), path)
   current = ledger.current()
@@ -103,6 +132,7 @@ fn run(command: Command) -> u8 {
   outcome = match command {
     :split(path, source, options) => split(path, source, options.limit)
     :ack(path, files) => acknowledge(path, files)
+    :follow_up(path, file, options) => follow_up(path, file, options)
     :status(path) => status(path)
   }
 
@@ -126,6 +156,11 @@ fn main() -> u8 {
         exit_refused,
         "the statement of {report.person(large.statement)} needs a part of {large.size} bytes, "
           + "and the limit is {large.limit}",
+      )
+      Duplicate(duplicate) => stop(
+        exit_refused,
+        "{report.person(duplicate.correction)} would have the same employer, period and tax id as "
+          + "statement {duplicate.other_reference}",
       )
       FolderProblem(problem) => stop(exit_file_error, "can't use the folder: {problem.message}")
       io.Error(error) => stop(exit_file_error, error.unquoted())

@@ -3,11 +3,17 @@ import server/scenarios { CommandResult, read_file, run_command, write_file }
 
 const example: Str = embed "../example/filing.txt"
 const example_acks: Str = embed "../example/acks.txt"
+const example_corrections: Str = embed "../example/corrections.txt"
 const submission = "PAY26-29115c56"
 const split_example = "split out filing --limit 300"
 
 fn with_example(scene: fn()) {
-  scenarios.run(main, autostart: false, files: [("filing", example), ("acks", example_acks)], scene)
+  files: [(Str, [u8])] = [
+    ("filing", example),
+    ("acks", example_acks),
+    ("fixed", example_corrections),
+  ]
+  scenarios.run(main, autostart: false, files: files, scene)
 }
 
 // Runs these commands first, which have to succeed.
@@ -205,5 +211,84 @@ test "a folder without a ledger has no status" with scenarios {
   with_example(() => {
     write_file("other/file", "")
     expect run_command("status other") == refused("no filing has been split into other")
+  })
+}
+
+test "follow-up sends the corrected statements with their context, once" with scenarios {
+  after([split_example, "ack out acks"], () => {
+    expect run_command("follow-up out fixed --limit 400") == CommandResult {
+      stdout: """
+        Submission {submission}: 1 part to send
+        part                   bytes  statements     wages  withheld  details
+        batch-2/part-0004.txt    293           2  62350.50   8110.65   330.15
+        total                                  2  62350.50   8110.65   330.15
+        Still rejected: 0 statements
+
+        """,
+    }
+
+    expect read_file("out/batch-2/part-0004.txt")
+      == example_corrections.replace("FILING|PAY26|", "PART|{submission}|4|")
+    expect run_command("follow-up out fixed --unchanged").stdout.starts_with("Nothing to send")
+
+    // The old errors don't apply to the new statements, even if they arrive again.
+    expect run_ack(ack_text(4, "ACCEPTED") + ack_text(2, "ACCEPTED") + example_acks).exit_code == 0
+    expect run_command("follow-up out fixed --unchanged").stdout.starts_with("Nothing to send")
+    expect run_command("status out") == CommandResult {
+      stdout: """
+        Submission {submission}
+        standing        statements      wages  withheld  details
+        accepted                 5  191151.45  27260.75  7180.15
+        rejected                 0       0.00      0.00     0.00
+        unacknowledged           0       0.00      0.00     0.00
+        total                    5  191151.45  27260.75  7180.15
+
+        """,
+    }
+  })
+}
+
+test "follow-up says what it leaves out" with scenarios {
+  after([split_example, "ack out acks"], () => {
+    write_file("new", example.replace("Ann ", "Anne ").replace("Cy ", "Cyd ").replace("S5", "S6"))
+    expect run_command("follow-up out new") == CommandResult {
+      stdout: """
+        Nothing to send
+        Left out:
+          Anne Archer (S1): it has changed, but was already accepted
+          Ben Okafor (S2): it's the same as the one that was rejected (--unchanged sends it anyway)
+          Cyd Nguyen (S3): it has changed, but its part hasn't been acknowledged
+          Di Moreau (S4): it's the same as the one that was rejected (--unchanged sends it anyway)
+          Ed Silva (S6): the filing has no statement with this reference
+        Still rejected: 2 statements
+
+        """,
+    }
+  })
+}
+
+test "a follow-up's limit is kept for the next one" with scenarios {
+  after([split_example, "ack out acks", "follow-up out fixed --limit 250"], () => {
+    expect run_ack(ack_text(4, "REJECTED") + ack_text(5, "REJECTED")).exit_code == 0
+    expect run_command("follow-up out fixed --unchanged").stdout.contains("2 parts to send")
+    expect read_file("out/batch-3/part-0007.txt") is not none
+  })
+}
+
+test "follow-up changes nothing if it can't use the corrections" with scenarios {
+  after([split_example, "ack out acks"], () => {
+    before = scenarios.read_file_bytes("out/ledger")
+    for header in ["PAY26|2025", "PAY25|2026"] {
+      write_file("other", example_corrections.replace("PAY26|2026", header))
+      expect run_command("follow-up out other")
+        == refused("other doesn't begin with FILING|PAY26|2026")
+    }
+
+    write_file("renumbered", example_corrections.replace("0002|Ben Okafor", "0001|Ann Archer"))
+    expect run_command("follow-up out renumbered")
+      == refused("Ann Archer (S2) would have the same employer, period and tax id as statement S1")
+    expect run_command("follow-up out fixed --limit 180")
+      == refused("the statement of Di Moreau (S4) needs a part of 185 bytes, and the limit is 180")
+    expect scenarios.read_file_bytes("out/ledger") == before
   })
 }

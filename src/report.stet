@@ -2,6 +2,7 @@
 import printf
 import unicode
 import ./acknowledgments { Fault }
+import ./corrections { Omission }
 import ./dividing { Transmission }
 import ./folder
 import ./layout { Placement }
@@ -22,6 +23,14 @@ pub fn new_batch(ledger: Ledger, parts: [Transmission]) -> Text {
   rows.push(["total", ""] + totals.fields())
   "Submission {ledger.heading.submission}: {parts.size.with_noun("part", "parts")} to send\n"
     + unicode.format_table(rows, [:left, :right, :right, :right, :right, :right])
+}
+
+// Says what a follow-up has left out, and how much still needs one.
+pub fn left_out(ledger: Ledger, omitted: [(Statement, Omission)]) -> Text {
+  lines = omitted.map(((statement, why)) => "  {person(statement)}: {why.message}\n")
+  rejected = ledger.current().count((_, sending) => sending.standing == :rejected)
+  section("Left out", lines.join(""))
+    + "Still rejected: {rejected.with_noun("statement", "statements")}\n"
 }
 
 // Says what the receiver made of a part, and names the people that it rejected.
