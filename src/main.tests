@@ -292,3 +292,66 @@ test "follow-up changes nothing if it can't use the corrections" with scenarios 
     expect scenarios.read_file_bytes("out/ledger") == before
   })
 }
+
+// Commands that may run at the same time, once parts 1 and 3 have been answered.
+table Concurrent | arguments: Str {
+  accept         | "ack out accepted"
+  reject         | "ack out rejected"
+  follow_up      | "follow-up out fixed"
+  resend         | "follow-up out filing --unchanged"
+  status         | "status out"
+}
+
+test "two commands at once act as if one ran after the other" with scenarios {
+  first = each(Concurrent.all)
+  second = each(Concurrent.all)
+  after([split_example, "ack out acks"], () => {
+    write_file("accepted", ack_text(2, "ACCEPTED"))
+    write_file("rejected", ack_text(2, "REJECTED"))
+    scenarios.check_concurrent(first.arguments, second.arguments)
+  })
+}
+
+test "of two splits into one folder, only one happens" with scenarios {
+  with_example(() => scenarios.check_concurrent(split_example, "split out filing --limit 400"))
+}
+
+test "an interrupted split can be run again" with scenarios {
+  with_example(() => {
+    write_file("out/other", "")  // So that status says the same before the folder is first used.
+    scenarios.check_all_or_nothing(split_example, reads: ["status out"])
+  })
+}
+
+test "an interrupted ack records all of its answers or none" with scenarios {
+  after([split_example], () => scenarios.check_all_or_nothing("ack out acks", reads: [
+    "status out",
+  ]))
+}
+
+test "an interrupted follow-up makes one batch" with scenarios {
+  after([split_example, "ack out acks"], () => {
+    scenarios.check_all_or_nothing("follow-up out fixed", reads: ["status out"])
+  })
+}
+
+test "parts that were sent and moved away don't come back" with scenarios {
+  after([split_example], () => {
+    for number in 1..=3 { scenarios.remove_file("out/batch-1/part-000{number}.txt") }
+    for command in [split_example, "ack out acks", "follow-up out fixed", "status out"] {
+      _ = run_command(command)
+    }
+
+    for number in 1..=3 { expect read_file("out/batch-1/part-000{number}.txt") is none }
+    expect read_file("out/batch-2/part-0004.txt") is not none
+  })
+}
+
+test "what an interrupted follow-up left unsaved is never handed out" with scenarios {
+  after([split_example, "ack out acks"], () => {
+    write_file("out/.unfinished-2/part-0009.txt", "stale")
+    expect run_command("status out").exit_code == 3
+    expect run_command("follow-up out fixed").exit_code == 0
+    expect read_file("out/batch-2/part-0009.txt") is none
+  })
+}
