@@ -1,0 +1,65 @@
+#!/bin/sh
+# Takes a large filing through each command of the built program, $PROGRAM, and checks the parts
+# with awk. Every tenth statement is rejected and then corrected.
+set -eu
+count=${STATEMENTS:-200000}
+limit=${LIMIT:-65536}
+
+# Writes the filing. In its second version, every name has changed.
+export_filing() {
+  awk -v count="$count" -v version="$1" '
+    function amount(cents) { return sprintf("%.0f.%02d", int(cents / 100), cents % 100) }
+    BEGIN {
+      print "FILING|LARGE|2026"
+      for (i = 0; i < count; i++) {
+        if (i % 700 == 0) print "EMPLOYER|" i "|Employer " i "\nPERIOD|2026-01-01|2026-12-31"
+        cents = (i * 7919) % 20000000
+        wages += cents
+        print "EMPLOYEE|" i "|T" i "|Person " i " v" version "|" amount(cents) "|1.01"
+        for (d = 0; d < i % 3; d++) { print "DETAIL|D" d "|0.33"; details += 33 }
+      }
+      print "TOTAL|" count "|" amount(wages) "|" amount(count * 101) "|" amount(details)
+    }'
+}
+
+read_parts() { find "filed/batch-$1" -type f | sort -t- -k3n | xargs cat; }
+
+add_totals() {
+  awk -F'|' '
+    $1 == "TOTAL" { gsub(/\./, ""); for (i = 2; i <= 5; i++) sum[i] += $i }
+    END { printf "%.0f %.0f %.0f %.0f\n", sum[2], sum[3], sum[4], sum[5] }'
+}
+
+# Answers each part, with an error for each statement that's a multiple of ten in version 1.
+answer() {
+  awk -F'|' '
+    $1 == "PART" { head = "ACK|" $2 "|" $3; position = 0; errors = 0 }
+    { position++ }
+    $1 == "EMPLOYEE" && $2 % 10 == 0 && $4 ~ /v1$/ { at[++errors] = position }
+    $1 == "TOTAL" {
+      print head (errors ? "|PARTIAL" : "|ACCEPTED")
+      for (i = 1; i <= errors; i++) print "ERROR|" at[i] "|E1|wrong name"
+      print "END|" errors
+    }'
+}
+
+export_filing 1 > filing
+"$PROGRAM" split filed filing --limit "$limit" > out
+[ -z "$(find filed/batch-1 -type f -size +"$limit"c)" ]
+[ "$(read_parts 1 | add_totals)" = "$(add_totals < filing)" ]
+[ "$(read_parts 1 | grep -E '^(EMPLOYEE|DETAIL)' | cksum)" \
+  = "$(grep -E '^(EMPLOYEE|DETAIL)' filing | cksum)" ]
+
+read_parts 1 | answer > acks
+"$PROGRAM" ack filed acks > out
+rejected=$(awk -v count="$count" 'BEGIN { for (i = 0; i < count; i += 10) print i }' | cksum)
+[ "$(awk '$1 == "Person" { print $2 }' out | cksum)" = "$rejected" ]
+
+export_filing 2 > corrected
+"$PROGRAM" follow-up filed corrected > out
+[ "$(read_parts 2 | grep '^EMPLOYEE' | cut -d'|' -f2 | cksum)" = "$rejected" ]
+
+read_parts 2 | answer > acks
+"$PROGRAM" ack filed acks > out
+"$PROGRAM" status filed > out
+grep -q "^accepted  *$count " out
