@@ -1,6 +1,6 @@
 // Divides statements into parts that fit a limit.
 import ./layout { Heading }
-import ./statements { Statement, Totals }
+import ./statements { Statement, Totals, detail_cents, wage_cents, withheld_cents }
 
 // A finished part. Only this module can make one.
 pub type Transmission {
@@ -21,8 +21,27 @@ pub fn divide(
   first_number: Int,
   limit: Int,
 ) -> List<Transmission> {
+  // Each statement is in one part, whole, and in its order.
+  claim if succeeds { result.flat_map(part => part.statements) == statements }
+  claim if succeeds {
+    every index, part in result {
+      part.number == first_number + index and part.statements.size > 0 and part.text.size <= limit
+    }
+  }
+
+  // The parts' totals add up to the source's.
+  claim if succeeds {
+    result.sum(part => part.totals.statements) == statements.size
+      and result.sum(part => part.totals.wages) == statements.sum(wage_cents)
+      and result.sum(part => part.totals.withheld) == statements.sum(withheld_cents)
+      and result.sum(part => part.totals.details) == statements.sum(detail_cents)
+  }
+
   var parts = List<Transmission>(), start = 0
   while start < statements.size {
+    invariant 0 <= start <= statements.size
+    invariant parts.flat_map(part => part.statements) == statements[..start]
+
     part = fill_part(statements[start..], heading, first_number + parts.size, limit)
     start += part.statements.size
     parts.push(part)
@@ -33,8 +52,20 @@ pub fn divide(
 
 // Makes a part from as many of the first statements as fit.
 fn fill_part(waiting: [Statement], heading: Heading, number: Int, limit: Int) -> Transmission {
+  require waiting.size > 0
+  claim if succeeds {
+    0 < result.statements.size <= waiting.size
+      and result.statements == waiting[..result.statements.size]
+      and result.totals.are_of(result.statements)
+      and result.number == number
+      and result.text.size <= limit
+  }
+
   var text = layout.header_line(heading, number), totals = Totals {}, count = 0
   while count < waiting.size {
+    invariant totals.are_of(waiting[..count])
+    invariant count == 0 or text.size + layout.total_line(totals).size <= limit
+
     statement = waiting[count]
     lines = layout.lines_of(layout.records_for(waiting[..count], statement))
 

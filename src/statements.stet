@@ -17,7 +17,27 @@ pub data Statement { employer: Employer, period: Period, employee: Employee, det
 // The amounts are in cents, and wide enough that no filing can overflow them.
 pub data Totals { statements: Int = 0, wages: i128 = 0, withheld: i128 = 0, details: i128 = 0 }
 
+// The totals are exactly those of these statements.
+pub spec fn Totals.are_of(self, statements: [Statement]) -> Bool {
+  @statements == statements.size
+    and @wages == statements.sum(wage_cents)
+    and @withheld == statements.sum(withheld_cents)
+    and @details == statements.sum(detail_cents)
+}
+
+pub spec fn wage_cents(statement: Statement) -> Int { statement.employee.wages.units }
+pub spec fn withheld_cents(statement: Statement) -> Int { statement.employee.withheld.units }
+
+pub spec fn detail_cents(statement: Statement) -> Int {
+  statement.details.sum(detail => detail.amount.units)
+}
+
 pub fn Totals.plus(self, statement: Statement) -> Totals {
+  claim result.statements == @statements + 1
+    and result.wages == @wages + wage_cents(statement)
+    and result.withheld == @withheld + withheld_cents(statement)
+    and result.details == @details + detail_cents(statement)
+
   var details = @details
   for detail in statement.details { details += detail.amount.units }
 
@@ -30,6 +50,8 @@ pub fn Totals.plus(self, statement: Statement) -> Totals {
 }
 
 pub fn Totals.of(statements: [Statement]) -> Totals {
+  claim result.are_of(statements)
+
   var totals = Totals {}
   for statement in statements { totals = totals.plus(statement) }
   totals
