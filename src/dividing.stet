@@ -29,6 +29,17 @@ pub fn divide(
     }
   }
 
+  // Each part's text is its header, its statements' records and the totals of those statements.
+  claim if succeeds {
+    every part in result {
+      part.totals.are_of(part.statements)
+        and part.text.bytes
+          == layout.header_line(heading, part.number).bytes
+            + layout.bytes_of(layout.records_of(part.statements))
+            + layout.total_line(part.totals).bytes
+    }
+  }
+
   // The parts' totals add up to the source's.
   claim if succeeds {
     result.sum(part => part.totals.statements) == statements.size
@@ -59,11 +70,18 @@ fn fill_part(waiting: [Statement], heading: Heading, number: Int, limit: Int) ->
       and result.totals.are_of(result.statements)
       and result.number == number
       and result.text.size <= limit
+      and result.text.bytes
+        == layout.header_line(heading, number).bytes
+          + layout.bytes_of(layout.records_of(result.statements))
+          + layout.total_line(result.totals).bytes
   }
 
   var text = layout.header_line(heading, number), totals = Totals {}, count = 0
   while count < waiting.size {
     invariant totals.are_of(waiting[..count])
+    invariant text.bytes
+      == layout.header_line(heading, number).bytes
+        + layout.bytes_of(layout.records_of(waiting[..count]))
     invariant count == 0 or text.size + layout.total_line(totals).size <= limit
 
     statement = waiting[count]

@@ -7,9 +7,31 @@ pub data Heading { submission: Text, year: Size }
 // The records between a part's header and its totals.
 pub type Record = employer(Employer) | period(Period) | employee(Employee) | detail(Detail)
 
+// All the records of a part that holds these statements, from position 2 on.
+pub spec fn records_of(statements: [Statement]) -> [Record] {
+  last = statements.last() else return []
+  earlier = statements[..statements.size - 1]
+  records_of(earlier) + headers_for(earlier, last) + own_records(last)
+}
+
+pub spec fn headers_for(earlier: [Statement], statement: Statement) -> [Record] {
+  previous = earlier.last() else return [:employer(statement.employer), :period(statement.period)]
+  if previous.employer != statement.employer {
+    return [:employer(statement.employer), :period(statement.period)]
+  }
+
+  if previous.period != statement.period { [:period(statement.period)] } else { [] }
+}
+
+pub spec fn own_records(statement: Statement) -> [Record] {
+  [Record.employee(statement.employee)] + statement.details.map(detail => Record.detail(detail))
+}
+
 // The records that add `statement` to a part which holds `earlier`: the headers that aren't in
 // force already, and then its own records.
 pub fn records_for(earlier: [Statement], statement: Statement) -> List<Record> {
+  claim result == headers_for(earlier, statement) + own_records(statement)
+
   var records = List<Record>()
   if starts_employer(earlier, statement) { records.push(:employer(statement.employer)) }
   if starts_period(earlier, statement) { records.push(:period(statement.period)) }
@@ -35,7 +57,11 @@ pub fn header_line(heading: Heading, number: Int) -> Text {
 
 pub fn total_line(totals: Totals) -> Text { "TOTAL|{totals.fields().join("|")}\n" }
 
+pub spec fn bytes_of(records: [Record]) -> [u8] { records.flat_map(record => record.line().bytes) }
+
 pub fn lines_of(records: [Record]) -> Text {
+  claim result.bytes == bytes_of(records)
+
   var text = ""
   for record in records { text.add(record.line()) }
   text
@@ -60,9 +86,37 @@ pub data Placement { employer: Int, period: Int, first: Int, last: Int }
 // Where each of a part's statements is, and where its TOTAL record is.
 pub data Placements { statements: List<Placement>, total: Int }
 
+// A receiver that reads `records` finds this statement at this placement: its records are together,
+// and the last EMPLOYER and the last PERIOD before them are its own.
+pub spec fn is_placed(records: [Record], statement: Statement, at: Placement) -> Bool {
+  2 <= at.employer < at.period < at.first <= at.last <= records.size + 1
+    and records[at.first - 2..at.last - 1] == own_records(statement)
+    and records[at.employer - 2] == :employer(statement.employer)
+    and records[at.period - 2] == :period(statement.period)
+    and (every index in at.employer - 1..at.last - 1 { records[index] is not :employer(_) })
+    and (every index in at.period - 1..at.last - 1 { records[index] is not :period(_) })
+}
+
 pub fn place(statements: [Statement]) -> Placements {
+  claim result.statements.size == statements.size
+  claim result.total == records_of(statements).size + 2
+  claim every index in 0..statements.size {
+    is_placed(records_of(statements), statements[index], result.statements[index])
+  }
+
   var placed = List<Placement>(), employer = 0, period = 0, last = header_position
   for index, statement in statements {
+    invariant placed.size == index and last == records_of(statements[..index]).size + 1
+    invariant every done in 0..index {
+      is_placed(records_of(statements[..index]), statements[done], placed[done])
+    }
+
+    invariant if index > 0 {
+      placed[index - 1].employer == employer
+        and placed[index - 1].period == period
+        and placed[index - 1].last == last
+    }
+
     if starts_employer(statements[..index], statement) {
       last += 1
       employer = last
