@@ -97,11 +97,32 @@ pub spec fn is_placed(records: [Record], statement: Statement, at: Placement) ->
     and (every index in at.period - 1..at.last - 1 { records[index] is not :period(_) })
 }
 
+// The position is one of the statement's own records, or a header that's in force for it.
+pub spec fn Placement.depends_on(self, position: Int) -> Bool {
+  position == @employer or position == @period or @first <= position <= @last
+}
+
+spec fn keeps_clear_of(one: Placement, other: Placement) -> Bool {
+  every position in other.first..=other.last { not one.depends_on(position) }
+}
+
 pub fn place(statements: [Statement]) -> Placements {
   claim result.statements.size == statements.size
   claim result.total == records_of(statements).size + 2
   claim every index in 0..statements.size {
     is_placed(records_of(statements), statements[index], result.statements[index])
+  }
+
+  // No error is lost: each record affects somebody.
+  claim every position in 2..result.total {
+    any at in result.statements { at.depends_on(position) }
+  }
+
+  // An error in one person's records never affects another.
+  claim every a in 0..statements.size {
+    every b in 0..statements.size {
+      a == b or keeps_clear_of(result.statements[a], result.statements[b])
+    }
   }
 
   var placed = List<Placement>(), employer = 0, period = 0, last = header_position
@@ -138,6 +159,10 @@ pub fn place(statements: [Statement]) -> Placements {
 // The positions at which an error affects this statement: its own records, the headers that it
 // takes its meaning from, and the two records that stand for the whole part.
 pub fn Placement.positions(self, total: Int) -> List<Int> {
+  claim every position: Int {
+    result.has(position) == (position == 1 or @depends_on(position) or position == total)
+  }
+
   var positions: List<Int> = [header_position, @employer, @period]
   for position in @first..@last + 1 { positions.push(position) }
   positions.push(total)
