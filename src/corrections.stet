@@ -1,6 +1,6 @@
 // Chooses what goes into a follow-up. A file of corrections may hold anything from one statement to
 // the whole filing.
-import ./ledger { Ledger, Sending }
+import ./ledger { Ledger, Sending, was_always_rejected }
 import ./statements { Period, Statement }
 
 // Why a statement that the user may have meant to send is left out.
@@ -17,6 +17,12 @@ pub data Selection { to_send: List<Statement>, omitted: List<(Statement, Omissio
 pub data Duplicate { correction: Statement, other_reference: Text }
 
 pub fn select(ledger: Ledger, corrections: [Statement], sends_unchanged: Bool) -> Selection {
+  claim if succeeds {
+    every statement in result.to_send {
+      corrections.has(statement) and was_always_rejected(ledger.parts, statement.employee.reference)
+    }
+  }
+
   current = ledger.current()
   var to_send = List<Statement>(), omitted = List<(Statement, Omission)>()
   for correction in corrections {

@@ -47,6 +47,9 @@ pub fn Folder.load(self) -> Ledger? {
 
 // Saves a ledger whose last batch is new, and that batch's parts.
 pub fn Folder.save_with_batch(self, ledger: Ledger, parts: [Transmission]) {
+  claim before Folder.save(_, _) { Folder.write_hidden returned _ }
+  claim before Folder.publish(_, _) { Folder.save returned _ }
+
   batch = ledger.last_batch()
   if @files.exists(batch_name(batch)) { fail FolderProblem.out_of_date }
 

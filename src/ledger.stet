@@ -18,11 +18,26 @@ pub type Ledger {
   pub readonly limit: Limit,
   pub readonly parts: List<Part>,  // Parts are numbered from 1, across all the batches.
 }
+  claim every method { keeps_history(old self, self) }
+
+// What was sent is never changed or forgotten, and nor is an acknowledgment.
+spec fn keeps_history(before: Ledger, after: Ledger) -> Bool {
+  before.parts.size <= after.parts.size and every index, part in before.parts {
+    after.parts[index].statements == part.statements
+      and (part.acknowledgment is none or after.parts[index] == part)
+  }
+}
 
 pub Ledger is Bytes { is_saved = true }
 
 // Divides a whole filing, as the first batch. `source` is the file that it was read from.
 pub fn Ledger.start(filing: Filing, source: [u8], limit: Limit) -> (Ledger, List<Transmission>) {
+  claim if succeeds {
+    result.1.flat_map(part => part.statements) == filing.statements
+      and result.0.ends_with(0, result.1)
+      and every part in result.1 { part.text.size <= limit }
+  }
+
   heading = Heading { submission: "{filing.id}-{stamp(source, limit)}", year: filing.year }
   var ledger = Ledger { filing_id: filing.id, heading, limit, parts: [] }
   batch = ledger.add_batch(filing.statements, limit)
@@ -42,8 +57,36 @@ fn stamp(source: [u8], limit: Limit) -> Text {
 // Batches are numbered from 1.
 pub fn Ledger.last_batch(self) -> Int { @parts.last()?.batch else 0 }
 
+// The parts after the first `earlier` are these, under the same numbers, and none is acknowledged.
+spec fn Ledger.ends_with(self, earlier: Int, batch: [Transmission]) -> Bool {
+  earlier >= 0 and @parts.size == earlier + batch.size and every index, sent in batch {
+    sent.number == earlier + index + 1
+      and @parts[earlier + index].statements == sent.statements
+      and @parts[earlier + index].acknowledgment is none
+  }
+}
+
+// Each time that a statement with this reference was sent, the receiver rejected it.
+pub spec fn was_always_rejected(parts: [Part], reference: Str) -> Bool {
+  every part in parts {
+    every index, statement in part.statements {
+      statement.employee.reference != reference or part.standings()[index] == :rejected
+    }
+  }
+}
+
 // Divides corrected statements, as a new batch. Its limit is kept for later ones.
 pub fn Ledger.resend(edit self, statements: [Statement], limit: Limit) -> List<Transmission> {
+  proved require every statement in statements {
+    was_always_rejected(@parts, statement.employee.reference)
+  }
+
+  claim if succeeds {
+    result.flat_map(part => part.statements) == statements
+      and @ends_with((old @parts).size, result)
+      and every part in result { part.text.size <= limit }
+  }
+
   batch = @add_batch(statements, limit)
   @limit = limit
   batch
@@ -68,6 +111,17 @@ pub type Mismatch =
 
 // Records the receiver's answer to a part. The same answer may come again, but never another.
 pub fn Ledger.acknowledge(edit self, acknowledgment: Acknowledgment) {
+  claim if fails { @parts == old @parts }
+  claim @parts.size == (old @parts).size
+  claim every index, part in @parts {
+    index == acknowledgment.part - 1 or part == (old @parts)[index]
+  }
+
+  claim if succeeds {
+    acknowledgment.submission == @heading.submission
+      and @parts.get(acknowledgment.part - 1)?.acknowledgment == acknowledgment
+  }
+
   if acknowledgment.submission != @heading.submission { fail Mismatch.other_submission }
   index = acknowledgment.part - 1
   part = @parts.get(index) else fail Mismatch.unknown_part
@@ -91,8 +145,24 @@ pub fn Ledger.acknowledge(edit self, acknowledgment: Acknowledgment) {
 // statements.
 pub data Sending { part: Size, index: Size, standing: Standing }
 
+spec fn is_sending_of(parts: [Part], sending: Sending, reference: Str) -> Bool {
+  sending.part < parts.size
+    and sending.index < parts[sending.part].statements.size
+    and parts[sending.part].statements[sending.index].employee.reference == reference
+    and parts[sending.part].standings()[sending.index] == sending.standing
+}
+
 // The sending that counts for each reference. A later one takes the place only of a rejected one.
 pub fn Ledger.current(self) -> Map<Text, Sending> {
+  claim every reference, sending in result { is_sending_of(@parts, sending, reference) }
+  claim every part in @parts {
+    every statement in part.statements { result.has(statement.employee.reference) }
+  }
+
+  claim every reference, sending in result {
+    sending.standing != :rejected or was_always_rejected(@parts, reference)
+  }
+
   var current = Map<Text, Sending>()
   for part_index, part in @parts {
     for index, standing in part.standings() {
