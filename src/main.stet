@@ -52,7 +52,9 @@ fn split(path: cli.File, source_file: cli.File, limit: Limit) -> Outcome {
   (ledger, parts) = Ledger.start(original, source, limit)
   folder = Folder.open_or_create(path.path())
   if folder.load() is some(earlier) {
-    fail Refusal { message: "{path.text()} already holds submission {earlier.heading.submission}" }
+    fail Refusal {
+      message: "{path.text()} already holds submission {earlier.heading.submission} (see status)",
+    }
   }
 
   folder.save_with_batch(ledger, parts)
@@ -92,7 +94,7 @@ fn follow_up(path: cli.File, file: cli.File, options: FollowUp) -> Outcome {
 
   selection = corrections.select(ledger, corrected.statements, options.unchanged)
   if selection.to_send.is_empty() {
-    return Outcome { output: "Nothing to send\n" + report.left_out(ledger, selection.omitted) }
+    return Outcome { output: report.no_batch(ledger) + report.left_out(ledger, selection.omitted) }
   }
 
   parts = ledger.resend(selection.to_send, options.limit else ledger.limit)

@@ -85,7 +85,8 @@ test "split writes nothing for a filing that it can't divide" with scenarios {
 test "a folder takes only one filing, even if its ledger is damaged or gone" with scenarios {
   with_example(() => {
     expect run_command(split_example).exit_code == 0
-    expect run_command(split_example) == refused("out already holds submission {submission}")
+    expect run_command(split_example)
+      == refused("out already holds submission {submission} (see status)")
 
     write_file("out/ledger", "?")
     expect run_command(split_example) == folder_problem(:damaged)
@@ -230,11 +231,11 @@ test "follow-up sends the corrected statements with their context, once" with sc
 
     expect read_file("out/batch-2/part-0004.txt")
       == example_corrections.replace("FILING|PAY26|", "PART|{submission}|4|")
-    expect run_command("follow-up out fixed --unchanged").stdout.starts_with("Nothing to send")
+    expect run_command("follow-up out fixed --unchanged").stdout.starts_with("No new parts")
 
     // The old errors don't apply to the new statements, even if they arrive again.
     expect run_ack(ack_text(4, "ACCEPTED") + ack_text(2, "ACCEPTED") + example_acks).exit_code == 0
-    expect run_command("follow-up out fixed --unchanged").stdout.starts_with("Nothing to send")
+    expect run_command("follow-up out fixed --unchanged").stdout.starts_with("No new parts")
     expect run_command("status out") == CommandResult {
       stdout: """
         Submission {submission}
@@ -254,7 +255,9 @@ test "follow-up says what it leaves out" with scenarios {
     write_file("new", example.replace("Ann ", "Anne ").replace("Cy ", "Cyd ").replace("S5", "S6"))
     expect run_command("follow-up out new") == CommandResult {
       stdout: """
-        Nothing to send
+        No new parts
+        Unacknowledged:
+          batch-1/part-0002.txt: 1 statement
         Left out:
           Anne Archer (S1): it has changed, but was already accepted
           Ben Okafor (S2): it's the same as the one that was rejected (--unchanged sends it anyway)
@@ -333,6 +336,18 @@ test "an interrupted ack records all of its answers or none" with scenarios {
 test "an interrupted follow-up makes one batch" with scenarios {
   after([split_example, "ack out acks"], () => {
     scenarios.check_all_or_nothing("follow-up out fixed", reads: ["status out"])
+  })
+}
+
+test "a batch that was saved but not yet renamed is finished and listed" with scenarios {
+  after([split_example, "ack out acks", "follow-up out fixed"], () => {
+    part = read_file("out/batch-2/part-0004.txt") else panic("the follow-up made it")
+    scenarios.main_host().run_function(() => {
+      io.rename("out/batch-2", "out/.unfinished-2") catch _ { panic("the batch is there") }
+    })
+
+    expect run_command("follow-up out fixed").stdout.contains("batch-2/part-0004.txt: 2 statements")
+    expect read_file("out/batch-2/part-0004.txt") == part
   })
 }
 

@@ -25,6 +25,9 @@ pub fn new_batch(ledger: Ledger, parts: [Transmission]) -> Text {
     + unicode.format_table(rows, [:left, :right, :right, :right, :right, :right])
 }
 
+// An interrupted run may have made a batch without saying so, so this lists the open parts.
+pub fn no_batch(ledger: Ledger) -> Text { "No new parts\n" + unacknowledged_parts(ledger) }
+
 // Says what a follow-up has left out, and how much still needs one.
 pub fn left_out(ledger: Ledger, omitted: [(Statement, Omission)]) -> Text {
   lines = omitted.map(((statement, why)) => "  {person(statement)}: {why.message}\n")
@@ -45,24 +48,30 @@ pub fn answer(ledger: Ledger, number: Int) -> Text {
 
 // Lists what's still open, and divides the filing's totals by standing.
 pub fn status(ledger: Ledger, current: Map<Text, Sending>) -> Text {
-  var rejected = "", unacknowledged = ""
+  var rejected = ""
   for part_index, part in ledger.parts {
-    number = part_index + 1
-    rejected.add(rejections(part, number, index => {
+    rejected.add(rejections(part, part_index + 1, index => {
       current.get(part.statements[index].employee.reference)
         == Sending { part: part_index, index, standing: :rejected }
     }))
-
-    if part.acknowledgment is none {
-      count = part.statements.size.with_noun("statement", "statements")
-      unacknowledged.add("  {folder.part_file(part.batch, number)}: {count}\n")
-    }
   }
 
   "Submission {ledger.heading.submission}\n"
     + section("Rejected", rejected)
-    + section("Unacknowledged", unacknowledged)
+    + unacknowledged_parts(ledger)
     + totals_by_standing(ledger, current)
+}
+
+fn unacknowledged_parts(ledger: Ledger) -> Text {
+  var lines = ""
+  for index, part in ledger.parts {
+    if part.acknowledgment is not none { continue }
+
+    count = part.statements.size.with_noun("statement", "statements")
+    lines.add("  {folder.part_file(part.batch, index + 1)}: {count}\n")
+  }
+
+  section("Unacknowledged", lines)
 }
 
 fn totals_by_standing(ledger: Ledger, current: Map<Text, Sending>) -> Text {
