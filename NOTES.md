@@ -1,11 +1,14 @@
 # Notes
 
 ## Open questions
-- SPEC.md gives no formats, so the filing, the part and the acknowledgment are invented here.
+- SPEC.md gives no formats, so those in README.md are invented, and so is what an error in a header
+  or in the totals rejects.
 - If a statement is changed after the receiver accepted it, that's an amendment, which SPEC.md
-  doesn't describe. It isn't sent.
+  doesn't describe. It's listed as left out, and isn't sent.
 - A part that's never acknowledged stays open for good. The receiver may have it, so its statements
-  never go into a follow-up.
+  never go into a follow-up. To chase it, send the same file again.
+- Can a receiver change its answer to a part? Here it can't, since a follow-up may have relied on it.
+- A rejected statement can't be withdrawn, so one that should never have been filed stays rejected.
 
 ## Rules that must always hold
 1. An employee's statement is never split, and it's always sent under its own employer and period.
@@ -16,3 +19,26 @@
 5. A statement that the receiver has accepted is never sent again.
 6. A statement that the receiver hasn't acknowledged is never taken to be accepted.
 7. A crash, or a second run at the same time, never loses a part or hands one out twice.
+
+## Other rules
+- The limit counts every byte of a part, whose lines end with LF. A part may be exactly that large.
+- Statements keep the order of their file, and a new part starts only when the next one doesn't fit.
+- If a statement can't fit in a part by itself, the whole batch is refused.
+- Part numbers run on from one batch to the next.
+- `split` refuses a filing with no statements, and a folder that already has a ledger.
+- A header with no statements under it isn't sent, and nor is one that repeats the header in force.
+- Input may have blank lines, CR LF and a byte-order mark.
+- A filing's fields can't be blank or hold `|` or a control character, and an id can't begin or end
+  with a space. An error's message may hold anything.
+- Amounts may be negative. Whether a tax id, an amount or a period makes sense is the receiver's
+  question, except that a period can't end before it starts.
+- `ack` records all of its files or none. It refuses an answer that's incomplete, that's for another
+  submission, or that names a part or a position that doesn't exist. A repeated answer changes nothing.
+- Corrections must have the filing's id and tax year. A reference that the filing doesn't have is
+  listed as left out.
+- A follow-up is refused if a correction changes a statement's employer, period or tax id so that all
+  three are another statement's, since that suggests that the references were renumbered.
+- A follow-up with nothing to send makes no batch, keeps the old limit and exits with 0.
+- `status` totals each statement as it was last sent, so corrected amounts replace the source's.
+- Any command finishes a batch that an interrupted run had saved, and a batch is never written twice.
+- Only their owner can read the ledger and the parts.

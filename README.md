@@ -1,4 +1,86 @@
 # Payroll Submission Divider
 
-Divides a year-end filing into parts that fit a gateway's size limit, and maps the receiver's
-rejections back to people. SPEC.md describes it, and NOTES.md has its rules.
+Divides a year-end filing into parts that fit a gateway's size limit, each with its own employer and
+period headers and its own totals. It reads the receiver's acknowledgments, names the employees that
+their positions point at, and prepares a follow-up of just their corrected statements. It writes
+files, and sending them is up to you.
+
+## Using it
+Build it with `stet build`, which writes tmp/main. Then:
+
+    tmp/main split tmp/filed example/filing.txt --limit 300
+    tmp/main ack tmp/filed example/acks.txt
+    tmp/main follow-up tmp/filed example/corrections.txt
+    tmp/main status tmp/filed
+
+| Command | What it does |
+|-|-|
+| `split FOLDER FILING --limit BYTES` | Writes the parts to FOLDER/batch-1/, and starts FOLDER/ledger. |
+| `ack FOLDER FILE...` | Records acknowledgments, and names the people who were rejected. |
+| `follow-up FOLDER CORRECTIONS` | Writes the rejected statements that have changed to the next batch. `--unchanged` adds those that haven't, as when a whole part was rejected. `--limit` sets a new limit. |
+| `status FOLDER` | Lists what's rejected or unacknowledged, with totals for each standing. |
+
+The second command above prints, among other lines:
+
+    Part 1: 1 accepted, 1 rejected
+      Ben Okafor (S2), Acme Tools, 2026-01-01 to 2026-12-31
+        part 1, record 6 (EMPLOYEE): E12 tax id is not valid
+
+You may move parts away once they're sent, but keep the ledger, and use one folder for each filing.
+The exit code is 1 if the input was refused, which records nothing, and 2 for a wrong command line or
+trouble with a file. `status` exits with 3 until every statement is accepted.
+
+## Formats
+Files are UTF-8, with one record on each line and `|` between fields. Amounts are written as
+`1250.00`, and dates as `2026-12-31`.
+
+A **filing** looks like this, and so do **corrections**, which may hold a few statements or all:
+
+    FILING|id|tax year
+    EMPLOYER|id|name
+    PERIOD|first day|last day
+    EMPLOYEE|reference|tax id|name|wages|withheld
+    DETAIL|code|amount
+    TOTAL|statements|wages|withheld|details
+
+A statement is an EMPLOYEE and any DETAILs after it. It belongs to the last EMPLOYER and PERIOD, and
+each EMPLOYER needs a PERIOD of its own. The reference is unique in the filing, and is how a
+correction finds its statement, so anything else can be corrected. TOTAL comes last, and has to match.
+
+A **part** is the same, but begins with `PART|submission|part|tax year`. The submission is the
+filing's id and a stamp, which differs for another draft of the filing or another limit.
+
+An **acknowledgment** answers one part, and a file may have several:
+
+    ACK|submission|part|verdict
+    ERROR|position|code|message
+    END|number of errors
+
+The verdict is ACCEPTED, with no errors; PARTIAL, which accepts the statements that no error affects;
+or REJECTED, which accepts none. Position 1 is the PART record. An error in an EMPLOYEE or a DETAIL
+affects that statement, one in an EMPLOYER or a PERIOD affects the statements under that record, and
+one in PART or TOTAL affects the whole part.
+
+## What's proved, and what's tested
+Proved, for any statements once they've been read:
+- Each statement of a batch goes into exactly one part, whole and in order, and the last EMPLOYER and
+  PERIOD before it are its own.
+- No part's text is longer than the limit that its batch was given.
+- Each part's totals are those of its statements, and the parts' totals add up to the batch's, to
+  the cent.
+- A statement counts as accepted exactly when its part has an acknowledgment that isn't REJECTED and
+  has no error that affects it. Every record of a part affects somebody, and one person's records
+  never affect another.
+- A follow-up has no reference that was ever accepted, or that's in an unacknowledged part.
+- The ledger never changes a statement that was sent or an acknowledgment that it has recorded.
+- A new batch gets its folder's name only after its parts are written and the ledger is saved.
+
+Only tested:
+- Reading the three kinds of input, spelling each record, and everything that's printed.
+- That a filing is refused for size only when a statement can't fit, and that a follow-up has every
+  rejected statement that was corrected. Generated histories are compared with a model of the receiver.
+- That a person's statement isn't sent again under somebody else's reference.
+- Recovery from a kill, a power loss or a failing disk, and two runs at the same time.
+
+The whole filing is held in memory. With a million statements (67 MB), the slowest command took
+about 2 seconds and 1.3 GB.
