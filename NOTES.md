@@ -6,7 +6,7 @@
 - If a statement is changed after the receiver accepted it, that's an amendment, which SPEC.md
   doesn't describe. It's listed as left out, and isn't sent.
 - A part that's never acknowledged stays open for good. The receiver may have it, so its statements
-  never go into a follow-up. To chase it, send the same file again.
+  never go into a follow-up. Ask the receiver for its answer.
 - Can a receiver change its answer to a part? Here it can't, since a follow-up may have relied on it.
 - A rejected statement can't be withdrawn, so one that should never have been filed stays rejected.
 
