@@ -3,10 +3,10 @@
 // A batch is written under a hidden name, then the ledger is saved, and only then is the batch
 // renamed. So nobody can send a part that the ledger doesn't know of. A batch is never written
 // again either, so parts that have been sent and moved away don't come back.
-import bytes
 import io
 import ./dividing { Transmission }
 import ./ledger { Ledger }
+import ./ledger_file
 
 const ledger_name = "ledger"
 
@@ -37,7 +37,7 @@ pub fn Folder.open_or_create(path: Path) -> Folder {
 // after it had saved the ledger.
 pub fn Folder.load(self) -> Ledger? {
   saved = @files.read(ledger_name) catch io.Error { reason: :missing, .. } { return none }
-  ledger = bytes.try_decode<Ledger>(saved) else fail FolderProblem.damaged
+  ledger = ledger_file.decode(saved) else fail FolderProblem.damaged
 
   // That run may not have synced it, and nothing may rely on a ledger that could still be lost.
   @files.sync()
@@ -59,7 +59,7 @@ pub fn Folder.save_with_batch(self, ledger: Ledger, parts: [Transmission]) {
 }
 
 pub fn Folder.save(self, ledger: Ledger) {
-  @files.save(ledger_name, bytes.encode(ledger), mode: file_mode)
+  @files.save(ledger_name, ledger_file.encode(ledger), mode: file_mode)
 }
 
 fn Folder.write_hidden(self, batch: Int, parts: [Transmission]) {

@@ -5,6 +5,7 @@ import ./receiver { Person, ReceivedPart }
 const example: Str = embed "../example/filing.txt"
 const example_acks: Str = embed "../example/acks.txt"
 const example_corrections: Str = embed "../example/corrections.txt"
+const unchecked_ledger: [u8] = embed "golden/unchecked.ledger"
 const submission = "PAY26-29115c56"
 const split_example = "split out filing --limit 300"
 
@@ -97,6 +98,33 @@ test "a folder takes only one filing, even if its ledger is damaged or gone" wit
 
 fn folder_problem(problem: FolderProblem) -> CommandResult {
   CommandResult { exit_code: 2, stderr: "divider: can't use the folder: {problem.message}\n" }
+}
+
+test "no command believes a ledger in which an error has moved to somebody else" with scenarios {
+  after([split_example, "ack out acks"], () => {
+    var saved = scenarios.read_file_bytes("out/ledger") else panic("split saved it")
+    position = (saved.find_bytes("E12") else panic("ack saved it")) + 3  // It follows the code.
+    expect saved[position] == 6
+    saved[position] = 4
+    write_file("out/ledger", saved)
+
+    for command in ["status out", "ack out acks", "follow-up out fixed", split_example] {
+      expect run_command(command) == folder_problem(:damaged)
+    }
+
+    expect scenarios.read_file_bytes("out/ledger") == saved
+    expect read_file("out/batch-2/part-0004.txt") is none
+  })
+}
+
+test "a ledger from before there was a checksum gets one when it's next saved" with scenarios {
+  after([split_example, "ack out acks"], () => {
+    saved = scenarios.read_file_bytes("out/ledger")
+    write_file("out/ledger", unchecked_ledger)
+    expect run_command("status out").stdout.contains("Ben Okafor (S2)")
+    expect run_command("ack out acks").exit_code == 0
+    expect scenarios.read_file_bytes("out/ledger") == saved
+  })
 }
 
 test "ack names the people behind each position, and may be repeated" with scenarios {

@@ -1,0 +1,28 @@
+// The ledger after README.md's split and ack, as it's saved now and before there was a checksum.
+const checked: [u8] = embed "golden/checked.ledger"
+const unchecked: [u8] = embed "golden/unchecked.ledger"
+
+test "ledgers that were saved with and without a checksum are both read" {
+  ledger = decode(checked) else panic("it's intact")
+  expect ledger.heading.submission == "PAY26-29115c56"
+  expect decode(unchecked) == ledger and encode(ledger) == checked
+}
+
+test "a ledger with any bit flipped is refused" {
+  for at in 0..checked.size {
+    for bit in 0..8 {
+      var damaged = copy checked
+      damaged[at] ^= u8(1 << bit)
+      expect decode(damaged) is none
+    }
+  }
+}
+
+test "a ledger that has lost or gained bytes is refused" {
+  for at in 0..checked.size {
+    expect decode(checked[..at]) is none
+    expect decode(checked[at + 1..]) is none
+    expect decode(concat([checked[..at], checked[at + 1..]])) is none
+    expect decode(concat([checked[..at + 1], checked[at..]])) is none
+  }
+}
