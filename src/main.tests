@@ -1,6 +1,6 @@
 // These tests run the real main on a simulated machine.
 import server/scenarios { CommandResult, read_file, run_command, write_file }
-import ./receiver { Person, ReceivedPart }
+import ./history { FirstLimit, People, Steps }
 
 const example: Str = embed "../example/filing.txt"
 const example_acks: Str = embed "../example/acks.txt"
@@ -401,125 +401,11 @@ test "what an interrupted follow-up left unsaved is never handed out" with scena
   })
 }
 
-type People = List<Person> where 1 <= it.size <= 12
-type ModelLimit = Int where 240 <= it <= 700  // Any Person fits in the smallest.
-
-type Step =
-  | answer(part: u8, positions: List<u8>, rejects_all: Bool)
-  | correct(edits: List<(u8, Person)>, sends_unchanged: Bool)
-
-type Steps = List<Step> where it.size <= 12
-
-// What the provider and the receiver each know. `sent` is each person's statement as it last went.
-type Model {
-  limit: Int,
-  people: List<Person>,
-  sent: Map<Int, List<Text>> = Map(),
-  standings: Map<Int, Text> = Map(),
-  parts: List<ReceivedPart> = [],
-  answered: Set<Int> = Set(),
-  batches: Int = 0,
-}
-
-// Expects the next batch to hold just these people's statements, in order.
-fn Model.receive_batch(edit self, expected: [Int]) {
-  var received = List<List<Text>>()
-  while read_file("out/batch-{@batches + 1}/part-{(@parts.size + 1).zero_pad(4)}.txt")
-      is some(text) {
-    expect text.size <= @limit
-    part = receiver.receive(text, @parts.size + 1)
-    for statement in part.statements {
-      received.push(statement.lines)
-      @sent[statement.reference] = statement.lines
-      @standings[statement.reference] = "unacknowledged"
-    }
-
-    @parts.push(part)
-  }
-
-  expect received == expected.map(reference => @people[reference].lines(reference))
-  if not received.is_empty() { @batches += 1 }
-}
-
-fn Model.answer(edit self, choice: Int, choices: [u8], rejects_all: Bool) {
-  open = numbers_below(@parts.size).filter(index => not @answered.has(index))
-  if open.is_empty() { return }
-
-  index = open[choice % open.size]
-  part = @parts[index]
-  positions = choices.first_items(3).map(position => 1 + Int(position) % part.records)
-  verdict = if rejects_all {
-    "REJECTED"
-  } else if positions.is_empty() {
-    "ACCEPTED"
-  } else {
-    "PARTIAL"
-  }
-
-  result = run_ack(ack_text(index + 1, verdict, positions).replace(submission, part.submission))
-  expect result.exit_code == 0
-
-  for statement in part.statements {
-    is_rejected = rejects_all
-      or positions.any(at => at == 1 or at == part.records or statement.positions.has(at))
-    expect result.stdout.contains("Person ({statement.reference})") == is_rejected
-    @standings[statement.reference] = if is_rejected { "rejected" } else { "accepted" }
-  }
-
-  @answered.add(index)
-}
-
-fn Model.correct(edit self, edits: [(u8, Person)], sends_unchanged: Bool) {
-  for (choice, person) in edits { @people[Int(choice) % @people.size] = person }
-  write_file("export", receiver.export(@people))
-  flag = if sends_unchanged { " --unchanged" } else { "" }
-  expect run_command("follow-up out export{flag}").exit_code == 0
-
-  @receive_batch(numbers_below(@people.size).filter(reference => {
-    @standings[reference] == "rejected"
-      and (sends_unchanged or @people[reference].lines(reference) != @sent[reference])
-  }))
-}
-
-fn Model.check_status(self) {
-  result = run_command("status out")
-  expect result.exit_code
-    == if @standings.all((_, standing) => standing == "accepted") { 0 } else { 3 }
-  for reference, standing in @standings {
-    expect result.stdout.count("Person ({reference})") == if standing == "rejected" { 1 } else { 0 }
-  }
-
-  rows = result.stdout.lines().map(line => line.words().list().join(" "))
-  for standing in ["accepted", "rejected", "unacknowledged"] {
-    lines = numbers_below(@people.size)
-      .filter(reference => @standings[reference] == standing)
-      .flat_map(reference => @sent[reference])
-    expect rows.has("{standing} {receiver.totals(lines).join(" ")}")
-  }
-}
-
-fn numbers_below(count: Int) -> List<Int> { List.filled_by(count, number => number) }
-
 test "any history of answers and corrections matches a model" (
   people: People,
-  limit: ModelLimit,
+  limit: FirstLimit,
   steps: Steps,
 ) with scenarios {
   set_time_limit(120s)
-  with_example(() => {
-    var model = Model { limit, people }
-    write_file("export", receiver.export(people))
-    expect run_command("split out export --limit {limit}").exit_code == 0
-    model.receive_batch(numbers_below(people.size))
-    model.check_status()
-
-    for step in steps {
-      match step {
-        :answer(part, positions, rejects_all) => model.answer(part, positions, rejects_all)
-        :correct(edits, sends_unchanged) => model.correct(edits, sends_unchanged)
-      }
-
-      model.check_status()
-    }
-  })
+  scenarios.run(main, autostart: false, () => history.check(people, limit, steps))
 }

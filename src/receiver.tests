@@ -4,17 +4,33 @@
 pub type Amount = Decimal(2)
 pub type DetailCount = Int where 0 <= it <= 3
 
-pub data Person { is_at_bolt: Bool, is_second_half: Bool, cents: i32, details: DetailCount }
+pub table Name | spelled: Str {
+  ann          | "Ann Archer"
+  zoe          | "Zoë Ng"
+  cy           | "Cy"
+}
+
+pub data Person {
+  name: Name,
+  is_at_bolt: Bool,
+  is_second_half: Bool,
+  wages: i32,
+  withheld: i32,
+  details: DetailCount,
+}
 
 // A statement as the lines that give it its meaning: its employer, its period and its own records.
 pub fn Person.lines(self, reference: Int) -> List<Text> {
-  amount = Amount.units(@cents)
+  (wages, withheld) = (Amount.units(@wages), Amount.units(@withheld))
   var lines: List<Text> = [
     if @is_at_bolt { "EMPLOYER|2|Bolt Café" } else { "EMPLOYER|1|Acme" },
     if @is_second_half { "PERIOD|2026-07-01|2026-12-31" } else { "PERIOD|2026-01-01|2026-06-30" },
-    "EMPLOYEE|{reference}|t{reference}|Person|{amount}|0.07",
+    "EMPLOYEE|{reference}|t{reference}|{@name.spelled}|{wages}|{withheld}",
   ]
-  for number in 0..@details { lines.push("DETAIL|D{number}|{amount}") }
+  for number in 0..@details {
+    lines.push("DETAIL|D{number}|{Amount.units(@wages / 7 + number)}")
+  }
+
   lines
 }
 
@@ -46,7 +62,7 @@ fn column(lines: [Text], kind: Str, field: Int) -> Text {
 // A statement that the receiver has read, and the position of each of its lines.
 pub data Received { reference: Int, lines: List<Text>, positions: List<Int> }
 
-pub data ReceivedPart { submission: Text, records: Int, statements: List<Received> }
+pub data ReceivedPart { submission: Text, lines: List<Text>, statements: List<Received> }
 
 // Reads a part by itself, as the receiver would, and checks its totals.
 pub fn receive(text: Str, number: Int) -> ReceivedPart {
@@ -85,5 +101,32 @@ pub fn receive(text: Str, number: Int) -> ReceivedPart {
   }
 
   expect not statements.is_empty()
-  ReceivedPart { submission, records: lines.size, statements }
+  ReceivedPart { submission, lines, statements }
+}
+
+// What the receiver says of a part. Each error is a position and a code.
+pub data Answer { errors: List<(Int, Text)>, rejects_all: Bool }
+
+pub fn Answer.text(self, submission: Str, number: Int) -> Text {
+  verdict = if @rejects_all {
+    "REJECTED"
+  } else if @errors.is_empty() {
+    "ACCEPTED"
+  } else {
+    "PARTIAL"
+  }
+
+  errors = @errors.map(((position, code)) => "ERROR|{position}|{code}|see {code}\n").join("")
+  "ACK|{submission}|{number}|{verdict}\n{errors}END|{@errors.size}\n"
+}
+
+// The errors that affect one of a part's statements, in the order of their records.
+pub fn Answer.errors_for(self, part: ReceivedPart, statement: Received) -> List<(Int, Text)> {
+  @errors
+    .filter(((at, _)) => at == 1 or at == part.lines.size or statement.positions.has(at))
+    .sorted()
+}
+
+pub fn Answer.rejects(self, part: ReceivedPart, statement: Received) -> Bool {
+  @rejects_all or not @errors_for(part, statement).is_empty()
 }
