@@ -6,8 +6,16 @@ import ./receiver { Answer, Person, Received, ReceivedPart }
 pub type People = List<Person> where 1 <= it.size <= 12
 pub type FirstLimit = Int where 260 <= it <= 700  // Any Person fits in the smallest.
 
+// Each u8 chooses among the parts, records or people that there are at the time.
+pub type Reply =
+  | first(part: u8, positions: List<u8>, rejects_all: Bool)  // to a part that's still open
+  | repeat(part: u8)  // of an earlier answer, with its errors in reverse
+  | stray(part: u8, positions: List<u8>, rejects_all: Bool)  // its part or records may not exist
+
+pub type Replies = List<Reply> where 1 <= it.size <= 4
+
 pub type Step =
-  | answer(part: u8, positions: List<u8>, rejects_all: Bool)
+  | answer(replies: Replies, is_one_file: Bool)
   | correct(edits: List<(u8, Person)>, sends_unchanged: Bool)
 
 pub type Steps = List<Step> where it.size <= 12
@@ -22,7 +30,7 @@ pub fn check(people: People, limit: FirstLimit, steps: [Step]) {
 
   for step in steps {
     match step {
-      :answer(part, positions, rejects_all) => model.answer(part, positions, rejects_all)
+      :answer(replies, is_one_file) => model.answer(replies, is_one_file)
       :correct(edits, sends_unchanged) => model.correct(edits, sends_unchanged)
     }
 
@@ -72,17 +80,75 @@ fn Model.receive_batch(edit self, expected: [Int]) {
   if not received.is_empty() { @batches += 1 }
 }
 
-fn Model.answer(edit self, choice: Int, choices: [u8], rejects_all: Bool) {
-  open = numbers_below(@parts.size).filter(index => not @answers.has(index))
-  if open.is_empty() { return }
+// Gives all of the replies to one `ack`, which has to record all of them or none.
+fn Model.answer(edit self, replies: [Reply], is_one_file: Bool) {
+  before = copy @answers
+  var files = Map<Text, Text>(), report = "", refusal: Text? = none
+  for number, reply in replies {
+    (index, answer) = @choose_answer(reply) else continue
+    file = if is_one_file { "answers" } else { "answer{number}" }
+    files.get_or_insert(file, "").add(answer.text(@parts[0].submission, index + 1))
+    if refusal is not none { continue }
 
-  index = open[choice % open.size]
-  part = @parts[index]
-  errors = numbers_below(min(choices.size, 3))
-    .map(number => (1 + Int(choices[number]) % part.lines.size, "E{9 - number}"))
-  @answers[index] = Answer { errors, rejects_all }
-  write_file("answer", @answers[index].text(part.submission, index + 1))
-  expect run_command("ack out answer") == CommandResult { stdout: @answer_report(index) }
+    if @problem_with(index, answer) is some(problem) {
+      refusal = "{file}: {problem}"
+    } else {
+      @answers[index] = answer
+      report.add(@answer_report(index))
+    }
+  }
+
+  if files.is_empty() { return }
+  for file, contents in files { write_file(file, contents) }
+  result = run_command("ack out {files.keys().join(" ")}")
+  if refusal is some(message) {
+    expect result == refused(message)
+    @answers = before
+  } else {
+    expect result == CommandResult { stdout: report }
+  }
+}
+
+// Returns a part's index and the answer to it, or none if no part suits this reply.
+fn Model.choose_answer(self, reply: Reply) -> (Int, Answer)? {
+  match reply {
+    :first(choice, choices, rejects_all) => {
+      index = try pick(numbers_below(@parts.size).filter(index => not @answers.has(index)), choice)
+      positions = choices.map(at => 1 + Int(at) % @parts[index].lines.size)
+      (index, answer_at(positions, rejects_all))
+    }
+    :repeat(choice) => {
+      index = try pick(@answers.keys(), choice)
+      (index, Answer { ..@answers[index], errors: @answers[index].errors.reversed() })
+    }
+    :stray(choice, choices, rejects_all) => {
+      index = Int(choice) % (@parts.size + 1)
+      records = @parts.get(index)?.lines.size else 0
+      (index, answer_at(choices.map(at => Int(at) % (records + 2)), rejects_all))
+    }
+  }
+}
+
+// The codes count down, so that errors at one record aren't already in order.
+fn answer_at(positions: [Int], rejects_all: Bool) -> Answer {
+  errors = numbers_below(min(positions.size, 3)).map(number => (positions[number], "E{9 - number}"))
+  Answer { errors, rejects_all }
+}
+
+fn Model.problem_with(self, index: Int, answer: Answer) -> Text? {
+  part = @parts.get(index) else return "there is no part {index + 1}"
+  if @answers.get(index) is some(earlier) {
+    if earlier.rejects_all == answer.rejects_all
+        and earlier.errors.sorted() == answer.errors.sorted() {
+      return none
+    }
+
+    return "part {index + 1} already has a different acknowledgment"
+  }
+
+  (position, _) =
+    try answer.errors.sorted().first_where(((at, _)) => at < 1 or at > part.lines.size)
+  "part {index + 1} has records 1 to {part.lines.size}, and no record {position}"
 }
 
 fn Model.answer_report(self, index: Int) -> Text {
@@ -170,6 +236,14 @@ fn run_unaligned(command: Str) -> CommandResult {
 
   result.stdout = stdout
   result
+}
+
+fn refused(message: Str) -> CommandResult {
+  CommandResult { exit_code: 1, stderr: "divider: {message}\n" }
+}
+
+fn pick(options: [Int], choice: u8) -> Int? {
+  if options.is_empty() { none } else { options[Int(choice) % options.size] }
 }
 
 fn section(title: Str, lines: Str) -> Text {
