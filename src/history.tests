@@ -5,6 +5,7 @@ import ./receiver { Answer, Person, Received, ReceivedPart }
 
 pub type People = List<Person> where 1 <= it.size <= 12
 pub type FirstLimit = Int where 260 <= it <= 700  // Any Person fits in the smallest.
+pub type NewLimit = Int where 130 <= it <= 500    // Most don't fit in the smallest.
 
 // Each u8 chooses among the parts, records or people that there are at the time.
 pub type Reply =
@@ -14,24 +15,34 @@ pub type Reply =
 
 pub type Replies = List<Reply> where 1 <= it.size <= 4
 
-pub type Step =
-  | answer(replies: Replies, is_one_file: Bool)
-  | correct(edits: List<(u8, Person)>, sends_unchanged: Bool)
+// A change to the provider's records.
+pub type Edit =
+  | wages(who: u8, cents: i32)
+  | everything(who: u8, Person)
+  | renumber(who: u8, other: u8)  // The two exchange references.
+
+// The file holds everybody, or `only` these people in this order, of whom one may be a stranger.
+pub data FollowUp { edits: List<Edit>, only: List<u8>?, limit: NewLimit?, sends_unchanged: Bool }
+
+pub type Step = answer(replies: Replies, is_one_file: Bool) | correct(FollowUp)
 
 pub type Steps = List<Step> where it.size <= 12
 
 // Main has to be running as a scenario.
 pub fn check(people: People, limit: FirstLimit, steps: [Step]) {
-  var model = Model { limit, people }
-  write_file("export", receiver.export(people))
-  expect run_command("split out export --limit {limit}").exit_code == 0
-  model.receive_batch(numbers_below(people.size))
+  statements = numbers_below(people.size).map(reference => people[reference].lines(reference))
+  write_file("export", receiver.export(statements))
+  result = run_unaligned("split out export --limit {limit}")
+  submission = result.stdout.first_bytes("Submission F-12345678".size).trim_prefix("Submission ")
+  var model = Model { submission, limit, people }
+  report = model.receive_batch(model.divide(statements, limit))
+  expect result == CommandResult { stdout: report }
   model.check_status()
 
   for step in steps {
     match step {
       :answer(replies, is_one_file) => model.answer(replies, is_one_file)
-      :correct(edits, sends_unchanged) => model.correct(edits, sends_unchanged)
+      :correct(follow_up) => model.correct(follow_up)
     }
 
     model.check_status()
@@ -44,6 +55,7 @@ data Sent { part: Int, statement: Received }
 // What the provider and the receiver each know. A person's reference is their index in `people`,
 // and a part's number is one more than its index.
 type Model {
+  submission: Text,
   limit: Int,
   people: List<Person>,
   sent: Map<Int, Sent> = Map(),
@@ -59,25 +71,59 @@ fn Model.standing(self, reference: Int) -> Str {
   if answer.rejects(@parts[part], statement) { "rejected" } else { "accepted" }
 }
 
-// Expects the next batch to hold just these people's statements, in order.
-fn Model.receive_batch(edit self, expected: [Int]) {
-  var received = List<List<Text>>()
-  loop {
-    file = "batch-{@batches + 1}/part-{(@parts.size + 1).zero_pad(4)}.txt"
-    text = read_file("out/{file}") else break
-    expect text.size <= @limit
+// Why the program should refuse a command. It may give any one of these messages.
+data Refusal { messages: List<Text> }
+
+// The texts of the next batch's parts. Each takes statements until the next one doesn't fit.
+fn Model.divide(self, statements: [List<Text>], limit: Int) -> List<Text> {
+  var texts = List<Text>(), start = 0
+  for index, statement in statements {
+    grown = receiver.part_text(@submission, @parts.size + texts.size, statements[start..index + 1])
+    if index > 0 and grown.size <= limit {
+      texts[texts.size - 1] = grown
+      continue
+    }
+
+    alone = receiver.part_text(@submission, @parts.size + texts.size + 1, [statement])
+    if alone.size > limit {
+      needs = "needs a part of {alone.size} bytes, and the limit is {limit}"
+      fail Refusal { messages: ["the statement of {person(statement)} {needs}"] }
+    }
+
+    texts.push(alone)
+    start = index
+  }
+
+  texts
+}
+
+// Expects the next batch to be just these parts, and returns what should be printed about it.
+fn Model.receive_batch(edit self, texts: [Text]) -> Text {
+  var rows = "", all_lines = List<Text>()
+  for text in texts {
+    expect read_file("out/{@next_file()}") == text
     part = receiver.receive(text, @parts.size + 1)
     for statement in part.statements {
-      received.push(statement.lines)
       @sent[statement.reference] = Sent { part: @parts.size, statement }
     }
 
+    rows.add("{@next_file()} {text.size} {receiver.totals(part.lines).join(" ")}\n")
+    all_lines.extend(part.lines)
+    @files.push(@next_file())
     @parts.push(part)
-    @files.push(file)
   }
 
-  expect received == expected.map(reference => @people[reference].lines(reference))
-  if not received.is_empty() { @batches += 1 }
+  expect read_file("out/{@next_file()}") is none
+  if texts.is_empty() { return "No new parts\n{@open_parts()}" }
+
+  @batches += 1
+  "Submission {@submission}: {texts.size.with_noun("part", "parts")} to send\n"
+    + "part bytes statements wages withheld details\n"
+    + "{rows}total {receiver.totals(all_lines).join(" ")}\n"
+}
+
+fn Model.next_file(self) -> Text {
+  "batch-{@batches + 1}/part-{(@parts.size + 1).zero_pad(4)}.txt"
 }
 
 // Gives all of the replies to one `ack`, which has to record all of them or none.
@@ -87,7 +133,7 @@ fn Model.answer(edit self, replies: [Reply], is_one_file: Bool) {
   for number, reply in replies {
     (index, answer) = @choose_answer(reply) else continue
     file = if is_one_file { "answers" } else { "answer{number}" }
-    files.get_or_insert(file, "").add(answer.text(@parts[0].submission, index + 1))
+    files.get_or_insert(file, "").add(answer.text(@submission, index + 1))
     if refusal is not none { continue }
 
     if @problem_with(index, answer) is some(problem) {
@@ -174,17 +220,92 @@ fn Model.blame(self, index: Int, statement: Received) -> Text {
   text
 }
 
-fn Model.correct(edit self, edits: [(u8, Person)], sends_unchanged: Bool) {
-  for (choice, edited) in edits { @people[Int(choice) % @people.size] = edited }
-  write_file("export", receiver.export(@people))
-  flag = if sends_unchanged { " --unchanged" } else { "" }
-  expect run_command("follow-up out export{flag}").exit_code == 0
+fn Model.correct(edit self, follow_up: FollowUp) {
+  people = edited(@people, follow_up.edits)
+  chosen = follow_up.only.map(choices => choices.map(choice => Int(choice) % (people.size + 1)))
+  references = Set.of(chosen else numbers_below(people.size)).keys()
+  statements = references.map(reference => people[reference % people.size].lines(reference))
+  write_file("export", receiver.export(statements))
 
-  @receive_batch(numbers_below(@people.size).filter(reference => {
-    @standing(reference) == "rejected"
-      and (sends_unchanged
-        or @people[reference].lines(reference) != @sent[reference].statement.lines)
-  }))
+  var command = "follow-up out export"
+  if follow_up.sends_unchanged { command.add(" --unchanged") }
+  if follow_up.limit is some(limit) { command.add(" --limit {limit}") }
+  result = run_unaligned(command)
+
+  (to_send, left_out) = @select(statements, follow_up.sends_unchanged)
+  limit = follow_up.limit else @limit
+  texts = {
+    @refuse_duplicates(to_send)
+    @divide(to_send, limit)
+  } catch refusal {
+    expect refusal.messages.map(message => refused(message)).has(result)
+    expect read_file("out/{@next_file()}") is none
+    return
+  }
+
+  report = @receive_batch(texts) + section("Left out", left_out)
+  rejected = @sent.count((reference, _) => @standing(reference) == "rejected")
+  expect result == CommandResult { stdout: "{report}Still rejected: {counted(rejected)}\n" }
+
+  @people = people
+  if not texts.is_empty() { @limit = limit }
+}
+
+fn edited(take people: List<Person>, edits: [Edit]) -> List<Person> {
+  size = people.size
+  for change in edits {
+    match change {
+      :wages(who, cents) => people[Int(who) % size].wages = cents
+      :everything(who, replacement) => people[Int(who) % size] = replacement
+      :renumber(who, other) => people.swap(Int(who) % size, Int(other) % size)
+    }
+  }
+
+  people
+}
+
+// The statements that should be sent, and the lines that list those which are left out.
+fn Model.select(self, statements: [List<Text>], sends_unchanged: Bool) -> (List<List<Text>>, Text) {
+  var to_send = List<List<Text>>(), left_out = ""
+  for statement in statements {
+    reference = reference_of(statement)
+    standing = if @sent.has(reference) { @standing(reference) } else { "unknown" }
+    is_changed = @sent.get(reference)?.statement.lines != statement
+    if standing == "rejected" and (is_changed or sends_unchanged) {
+      to_send.push(statement)
+    } else if standing == "rejected" or is_changed {
+      left_out.add("  {person(statement)}: {why_left_out(standing)}\n")
+    }
+  }
+
+  (to_send, left_out)
+}
+
+table why_left_out(standing: Str) -> Str {
+  "rejected"       => "it's the same as the one that was rejected (--unchanged sends it anyway)"
+  "accepted"       => "it has changed, but was already accepted"
+  "unacknowledged" => "it has changed, but its part hasn't been acknowledged"
+  else             => "the filing has no statement with this reference"
+}
+
+// Compares each correction with what every other reference would stand for afterward.
+fn Model.refuse_duplicates(self, to_send: [List<Text>]) {
+  var messages = List<Text>()
+  for correction in to_send {
+    before = @sent[reference_of(correction)].statement.lines
+    for reference, sent in @sent {
+      if reference == reference_of(correction) { continue }
+
+      other =
+        to_send.first_where(lines => reference_of(lines) == reference) else sent.statement.lines
+      if subject(correction) != subject(before) and subject(correction) == subject(other) {
+        same = "the same employer, period and tax id"
+        messages.push("{person(correction)} would have {same} as statement {reference}")
+      }
+    }
+  }
+
+  if not messages.is_empty() { fail Refusal { messages } }
 }
 
 fn Model.check_status(self) {
@@ -205,7 +326,7 @@ fn Model.check_status(self) {
 
   expect run_unaligned("status out") == CommandResult {
     exit_code: if everyone.all(reference => @standing(reference) == "accepted") { 0 } else { 3 },
-    stdout: "Submission {@parts[0].submission}\n{section("Rejected", rejected)}{@open_parts()}"
+    stdout: "Submission {@submission}\n{section("Rejected", rejected)}{@open_parts()}"
       + table
       + @row("total", everyone),
   }
@@ -252,5 +373,7 @@ fn section(title: Str, lines: Str) -> Text {
 
 fn counted(statements: Int) -> Text { statements.with_noun("statement", "statements") }
 fn person(lines: [Text]) -> Text { "{field(lines[2], 3)} ({field(lines[2], 1)})" }
+fn subject(lines: [Text]) -> Text { "{lines[0]}|{lines[1]}|{field(lines[2], 2)}" }
+fn reference_of(lines: [Text]) -> Int { field(lines[2], 1).to_int() else panic("not a reference") }
 fn field(line: Str, index: Int) -> Text { line.split('|').list()[index] }
 fn numbers_below(count: Int) -> List<Int> { List.filled_by(count, number => number) }

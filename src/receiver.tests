@@ -2,6 +2,7 @@
 // of the files alone, and uses nothing of the program's.
 
 pub type Amount = Decimal(2)
+pub type TaxId = Int where 0 <= it <= 4  // With so few, people often share one.
 pub type DetailCount = Int where 0 <= it <= 3
 
 pub table Name | spelled: Str {
@@ -12,6 +13,7 @@ pub table Name | spelled: Str {
 
 pub data Person {
   name: Name,
+  tax_id: TaxId,
   is_at_bolt: Bool,
   is_second_half: Bool,
   wages: i32,
@@ -25,7 +27,7 @@ pub fn Person.lines(self, reference: Int) -> List<Text> {
   var lines: List<Text> = [
     if @is_at_bolt { "EMPLOYER|2|Bolt Café" } else { "EMPLOYER|1|Acme" },
     if @is_second_half { "PERIOD|2026-07-01|2026-12-31" } else { "PERIOD|2026-01-01|2026-06-30" },
-    "EMPLOYEE|{reference}|t{reference}|{@name.spelled}|{wages}|{withheld}",
+    "EMPLOYEE|{reference}|t{@tax_id}|{@name.spelled}|{wages}|{withheld}",
   ]
   for number in 0..@details {
     lines.push("DETAIL|D{number}|{Amount.units(@wages / 7 + number)}")
@@ -34,10 +36,32 @@ pub fn Person.lines(self, reference: Int) -> List<Text> {
   lines
 }
 
-pub fn export(people: [Person]) -> Text {
+// A filing in which every statement has headers of its own.
+pub fn export(statements: [List<Text>]) -> Text {
+  with_totals("FILING|F|2026", statements.flat_map(lines => lines))
+}
+
+// The part that holds these statements, with each header only where it's needed.
+pub fn part_text(submission: Str, number: Int, statements: [List<Text>]) -> Text {
   var lines = List<Text>()
-  for reference, person in people { lines.append(person.lines(reference)) }
-  "FILING|F|2026\n{lines.map(line => "{line}\n").join("")}TOTAL|{totals(lines).join("|")}\n"
+  for index, statement in statements {
+    previous = statements.get(index - 1) else ["", ""]
+    in_force = if previous[0] != statement[0] {
+      0
+    } else if previous[1] != statement[1] {
+      1
+    } else {
+      2
+    }
+
+    lines.extend(statement[in_force..])
+  }
+
+  with_totals("PART|{submission}|{number}|2026", lines)
+}
+
+fn with_totals(header: Str, lines: [Text]) -> Text {
+  "{header}\n{lines.map(line => "{line}\n").join("")}TOTAL|{totals(lines).join("|")}\n"
 }
 
 pub fn totals(lines: [Text]) -> List<Text> {
@@ -62,7 +86,7 @@ fn column(lines: [Text], kind: Str, field: Int) -> Text {
 // A statement that the receiver has read, and the position of each of its lines.
 pub data Received { reference: Int, lines: List<Text>, positions: List<Int> }
 
-pub data ReceivedPart { submission: Text, lines: List<Text>, statements: List<Received> }
+pub data ReceivedPart { lines: List<Text>, statements: List<Received> }
 
 // Reads a part by itself, as the receiver would, and checks its totals.
 pub fn receive(text: Str, number: Int) -> ReceivedPart {
@@ -101,7 +125,7 @@ pub fn receive(text: Str, number: Int) -> ReceivedPart {
   }
 
   expect not statements.is_empty()
-  ReceivedPart { submission, lines, statements }
+  ReceivedPart { lines, statements }
 }
 
 // What the receiver says of a part. Each error is a position and a code.
