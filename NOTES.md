@@ -9,6 +9,9 @@
   never go into a follow-up. Ask the receiver for its answer.
 - Can a receiver change its answer to a part? Here it can't, since a follow-up may have relied on it.
 - A rejected statement can't be withdrawn, so one that should never have been filed stays rejected.
+- May a filing have two statements with one employer, period and tax id? Here `split` takes them. But
+  if an export renumbers them and also changes the accepted one, that looks like a correction of the
+  other, and is sent. And if both have the same wrong tax id, only one can be put right.
 
 ## Rules that must always hold
 1. An employee's statement is never split, and it's always sent under its own employer and period.
@@ -39,6 +42,8 @@
   listed as left out.
 - A follow-up is refused if a correction changes a statement's employer, period or tax id so that all
   three are another statement's, since that suggests that the references were renumbered.
+- It's also refused if a correction changes a statement into a copy, but for the reference, of one
+  that's accepted or unacknowledged.
 - A follow-up with nothing to send makes no batch, keeps the old limit and exits with 0.
 - `status` totals each statement as it was last sent, so corrected amounts replace the source's.
 - Any command finishes a batch that an interrupted run had saved, and a batch is never written twice.

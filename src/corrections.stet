@@ -16,6 +16,9 @@ pub data Selection { to_send: List<Statement>, omitted: List<(Statement, Omissio
 // A correction would give one person a second statement for the same employer and period.
 pub data Duplicate { correction: Statement, other_reference: Text }
 
+// A correction is, but for its reference, a statement that the receiver has accepted or may accept.
+pub data Repeat { correction: Statement, other_reference: Text }
+
 pub fn select(ledger: Ledger, corrections: [Statement], sends_unchanged: Bool) -> Selection {
   claim if succeeds {
     every statement in result.to_send {
@@ -41,6 +44,7 @@ pub fn select(ledger: Ledger, corrections: [Statement], sends_unchanged: Bool) -
   }
 
   refuse_duplicates(ledger, current, to_send)
+  refuse_repeats(ledger, current, to_send)
   Selection { to_send, omitted }
 }
 
@@ -79,4 +83,31 @@ fn refuse_duplicates(ledger: Ledger, current: Map<Text, Sending>, to_send: [Stat
 
     references[subject_of(correction)] = correction.employee.reference
   }
+}
+
+// Two statements may have had one subject from the start, as when a placeholder stands for unknown
+// tax ids. Renumbering those changes no subject, so they're told apart by all that they say.
+fn refuse_repeats(ledger: Ledger, current: Map<Text, Sending>, to_send: [Statement]) {
+  var changed = Map<Statement, Statement>(), tax_ids = Set<Text>()
+  for correction in to_send {
+    if correction == ledger.statement(current[correction.employee.reference]) { continue }
+
+    changed[content_of(correction)] = correction
+    tax_ids.add(correction.employee.tax_id)
+  }
+
+  for other_reference, sending in current {
+    other = ledger.statement(sending)
+
+    // Testing the tax id first saves copying nearly every statement.
+    if sending.standing == :rejected or not tax_ids.has(other.employee.tax_id) { continue }
+    if changed.get(content_of(other)) is some(correction) {
+      fail Repeat { correction, other_reference }
+    }
+  }
+}
+
+fn content_of(take statement: Statement) -> Statement {
+  statement.employee.reference = ""
+  statement
 }

@@ -5,8 +5,8 @@ import ./samples { bolt, sample, second_half }
 fn originals() -> List<Statement> { ["Ann", "Ben", "Cyd", "Dee"].map(name => sample(name)) }
 
 // Ann is accepted, Ben and Cyd are rejected, and Dee's part is unacknowledged.
-fn answered_ledger() -> Ledger {
-  var ledger = Ledger.start(Filing { id: "F1", year: 2026, statements: originals() }, "", 220).0
+fn answered_ledger(take statements: List<Statement> = originals()) -> Ledger {
+  var ledger = Ledger.start(Filing { id: "F1", year: 2026, statements }, "", 220).0
   expect ledger.parts.map(part => part.statements.size) == [3, 1]
 
   faults = [Size(5), 6].map(position => Fault { position, code: "E1", message: "" })
@@ -55,4 +55,33 @@ test "two corrections can't become the same person" {
     other_reference: "rBen",
     ..,
   }
+}
+
+fn with_placeholder(take statement: Statement) -> Statement {
+  statement.employee.tax_id = "0000"
+  statement
+}
+
+test "renumbering can't resend somebody who shared a tax id from the start" {
+  name = each("Ann", "Dee")
+  ledger = answered_ledger(originals().map(original => with_placeholder(original)))
+  correction = with_reference(with_placeholder(sample(name)), "rBen")
+  _ = select(ledger, [correction], false) catch Repeat(repeat) {
+    expect repeat == Repeat { correction, other_reference: "r{name}" }
+    return
+  }
+
+  panic("{name} was sent again")
+}
+
+test "a statement that shares a tax id can still be corrected" {
+  ledger = answered_ledger(originals().map(original => with_placeholder(original)))
+  corrections = [with_placeholder(sample("Ben", wages: 5)), sample("Cyd")]
+  expect select(ledger, corrections, false).to_send == corrections
+}
+
+test "a statement that the filing had twice can be sent again unchanged" {
+  twins =
+    ["rAnn", "rBen", "rCyd", "rDee"].map(reference => with_reference(sample("Ann"), reference))
+  expect select(answered_ledger(twins), twins, true).to_send == twins[1..3]
 }

@@ -122,6 +122,20 @@ fn Model.receive_batch(edit self, texts: [Text]) -> Text {
     + "{rows}total {receiver.totals(all_lines).join(" ")}\n"
 }
 
+// The harm that must never happen, whatever the rules for a follow-up say: the receiver gets a
+// statement that it has accepted or may yet accept, under its old reference or another. The filing
+// itself may have had one twice.
+fn Model.check_not_resent(self, statement: [Text]) {
+  expect @standing(reference_of(statement)) == "rejected"
+  if statement == @sent[reference_of(statement)].statement.lines { return }
+
+  for reference, sent in @sent {
+    if @standing(reference) != "rejected" {
+      expect content(sent.statement.lines) != content(statement)
+    }
+  }
+}
+
 fn Model.next_file(self) -> Text {
   "batch-{@batches + 1}/part-{(@parts.size + 1).zero_pad(4)}.txt"
 }
@@ -243,6 +257,7 @@ fn Model.correct(edit self, follow_up: FollowUp) {
     return
   }
 
+  for statement in to_send { @check_not_resent(statement) }
   report = @receive_batch(texts) + section("Left out", left_out)
   rejected = @sent.count((reference, _) => @standing(reference) == "rejected")
   expect result == CommandResult { stdout: "{report}Still rejected: {counted(rejected)}\n" }
@@ -301,6 +316,13 @@ fn Model.refuse_duplicates(self, to_send: [List<Text>]) {
       if subject(correction) != subject(before) and subject(correction) == subject(other) {
         same = "the same employer, period and tax id"
         messages.push("{person(correction)} would have {same} as statement {reference}")
+      }
+
+      if correction != before
+          and content(correction) == content(other)
+          and @standing(reference) != "rejected" {
+        why = "which has been sent and not rejected"
+        messages.push("{person(correction)} would be a copy of statement {reference}, {why}")
       }
     }
   }
@@ -374,6 +396,11 @@ fn section(title: Str, lines: Str) -> Text {
 fn counted(statements: Int) -> Text { statements.with_noun("statement", "statements") }
 fn person(lines: [Text]) -> Text { "{field(lines[2], 3)} ({field(lines[2], 1)})" }
 fn subject(lines: [Text]) -> Text { "{lines[0]}|{lines[1]}|{field(lines[2], 2)}" }
+
+fn content(lines: [Text]) -> Text {
+  lines.join("\n").replace("EMPLOYEE|{reference_of(lines)}|", "")
+}
+
 fn reference_of(lines: [Text]) -> Int { field(lines[2], 1).to_int() else panic("not a reference") }
 fn field(line: Str, index: Int) -> Text { line.split('|').list()[index] }
 fn numbers_below(count: Int) -> List<Int> { List.filled_by(count, number => number) }

@@ -3,7 +3,7 @@ import cli
 import io
 import system
 import ./acknowledgments { Acknowledgment }
-import ./corrections { Duplicate }
+import ./corrections { Duplicate, Repeat }
 import ./dividing { TooLarge }
 import ./filing
 import ./folder { Folder, FolderProblem }
@@ -163,6 +163,11 @@ fn main() -> u8 {
         exit_refused,
         "{report.person(duplicate.correction)} would have the same employer, period and tax id as "
           + "statement {duplicate.other_reference}",
+      )
+      Repeat(repeat) => stop(
+        exit_refused,
+        "{report.person(repeat.correction)} would be a copy of statement {repeat.other_reference}, "
+          + "which has been sent and not rejected",
       )
       FolderProblem(problem) => stop(exit_file_error, "can't use the folder: {problem.message}")
       io.Error(error) => stop(exit_file_error, error.unquoted())

@@ -325,6 +325,28 @@ test "follow-up changes nothing if it can't use the corrections" with scenarios 
   })
 }
 
+test "follow-up refuses an accepted statement under another reference" with scenarios {
+  with_example(() => {
+    shared = example
+      .replace("900-01-0O02", "900-01-0001")
+      .replace("DETAIL|PENSION|2600.00\n", "")
+      .replace("10150.15", "7550.15")
+    write_file("shared", shared)
+    stamped =
+      run_command("split out shared --limit 300").stdout.split(' ').list()[1].trim_suffix(":")
+    expect run_ack(ack_text(1, "PARTIAL", [5]).replace(submission, stamped)).exit_code == 0
+
+    write_file(
+      "renumbered",
+      shared.replace("S1|", "S0|").replace("S2|", "S1|").replace("S0|", "S2|"),
+    )
+    expect run_command("follow-up out renumbered") == refused(
+      "Ann Archer (S2) would be a copy of statement S1, which has been sent and not rejected"
+    )
+    expect read_file("out/batch-2/part-0004.txt") is none
+  })
+}
+
 // Commands that may run at the same time, once parts 1 and 3 have been answered.
 table Concurrent | arguments: Str {
   accept         | "ack out accepted"
