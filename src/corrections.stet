@@ -19,11 +19,30 @@ pub data Duplicate { correction: Statement, other_reference: Text }
 // A correction is, but for its reference, a statement that the receiver has accepted or may accept.
 pub data Repeat { correction: Statement, other_reference: Text }
 
+// The statement that the correction replaces was rejected, and it differs or is to go unchanged.
+spec fn is_due(
+  ledger: Ledger,
+  current: Map<Text, Sending>,
+  correction: Statement,
+  sends_unchanged: Bool,
+) -> Bool {
+  current.get(correction.employee.reference) is some(sending)
+    and sending.standing == :rejected
+    and (sends_unchanged or ledger.sent_as(sending) != correction)
+}
+
 pub fn select(ledger: Ledger, corrections: [Statement], sends_unchanged: Bool) -> Selection {
   claim if succeeds {
     every statement in result.to_send {
       corrections.has(statement) and was_always_rejected(ledger.parts, statement.employee.reference)
     }
+  }
+
+  // Every correction that's due is sent, in its order, and nothing else is.
+  claim if succeeds {
+    result.to_send == corrections.filter(
+      correction => is_due(ledger, ledger.current(), correction, sends_unchanged)
+    )
   }
 
   current = ledger.current()

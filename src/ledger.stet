@@ -152,6 +152,17 @@ spec fn is_sending_of(parts: [Part], sending: Sending, reference: Str) -> Bool {
     and parts[sending.part].standings()[sending.index] == sending.standing
 }
 
+// The statement at these indexes has a sending in `current`. If that was rejected then so was this
+// one, which came no later.
+spec fn is_covered(parts: [Part], current: Map<Text, Sending>, part: Int, index: Int) -> Bool {
+  sent = parts.get(part) else return false
+  statement = sent.statements.get(index) else return false
+  sending = current.get(statement.employee.reference) else return false
+  sending.standing != :rejected
+    or (sent.standings()[index] == :rejected
+      and (part < sending.part or (part == sending.part and index <= sending.index)))
+}
+
 // The sending that counts for each reference. A later one takes the place only of a rejected one.
 pub fn Ledger.current(self) -> Map<Text, Sending> {
   claim every reference, sending in result { is_sending_of(@parts, sending, reference) }
@@ -160,12 +171,27 @@ pub fn Ledger.current(self) -> Map<Text, Sending> {
   }
 
   claim every reference, sending in result {
-    sending.standing != :rejected or was_always_rejected(@parts, reference)
+    (sending.standing == :rejected) == was_always_rejected(@parts, reference)
+  }
+
+  // A correction is compared with the latest statement that was rejected.
+  claim every part_index, part in @parts {
+    every index in 0..part.statements.size { is_covered(@parts, result, part_index, index) }
   }
 
   var current = Map<Text, Sending>()
   for part_index, part in @parts {
+    invariant every done in 0..part_index {
+      every index in 0..@parts[done].statements.size { is_covered(@parts, current, done, index) }
+    }
+
     for index, standing in part.standings() {
+      invariant every done in 0..part_index {
+        every at in 0..@parts[done].statements.size { is_covered(@parts, current, done, at) }
+      }
+
+      invariant every at in 0..index { is_covered(@parts, current, part_index, at) }
+
       reference = part.statements[index].employee.reference
       if current.get(reference) is some(earlier) and earlier.standing != :rejected { continue }
       current[reference] = Sending { part: part_index, index, standing }
@@ -177,4 +203,10 @@ pub fn Ledger.current(self) -> Map<Text, Sending> {
 
 pub fn Ledger.statement(self, sending: Sending) -> read Statement {
   @parts[sending.part].statements[sending.index]
+}
+
+// For claims, which need an answer even for a sending that doesn't exist.
+pub spec fn Ledger.sent_as(self, sending: Sending) -> Statement? {
+  part = @parts.get(sending.part) else return none
+  part.statements.get(sending.index)
 }
