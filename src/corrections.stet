@@ -1,7 +1,7 @@
 // Chooses what goes into a follow-up. A file of corrections may hold anything from one statement to
 // the whole filing.
 import ./ledger { Ledger, Sending, was_always_rejected }
-import ./statements { Period, Statement }
+import ./statements { Period, Statement, have_distinct_references }
 
 // Why a statement that the user may have meant to send is left out.
 pub table Omission | message: Str {
@@ -32,6 +32,8 @@ spec fn is_due(
 }
 
 pub fn select(ledger: Ledger, corrections: [Statement], sends_unchanged: Bool) -> Selection {
+  proved require have_distinct_references(corrections)
+  claim if succeeds { have_distinct_references(result.to_send) }
   claim if succeeds {
     every statement in result.to_send {
       corrections.has(statement) and was_always_rejected(ledger.parts, statement.employee.reference)

@@ -1,7 +1,9 @@
 // Reads a year-end filing, or a file of corrections, which has the same format.
 import time
 import ./lines { BadRecord, Malformed, id_field, number_field, text_field }
-import ./statements { Detail, Employee, Employer, Money, Period, Statement, Totals }
+import ./statements {
+  Detail, Employee, Employer, Money, Period, Statement, Totals, have_distinct_references,
+}
 
 pub data Filing { id: Text, year: Size, statements: List<Statement> }
 
@@ -14,8 +16,14 @@ type Reader {
   references: Set<Text> = Set(),
   has_ended: Bool = false,
 }
+  claim if @filing is some(filing) {
+    have_distinct_references(filing.statements)
+      and every statement in filing.statements { @references.has(statement.employee.reference) }
+  }
 
 pub fn parse(contents: [u8]) -> Filing {
+  claim if succeeds { have_distinct_references(result.statements) }
+
   var reader = Reader {}
   last_line = lines.each_record(contents, fields => reader.read(fields))
   if reader.has_ended and take reader.filing is some(filing) { return filing }

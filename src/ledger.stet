@@ -8,7 +8,7 @@ import ./dividing { Transmission }
 import ./filing { Filing }
 import ./layout { Heading }
 import ./part { Part, Standing }
-import ./statements { Statement }
+import ./statements { Statement, have_distinct_references }
 
 pub type Limit = Int where it >= 1
 
@@ -32,6 +32,7 @@ pub Ledger is Bytes { is_saved = true }
 
 // Divides a whole filing, as the first batch. `source` is the file that it was read from.
 pub fn Ledger.start(filing: Filing, source: [u8], limit: Limit) -> (Ledger, List<Transmission>) {
+  proved require have_distinct_references(filing.statements)
   claim if succeeds {
     result.1.flat_map(part => part.statements) == filing.statements
       and result.0.ends_with(0, result.1)
@@ -77,6 +78,7 @@ pub spec fn was_always_rejected(parts: [Part], reference: Str) -> Bool {
 
 // Divides corrected statements, as a new batch. Its limit is kept for later ones.
 pub fn Ledger.resend(edit self, statements: [Statement], limit: Limit) -> List<Transmission> {
+  proved require have_distinct_references(statements)
   proved require every statement in statements {
     was_always_rejected(@parts, statement.employee.reference)
   }

@@ -14,6 +14,14 @@ pub data Detail { code: Text, amount: Money }
 // A statement carries its own context, so it means the same in whichever part it ends up.
 pub data Statement { employer: Employer, period: Period, employee: Employee, details: List<Detail> }
 
+pub spec fn have_distinct_references(statements: [Statement]) -> Bool {
+  every a in 0..statements.size {
+    every b in 0..a {
+      statements[a].employee.reference != statements[b].employee.reference
+    }
+  }
+}
+
 // The amounts are in cents, and wide enough that no filing can overflow them.
 pub data Totals { statements: Int = 0, wages: i128 = 0, withheld: i128 = 0, details: i128 = 0 }
 
