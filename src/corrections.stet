@@ -1,7 +1,7 @@
 // Chooses what goes into a follow-up. A file of corrections may hold anything from one statement to
 // the whole filing.
 import ./ledger { Ledger, Sending, was_always_rejected }
-import ./statements { Period, Statement, have_distinct_references }
+import ./statements { Employee, Period, Statement, have_distinct_references }
 
 // Why a statement that the user may have meant to send is left out.
 pub table Omission | message: Str {
@@ -19,6 +19,13 @@ pub data Duplicate { correction: Statement, other_reference: Text }
 // A correction is, but for its reference, a statement that the receiver has accepted or may accept.
 pub data Repeat { correction: Statement, other_reference: Text }
 
+// The statement that counts for this reference, if the filing has one.
+spec fn on_file(ledger: Ledger, current: Map<Text, Sending>, reference: Str) -> Statement? {
+  sending = current.get(reference) else return none
+  part = ledger.parts.get(sending.part) else return none
+  part.statements.get(sending.index)
+}
+
 // The statement that the correction replaces was rejected, and it differs or is to go unchanged.
 spec fn is_due(
   ledger: Ledger,
@@ -26,9 +33,52 @@ spec fn is_due(
   correction: Statement,
   sends_unchanged: Bool,
 ) -> Bool {
-  current.get(correction.employee.reference) is some(sending)
-    and sending.standing == :rejected
-    and (sends_unchanged or ledger.sent_as(sending) != correction)
+  current.get(correction.employee.reference)?.standing == :rejected
+    and (sends_unchanged or on_file(ledger, current, correction.employee.reference) != correction)
+}
+
+spec fn has_subject_of(statement: Statement?, other: Statement) -> Bool {
+  statement is some(one)
+    and one.employer.id == other.employer.id
+    and one.period == other.period
+    and one.employee.tax_id == other.employee.tax_id
+}
+
+spec fn is_copy_of(statement: Statement?, other: Statement) -> Bool {
+  statement is some(one)
+    and one.employer == other.employer
+    and one.period == other.period
+    and one.details == other.details
+    and Employee { ..one.employee, reference: other.employee.reference } == other.employee
+}
+
+// The correction changes its subject to one that `other` has once `to_send` has been sent.
+spec fn duplicates(
+  ledger: Ledger,
+  current: Map<Text, Sending>,
+  to_send: [Statement],
+  correction: Statement,
+  other: Str,
+) -> Bool {
+  other != correction.employee.reference
+    and not has_subject_of(on_file(ledger, current, correction.employee.reference), correction)
+    and if to_send.any(sent => sent.employee.reference == other) {
+      to_send.any(sent => sent.employee.reference == other and has_subject_of(sent, correction))
+    } else {
+      has_subject_of(on_file(ledger, current, other), correction)
+    }
+}
+
+// The correction changes its statement into a copy of `other`, which hasn't been rejected.
+spec fn repeats(
+  ledger: Ledger,
+  current: Map<Text, Sending>,
+  correction: Statement,
+  other: Str,
+) -> Bool {
+  current.get(other)?.standing != :rejected
+    and on_file(ledger, current, correction.employee.reference) != correction
+    and is_copy_of(on_file(ledger, current, other), correction)
 }
 
 pub fn select(ledger: Ledger, corrections: [Statement], sends_unchanged: Bool) -> Selection {
@@ -45,6 +95,29 @@ pub fn select(ledger: Ledger, corrections: [Statement], sends_unchanged: Bool) -
     result.to_send == corrections.filter(
       correction => is_due(ledger, ledger.current(), correction, sends_unchanged)
     )
+  }
+
+  // Nobody goes again under another reference.
+  claim if succeeds {
+    every correction in result.to_send {
+      every other, _ in ledger.current() {
+        not duplicates(ledger, ledger.current(), result.to_send, correction, other)
+          and not repeats(ledger, ledger.current(), correction, other)
+      }
+    }
+  }
+
+  // Nothing else is refused.
+  spec due =
+    corrections.filter(correction => is_due(ledger, ledger.current(), correction, sends_unchanged))
+  claim if fails Duplicate(found) {
+    due.has(found.correction)
+      and duplicates(ledger, ledger.current(), due, found.correction, found.other_reference)
+  }
+
+  claim if fails Repeat(found) {
+    due.has(found.correction)
+      and repeats(ledger, ledger.current(), found.correction, found.other_reference)
   }
 
   current = ledger.current()
@@ -83,34 +156,121 @@ fn subject_of(statement: Statement) -> Subject {
 // If a new export has renumbered its references, a rejected reference may now be on somebody who
 // was accepted. So a correction may change its subject only to one that no other statement has.
 fn refuse_duplicates(ledger: Ledger, current: Map<Text, Sending>, to_send: [Statement]) {
+  proved require have_distinct_references(to_send)
+  claim if succeeds {
+    every correction in to_send {
+      every other, _ in current { not duplicates(ledger, current, to_send, correction, other) }
+    }
+  }
+
+  claim if fails Duplicate(found) {
+    to_send.has(found.correction)
+      and duplicates(ledger, current, to_send, found.correction, found.other_reference)
+  }
+
   moved = to_send.filter(correction => {
     sending = current[correction.employee.reference]
     subject_of(correction) != subject_of(ledger.statement(sending))
   })
 
   moved_references = Set.of(moved.map(correction => correction.employee.reference))
+  prove have_distinct_references(moved)
+  prove every correction in moved {
+    to_send.has(correction)
+      and moved_references.has(correction.employee.reference)
+      and not has_subject_of(on_file(ledger, current, correction.employee.reference), correction)
+  }
+
+  prove every correction in to_send {
+    moved.has(correction)
+      or has_subject_of(on_file(ledger, current, correction.employee.reference), correction)
+  }
+
+  prove every reference in moved_references {
+    any correction in moved { correction.employee.reference == reference }
+  }
+
+  prove every one in to_send {
+    every other in to_send {
+      one == other or one.employee.reference != other.employee.reference
+    }
+  }
 
   var references = Map<Subject, Text>()
   for reference, sending in current {
+    invariant every subject, holder in references {
+      not moved_references.has(holder) and subject_on_file(ledger, current, holder) == subject
+    }
+
+    invariant every holder, _ in current {
+      _rest.has(holder)
+        or moved_references.has(holder)
+        or (subject_on_file(ledger, current, holder) is some(subject) and references.has(subject))
+    }
+
     if not moved_references.has(reference) {
       references[subject_of(ledger.statement(sending))] = reference
     }
   }
 
-  for correction in moved {
+  spec staying = references
+  for index, correction in moved {
+    invariant every subject, _ in staying { references.has(subject) }
+    invariant every subject, holder in references {
+      staying.get(subject) == holder or any done in 0..index {
+        moved[done].employee.reference == holder and subject_of(moved[done]) == subject
+      }
+    }
+
+    invariant every done in 0..index {
+      not staying.has(subject_of(moved[done]))
+        and references.get(subject_of(moved[done])) == moved[done].employee.reference
+    }
+
     if references.get(subject_of(correction)) is some(other_reference) {
       fail Duplicate { correction, other_reference }
     }
 
     references[subject_of(correction)] = correction.employee.reference
   }
+
+  prove every one in moved {
+    not staying.has(subject_of(one)) and references.get(subject_of(one)) == one.employee.reference
+  }
+}
+
+spec fn subject_on_file(ledger: Ledger, current: Map<Text, Sending>, reference: Str) -> Subject? {
+  statement = on_file(ledger, current, reference) else return none
+  subject_of(statement)
 }
 
 // Two statements may have had one subject from the start, as when a placeholder stands for unknown
 // tax ids. Renumbering those changes no subject, so they're told apart by all that they say.
 fn refuse_repeats(ledger: Ledger, current: Map<Text, Sending>, to_send: [Statement]) {
+  claim if succeeds {
+    every correction in to_send {
+      every other, _ in current { not repeats(ledger, current, correction, other) }
+    }
+  }
+
+  claim if fails Repeat(found) {
+    to_send.has(found.correction)
+      and repeats(ledger, current, found.correction, found.other_reference)
+  }
+
   var changed = Map<Statement, Statement>(), tax_ids = Set<Text>()
-  for correction in to_send {
+  for index, correction in to_send {
+    invariant every content, edited in changed {
+      to_send.has(edited)
+        and content == content_of(edited)
+        and on_file(ledger, current, edited.employee.reference) != edited
+    }
+
+    invariant every done in to_send[..index] {
+      on_file(ledger, current, done.employee.reference) == done
+        or (changed.has(content_of(done)) and tax_ids.has(done.employee.tax_id))
+    }
+
     if correction == ledger.statement(current[correction.employee.reference]) { continue }
 
     changed[content_of(correction)] = correction
@@ -118,7 +278,16 @@ fn refuse_repeats(ledger: Ledger, current: Map<Text, Sending>, to_send: [Stateme
   }
 
   for other_reference, sending in current {
+    invariant every done, _ in current {
+      _rest.has(done)
+        or every correction in to_send { not repeats(ledger, current, correction, done) }
+    }
+
     other = ledger.statement(sending)
+    prove on_file(ledger, current, other_reference) == other
+    prove every correction in to_send {
+      is_copy_of(other, correction) == (content_of(other) == content_of(correction))
+    }
 
     // Testing the tax id first saves copying nearly every statement.
     if sending.standing == :rejected or not tax_ids.has(other.employee.tax_id) { continue }

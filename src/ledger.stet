@@ -206,9 +206,3 @@ pub fn Ledger.current(self) -> Map<Text, Sending> {
 pub fn Ledger.statement(self, sending: Sending) -> read Statement {
   @parts[sending.part].statements[sending.index]
 }
-
-// For claims, which need an answer even for a sending that doesn't exist.
-pub spec fn Ledger.sent_as(self, sending: Sending) -> Statement? {
-  part = @parts.get(sending.part) else return none
-  part.statements.get(sending.index)
-}
