@@ -285,9 +285,6 @@ fn refuse_repeats(ledger: Ledger, current: Map<Text, Sending>, to_send: [Stateme
 
     other = ledger.statement(sending)
     prove on_file(ledger, current, other_reference) == other
-    prove every correction in to_send {
-      is_copy_of(other, correction) == (content_of(other) == content_of(correction))
-    }
 
     // Testing the tax id first saves copying nearly every statement.
     if sending.standing == :rejected or not tax_ids.has(other.employee.tax_id) { continue }

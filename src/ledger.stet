@@ -188,10 +188,6 @@ pub fn Ledger.current(self) -> Map<Text, Sending> {
     }
 
     for index, standing in part.standings() {
-      invariant every done in 0..part_index {
-        every at in 0..@parts[done].statements.size { is_covered(@parts, current, done, at) }
-      }
-
       invariant every at in 0..index { is_covered(@parts, current, part_index, at) }
 
       reference = part.statements[index].employee.reference

@@ -43,8 +43,5 @@ pub proof fn damage_is_refused(ledger: Ledger, damaged: [u8], at: Int, byte: u8)
 
   saved = encode(ledger)
   end = saved.size - checksum_size
-  if at < end {
-    prove damaged[..end] == saved[..end].with_item_at(at, byte)
-    crc.crc32_shows_change(0, saved[..end], at, byte)
-  }
+  if at < end { crc.crc32_shows_change(0, saved[..end], at, byte) }
 }
