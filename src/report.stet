@@ -7,8 +7,9 @@ import ./dividing { Transmission }
 import ./folder
 import ./layout { Placement }
 import ./ledger { Ledger, Sending }
-import ./part { Part, Standing }
+import ./part { Part }
 import ./statements { Statement, Totals }
+import ./tally { Tally }
 
 // Lists the parts of the ledger's last batch.
 pub fn new_batch(ledger: Ledger, parts: [Transmission]) -> Text {
@@ -48,6 +49,8 @@ pub fn answer(ledger: Ledger, number: Int) -> Text {
 
 // Lists what's still open, and divides the filing's totals by standing.
 pub fn status(ledger: Ledger, current: Map<Text, Sending>) -> Text {
+  proved require identical(current, ledger.current())
+
   var rejected = ""
   for part_index, part in ledger.parts {
     rejected.add(rejections(part, part_index + 1, index => {
@@ -59,7 +62,7 @@ pub fn status(ledger: Ledger, current: Map<Text, Sending>) -> Text {
   "Submission {ledger.heading.submission}\n"
     + section("Rejected", rejected)
     + unacknowledged_parts(ledger)
-    + totals_by_standing(ledger, current)
+    + totals_by_standing(Tally.of(ledger, current))
 }
 
 fn unacknowledged_parts(ledger: Ledger) -> Text {
@@ -74,20 +77,14 @@ fn unacknowledged_parts(ledger: Ledger) -> Text {
   section("Unacknowledged", lines)
 }
 
-fn totals_by_standing(ledger: Ledger, current: Map<Text, Sending>) -> Text {
-  var by_standing = Standing.all.map(_ => Totals {}), all = Totals {}
-  for _, sending in current {
-    edit totals = by_standing[Int(sending.standing)]
-    totals = totals.plus(ledger.statement(sending))
-    all = all.plus(ledger.statement(sending))
-  }
-
-  var rows: List<List<Text>> = [["standing", "statements", "wages", "withheld", "details"]]
-  for standing in Standing.all {
-    rows.push(["{standing.name}"] + by_standing[Int(standing)].fields())
-  }
-
-  rows.push(["total"] + all.fields())
+fn totals_by_standing(tally: Tally) -> Text {
+  rows: List<List<Text>> = [
+    ["standing", "statements", "wages", "withheld", "details"],
+    ["accepted"] + tally.accepted.fields(),
+    ["rejected"] + tally.rejected.fields(),
+    ["unacknowledged"] + tally.unacknowledged.fields(),
+    ["total"] + tally.all.fields(),
+  ]
   unicode.format_table(rows, [:left, :right, :right, :right, :right])
 }
 
