@@ -71,7 +71,16 @@ spec fn Ledger.ends_with(self, earlier: Int, batch: [Transmission]) -> Bool {
 pub spec fn was_always_rejected(parts: [Part], reference: Str) -> Bool {
   every part in parts {
     every index, statement in part.statements {
-      statement.employee.reference != reference or part.standings()[index] == :rejected
+      statement.employee.reference != reference or part.standings().get(index) == :rejected
+    }
+  }
+}
+
+// The receiver has accepted a statement with this reference.
+pub spec fn was_accepted(parts: [Part], reference: Str) -> Bool {
+  any part in parts {
+    any index, statement in part.statements {
+      statement.employee.reference == reference and part.standings().get(index) == :accepted
     }
   }
 }
@@ -174,6 +183,14 @@ pub fn Ledger.current(self) -> Map<Text, Sending> {
 
   claim every reference, sending in result {
     (sending.standing == :rejected) == was_always_rejected(@parts, reference)
+  }
+
+  claim every reference, sending in result {
+    sending.standing != :accepted or was_accepted(@parts, reference)
+  }
+
+  claim every _, sending in result {
+    sending.standing != :unacknowledged or @parts[sending.part].acknowledgment is none
   }
 
   // A correction is compared with the latest statement that was rejected.

@@ -10,6 +10,7 @@ import ./folder { Folder, FolderProblem }
 import ./ledger { Ledger, Limit, Mismatch }
 import ./lines { Malformed }
 import ./report
+import ./tally { Tally }
 
 // Divides a year-end filing into parts that fit a size limit, and tracks what the receiver accepts.
 type Command =
@@ -103,12 +104,20 @@ fn follow_up(path: cli.File, file: cli.File, options: FollowUp) -> Outcome {
 }
 
 fn status(path: cli.File) -> Outcome {
+  claim if succeeds {
+    last Folder.load returned some(ledger)
+      and if result.exit_code == 0 {
+        tally.is_all_accepted(ledger.parts)
+      } else {
+        tally.has_work_left(ledger.parts)
+      }
+  }
+
   ledger = load_ledger(Folder.open(path.path()), path)
-  current = ledger.current()
-  is_complete = current.all((_, sending) => sending.standing == :accepted)
+  counted = Tally.of(ledger)
   Outcome {
-    output: report.status(ledger, current),
-    exit_code: if is_complete { 0 } else { exit_incomplete },
+    output: report.status(ledger, counted),
+    exit_code: if counted.is_complete { 0 } else { exit_incomplete },
   }
 }
 
@@ -131,6 +140,16 @@ fn malformed(file: cli.File, error: Malformed) -> Refusal {
 }
 
 fn run(command: Command) -> u8 {
+  // `status` exits with 0 only if every statement is accepted, and with 3 only if there's work
+  // left.
+  claim if succeeds and command is :status(_) and result == 0 {
+    last Folder.load returned some(ledger) and tally.is_all_accepted(ledger.parts)
+  }
+
+  claim if succeeds and command is :status(_) and result == 3 {
+    last Folder.load returned some(ledger) and tally.has_work_left(ledger.parts)
+  }
+
   outcome = match command {
     :split(path, source, options) => split(path, source, options.limit)
     :ack(path, files) => acknowledge(path, files)

@@ -9,7 +9,7 @@ import ./layout { Placement }
 import ./ledger { Ledger, Sending }
 import ./part { Part }
 import ./statements { Statement, Totals }
-import ./tally { Tally }
+import ./tally { Rows, Tally }
 
 // Lists the parts of the ledger's last batch.
 pub fn new_batch(ledger: Ledger, parts: [Transmission]) -> Text {
@@ -48,13 +48,11 @@ pub fn answer(ledger: Ledger, number: Int) -> Text {
 }
 
 // Lists what's still open, and divides the filing's totals by standing.
-pub fn status(ledger: Ledger, current: Map<Text, Sending>) -> Text {
-  proved require identical(current, ledger.current())
-
+pub fn status(ledger: Ledger, tally: Tally) -> Text {
   var rejected = ""
   for part_index, part in ledger.parts {
     rejected.add(rejections(part, part_index + 1, index => {
-      current.get(part.statements[index].employee.reference)
+      tally.current.get(part.statements[index].employee.reference)
         == Sending { part: part_index, index, standing: :rejected }
     }))
   }
@@ -62,7 +60,7 @@ pub fn status(ledger: Ledger, current: Map<Text, Sending>) -> Text {
   "Submission {ledger.heading.submission}\n"
     + section("Rejected", rejected)
     + unacknowledged_parts(ledger)
-    + totals_by_standing(Tally.of(ledger, current))
+    + totals_by_standing(tally.rows)
 }
 
 fn unacknowledged_parts(ledger: Ledger) -> Text {
@@ -77,13 +75,13 @@ fn unacknowledged_parts(ledger: Ledger) -> Text {
   section("Unacknowledged", lines)
 }
 
-fn totals_by_standing(tally: Tally) -> Text {
+fn totals_by_standing(totals: Rows) -> Text {
   rows: List<List<Text>> = [
     ["standing", "statements", "wages", "withheld", "details"],
-    ["accepted"] + tally.accepted.fields(),
-    ["rejected"] + tally.rejected.fields(),
-    ["unacknowledged"] + tally.unacknowledged.fields(),
-    ["total"] + tally.all.fields(),
+    ["accepted"] + totals.accepted.fields(),
+    ["rejected"] + totals.rejected.fields(),
+    ["unacknowledged"] + totals.unacknowledged.fields(),
+    ["total"] + totals.all.fields(),
   ]
   unicode.format_table(rows, [:left, :right, :right, :right, :right])
 }

@@ -1,9 +1,24 @@
 // Where a whole filing stands, as `status` reports it.
-import ./ledger { Ledger, Sending }
+import ./ledger { Ledger, Sending, was_accepted, was_always_rejected }
 import ./part { Part, Standing }
 import ./statements { Statement, Totals }
 
-pub data Tally { accepted: Totals, rejected: Totals, unacknowledged: Totals, all: Totals }
+pub data Tally { current: Map<Text, Sending>, rows: Rows, is_complete: Bool }
+
+pub data Rows { accepted: Totals, rejected: Totals, unacknowledged: Totals, all: Totals }
+
+pub fn Tally.of(ledger: Ledger) -> Tally {
+  claim if result.is_complete { is_all_accepted(ledger.parts) } else { has_work_left(ledger.parts) }
+
+  // `current` has one sending for each reference, so a statement that was sent again counts once.
+  claim identical(result.current, ledger.current())
+  claim result.rows.are_of(ledger.parts, result.current.values())
+
+  current = ledger.current()
+  rows = Rows.of(ledger, current.values())
+  is_complete = current.all((_, sending) => sending.standing == :accepted)
+  Tally { current, rows, is_complete }
+}
 
 // The statements that these sendings stand for.
 spec fn statements_at(parts: [Part], sendings: [Sending]) -> [Statement] {
@@ -20,15 +35,12 @@ spec fn with_standing(sendings: [Sending], standing: Standing) -> [Sending] {
   sendings.filter(sending => sending.standing == standing)
 }
 
-// `current` has one sending for each reference, so a statement that was sent again counts once.
-pub fn Tally.of(ledger: Ledger, current: Map<Text, Sending>) -> Tally {
-  proved require identical(current, ledger.current())
-  claim result.is_of(ledger.parts, current.values())
+fn Rows.of(ledger: Ledger, sendings: [Sending]) -> Rows {
+  claim result.are_of(ledger.parts, sendings)
 
   var accepted = Totals {}, rejected = Totals {}, unacknowledged = Totals {}, all = Totals {}
-  sendings = current.values()
   for index, sending in sendings {
-    invariant Tally { accepted, rejected, unacknowledged, all }.is_of(
+    invariant Rows { accepted, rejected, unacknowledged, all }.are_of(
       ledger.parts,
       sendings[..index],
     )
@@ -43,12 +55,30 @@ pub fn Tally.of(ledger: Ledger, current: Map<Text, Sending>) -> Tally {
     all = all.plus(statement)
   }
 
-  Tally { accepted, rejected, unacknowledged, all }
+  Rows { accepted, rejected, unacknowledged, all }
 }
 
-spec fn Tally.is_of(self, parts: [Part], sendings: [Sending]) -> Bool {
+spec fn Rows.are_of(self, parts: [Part], sendings: [Sending]) -> Bool {
   @accepted.are_of(statements_at(parts, with_standing(sendings, :accepted)))
     and @rejected.are_of(statements_at(parts, with_standing(sendings, :rejected)))
     and @unacknowledged.are_of(statements_at(parts, with_standing(sendings, :unacknowledged)))
     and @all.are_of(statements_at(parts, sendings))
+}
+
+// Each statement that was ever sent has been accepted, as it was or as it was corrected.
+pub spec fn is_all_accepted(parts: [Part]) -> Bool {
+  opaque
+  every part in parts {
+    every statement in part.statements { was_accepted(parts, statement.employee.reference) }
+  }
+}
+
+// A part is waiting for its answer, or a statement for its correction.
+pub spec fn has_work_left(parts: [Part]) -> Bool {
+  opaque
+  any part in parts {
+    part.acknowledgment is none or any statement in part.statements {
+      was_always_rejected(parts, statement.employee.reference)
+    }
+  }
 }
