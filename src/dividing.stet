@@ -13,6 +13,13 @@ pub type Transmission {
 // A statement that doesn't fit in a part by itself, and the size that such a part would have.
 pub data TooLarge { statement: Statement, size: Int, limit: Int }
 
+// The size of a part that holds just this statement.
+spec fn size_alone(statement: Statement, heading: Heading, number: Int) -> Int {
+  layout.header_line(heading, number).size
+    + layout.bytes_of(layout.records_of([statement])).size
+    + layout.total_line(Totals {}.plus(statement)).size
+}
+
 // Keeps the statements in order, and starts a new part only when the next one doesn't fit. The
 // parts are numbered from `first_number`, and `limit` counts every byte of one.
 pub fn divide(
@@ -48,6 +55,14 @@ pub fn divide(
       and result.sum(part => part.totals.details) == statements.sum(detail_cents)
   }
 
+  // Nothing is refused but a statement that doesn't fit by itself in one of the batch's parts.
+  claim if fails TooLarge(large) {
+    statements.has(large.statement) and any number: Int {
+      first_number <= number < first_number + statements.size
+        and size_alone(large.statement, heading, number) > limit
+    }
+  }
+
   var parts = List<Transmission>(), start = 0
   while start < statements.size {
     invariant 0 <= start <= statements.size
@@ -74,6 +89,10 @@ fn fill_part(waiting: [Statement], heading: Heading, number: Int, limit: Int) ->
         == layout.header_line(heading, number).bytes
           + layout.bytes_of(layout.records_of(result.statements))
           + layout.total_line(result.totals).bytes
+  }
+
+  claim if fails TooLarge(large) {
+    large.statement == waiting[0] and size_alone(large.statement, heading, number) > limit
   }
 
   var text = layout.header_line(heading, number), totals = Totals {}, count = 0

@@ -120,8 +120,21 @@ pub type Mismatch =
   | unknown_record(position: Int, records: Int)
   | already_answered
 
+// It's this submission's, and it repeats its part's answer, or is the first and names only records
+// that the part has.
+spec fn Ledger.can_take(self, answer: Acknowledgment) -> Bool {
+  part = @parts.get(answer.part - 1) else return false
+  answer.submission == @heading.submission and match part.acknowledgment {
+    some(earlier) => earlier == answer
+    none => every fault in answer.faults {
+      1 <= fault.position <= layout.records_of(part.statements).size + 2
+    }
+  }
+}
+
 // Records the receiver's answer to a part. The same answer may come again, but never another.
 pub fn Ledger.acknowledge(edit self, acknowledgment: Acknowledgment) {
+  claim succeeds == (old self).can_take(acknowledgment)
   claim if fails { @parts == old @parts }
   claim @parts.size == (old @parts).size
   claim every index, part in @parts {
