@@ -47,6 +47,7 @@ pub fn Folder.load(self) -> Ledger? {
 
 // Saves a ledger whose last batch is new, and that batch's parts.
 pub fn Folder.save_with_batch(self, ledger: Ledger, parts: [Transmission]) {
+  proved require ledger.ends_with(ledger.parts.size - parts.size, parts)
   claim before Folder.save(_, _) { Folder.write_hidden returned _ }
   claim before Folder.publish(_, _) { Folder.save returned _ }
 
@@ -63,6 +64,8 @@ pub fn Folder.save(self, ledger: Ledger) {
 }
 
 fn Folder.write_hidden(self, batch: Int, parts: [Transmission]) {
+  claim if succeeds { io.Folder.sync_tree returned _ }
+
   hidden = hidden_name(batch)
   @files.remove_tree(hidden)  // An interrupted run may have left other parts there.
   @files.make_folders(hidden, mode: folder_mode)

@@ -21,9 +21,10 @@ pub type Ledger {
   claim every method { keeps_history(old self, self) }
 
 // What was sent is never changed or forgotten, and nor is an acknowledgment.
-spec fn keeps_history(before: Ledger, after: Ledger) -> Bool {
+pub spec fn keeps_history(before: Ledger, after: Ledger) -> Bool {
   before.parts.size <= after.parts.size and every index, part in before.parts {
     after.parts[index].statements == part.statements
+      and after.parts[index].batch == part.batch
       and (part.acknowledgment is none or after.parts[index] == part)
   }
 }
@@ -59,7 +60,7 @@ fn stamp(source: [u8], limit: Limit) -> Text {
 pub fn Ledger.last_batch(self) -> Int { @parts.last()?.batch else 0 }
 
 // The parts after the first `earlier` are these, under the same numbers, and none is acknowledged.
-spec fn Ledger.ends_with(self, earlier: Int, batch: [Transmission]) -> Bool {
+pub spec fn Ledger.ends_with(self, earlier: Int, batch: [Transmission]) -> Bool {
   earlier >= 0 and @parts.size == earlier + batch.size and every index, sent in batch {
     sent.number == earlier + index + 1
       and @parts[earlier + index].statements == sent.statements

@@ -7,10 +7,25 @@ import ./corrections { Duplicate, Repeat }
 import ./dividing { TooLarge }
 import ./filing
 import ./folder { Folder, FolderProblem }
-import ./ledger { Ledger, Limit, Mismatch }
+import ./ledger { Ledger, Limit, Mismatch, keeps_history }
 import ./lines { Malformed }
 import ./report
 import ./tally { Tally }
+
+// No command saves a ledger that has lost or changed any of the history in the one it replaces.
+claim before Folder.save(_, saved) {
+  last Folder.load returned loaded and if loaded is some(earlier) { keeps_history(earlier, saved) }
+}
+
+// Only a Folder writes, and there's no other way to save a ledger.
+claim never uses files except [
+  files.read,
+  Folder.open,
+  Folder.open_or_create,
+  Folder.load,
+  Folder.save,
+  Folder.save_with_batch,
+]
 
 // Divides a year-end filing into parts that fit a size limit, and tracks what the receiver accepts.
 type Command =
