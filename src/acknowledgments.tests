@@ -29,6 +29,16 @@ test "an acknowledgment that has lost a line is refused" {
   expect problem_in("END|0") == "1: expected ACK|submission|part|verdict"
 }
 
+test "an acknowledgment that has gained a line is refused" {
+  expect problem_in(partial.replace("END", "ERROR|5|E3|\nEND"))
+    == "5: END counts 2 errors, and not 3"
+}
+
+test "the order of the errors makes no difference, even if only their messages differ" {
+  expect parse("ACK|F1|2|PARTIAL\nERROR|4|E1|a\nERROR|4|E1|b\nEND|2")
+    == parse("ACK|F1|2|PARTIAL\nERROR|4|E1|b\nERROR|4|E1|a\nEND|2")
+}
+
 test "a verdict has to agree with the errors" {
   expect problem_in(partial.replace("PARTIAL", "ACCEPTED"))
     == "4: an ACCEPTED part can't have errors"
@@ -38,6 +48,7 @@ test "a verdict has to agree with the errors" {
 test "a field that's wrong is refused" {
   expect problem_in(partial.replace("PARTIAL", "RECEIVED"))
     == "1: the verdict must be ACCEPTED, PARTIAL or REJECTED"
-  expect problem_in(partial.replace("|7|", each("|-7|", "||", "|18446744073709551615|")))
-    == "2: the position must be a whole number"
+  expect problem_in(
+    partial.replace("|7|", each("|-7|", "||", "|{1 << 60}|", "|18446744073709551615|"))
+  ) == "2: the position must be a whole number"
 }

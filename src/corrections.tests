@@ -1,6 +1,6 @@
 import ./acknowledgments { Acknowledgment, Fault }
 import ./filing { Filing }
-import ./samples { bolt, sample, second_half }
+import ./samples { bolt, first_half, sample, second_half }
 
 fn originals() -> List<Statement> { ["Ann", "Ben", "Cyd", "Dee"].map(name => sample(name)) }
 
@@ -47,6 +47,12 @@ test "another person's statement can't be sent under a rejected reference" {
   name = each("Ann", "Cyd", "Dee")
   correction = with_reference(sample(name), "rBen")
   expect select(answered_ledger(), [correction], false) fails Duplicate { .. }
+}
+
+test "one person may have statements for periods that overlap" {
+  whole_year = Period { start: first_half().start, end: second_half().end }
+  corrections = [with_reference(sample("Ann", period: whole_year), "rBen")]
+  expect select(answered_ledger(), corrections, false).to_send == corrections
 }
 
 test "two corrections can't become the same person" {

@@ -72,6 +72,36 @@ test "a field that's wrong is refused" {
   expect parse([0xff]) fails Malformed { line: 1, problem: "the line isn't UTF-8" }
 }
 
+// Each is somewhere in the valid filing, after a |.
+table Field     | text: Str    | line: Int | called: Str   | is_id: Bool {
+  filing_id     | "F1"         | 1         | "filing id"   | true
+  employer_id   | "11-111"     | 2         | "employer id" | true
+  employer_name | "Acme Tools" | 2         | "name"        | false
+  reference     | "rAnn"       | 4         | "reference"   | true
+  tax_id        | "tAnn"       | 4         | "tax id"      | true
+  employee_name | "Ann"        | 4         | "name"        | false
+  code          | "TIPS"       | 5         | "code"        | true
+}
+
+fn Field.problem_with(self, text: Str) -> Text { problem_with("|{@text}", "|{text}") }
+
+test "no field may hold what a receiver could take for the end of a record" {
+  field = each(Field.all)
+  control = each("\r", "\u{0}", "\u{b}", "\u{c}", "\u{1e}", "\u{85}", "\u{2028}", "\u{2029}")
+  expect field.problem_with("a{control}b")
+    == "{field.line}: the {field.called} has a control character in it"
+}
+
+test "no field may be blank, and no id may be padded" {
+  field = each(Field.all)
+  expect field.problem_with(each("", " ")) == "{field.line}: the {field.called} is blank"
+
+  padded = "{field.line}: the {field.called} begins or ends with a space"
+  expect field.problem_with(each(" a", "a ")) == if field.is_id { padded } else { "no problem" }
+}
+
+test "a period may be one day long" { expect problem_with("12-31", "07-01") == "no problem" }
+
 test "an amount has exactly two places" {
   amount = each("1", "1.5", "1.255", "+1.25", "1e2", "99999999999999999999.00")
   expect problem_with("1.25", amount) == "5: {amount} isn't an amount such as 1250.00"

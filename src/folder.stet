@@ -36,6 +36,9 @@ pub fn Folder.open_or_create(path: Path) -> Folder {
 // Returns none if nothing has been divided here. Finishes the work of a run that was interrupted
 // after it had saved the ledger.
 pub fn Folder.load(self) -> Ledger? {
+  claim before Folder.publish(_, _) { io.Folder.sync returned _ }
+  claim if succeeds and result is not none { io.Folder.sync returned _ }
+
   saved = @files.read(ledger_name) catch io.Error { reason: :missing, .. } { return none }
   ledger = ledger_file.decode(saved) else fail FolderProblem.damaged
 

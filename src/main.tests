@@ -171,6 +171,13 @@ test "the receiver's message can't control the terminal" with scenarios {
   })
 }
 
+test "nor can the receiver's code" with scenarios {
+  after([split_example], () => {
+    result = run_ack(ack_text(2, "PARTIAL", [6]).replace("|E6|", "|\u{1b}[2J|"))
+    expect result.stdout.ends_with("record 6 (DETAIL HEALTH): \u{fffd}[2J wrong\n")
+  })
+}
+
 test "ack records nothing if one answer doesn't fit" with scenarios {
   after([split_example, "ack out acks"], () => {
     before = scenarios.read_file_bytes("out/ledger")
@@ -197,6 +204,15 @@ test "ack records nothing if one answer doesn't fit" with scenarios {
 
 test "an answer to another division of the same filing is refused" with scenarios {
   after(["split out filing --limit 400"], () => {
+    result = run_command("ack out acks")
+    expect result.exit_code == 1 and result.stderr.contains("it answers {submission}, and not")
+  })
+}
+
+test "an answer to another draft of the same size is refused" with scenarios {
+  with_example(() => {
+    write_file("draft", example.replace("Ann Archer", "Ann Archet"))
+    expect run_command("split out draft --limit 300").exit_code == 0
     result = run_command("ack out acks")
     expect result.exit_code == 1 and result.stderr.contains("it answers {submission}, and not")
   })
@@ -315,6 +331,10 @@ test "follow-up changes nothing if it can't use the corrections" with scenarios 
       expect run_command("follow-up out other")
         == refused("other doesn't begin with FILING|PAY26|2026")
     }
+
+    write_file("cut", example_corrections.cut_text("TOTAL").0)
+    expect run_command("follow-up out cut")
+      == refused("cut:8: the file ends without a TOTAL record")
 
     write_file("renumbered", example_corrections.replace("0002|Ben Okafor", "0001|Ann Archer"))
     expect run_command("follow-up out renumbered")

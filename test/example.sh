@@ -20,5 +20,14 @@ printf 'ACK|PAY26-29115c56|%s|ACCEPTED\nEND|0\n' 2 4 > answers &
 "$PROGRAM" ack filed answers > out
 "$PROGRAM" status filed > out
 
+# A report that's lost is trouble with a file, since 1 would say that nothing was recorded.
+if [ -c /dev/full ]; then
+  code=0
+  "$PROGRAM" ack filed "$example/acks.txt" > /dev/full 2> out || code=$?
+  [ "$code" = 2 ]
+  grep -q 'was carried out' out
+fi
+
 # Only the owner can read anybody's pay.
 [ "$(ls -l filed/ledger filed/batch-*/* | cut -c1-10 | sort -u)" = '-rw-------' ]
+[ "$(ls -ld filed/batch-* | cut -c1-10 | sort -u)" = 'drwx------' ]
