@@ -173,6 +173,8 @@ fn refuse_duplicates(ledger: Ledger, current: Map<Text, Sending>, to_send: [Stat
     subject_of(correction) != subject_of(ledger.statement(sending))
   })
 
+  if moved.is_empty() { return }
+
   moved_references = Set.of(moved.map(correction => correction.employee.reference))
   prove have_distinct_references(moved)
   prove every correction in moved {
