@@ -22,7 +22,7 @@
 5. A statement that the receiver has accepted is never sent again.
 6. A statement that the receiver hasn't acknowledged is never taken to be accepted.
 7. A crash, or a second run at the same time, never loses a part or hands one out twice.
-8. A damaged ledger is never believed.
+8. A ledger that fails its checksum is never believed.
 
 ## Other rules
 - The limit counts every byte of a part, whose lines end with LF. A part may be exactly that large.
@@ -47,6 +47,6 @@
 - A follow-up with nothing to send makes no batch, keeps the old limit and exits with 0.
 - `status` totals each statement as it was last sent, so corrected amounts replace the source's.
 - Any command finishes a batch that an interrupted run had saved, and a batch is never written twice.
-- Every command refuses a ledger that fails its checksum, and exits with 2. One that was saved before
-  there was a checksum is still read, unchecked, and gets one from the next `ack` or new batch.
+- A ledger that was saved before there was a checksum is still read, and gets one from the next `ack`
+  or new batch. Earlier builds refuse a ledger that has one.
 - Only their owner can read the ledger and the parts.

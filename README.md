@@ -28,7 +28,8 @@ The second command above prints, among other lines:
 
 You may move parts away once they're sent, but keep the ledger, and use one folder for each filing.
 The exit code is 1 if the input was refused, which records nothing, and 2 for a wrong command line or
-trouble with a file. `status` exits with 3 until every statement is accepted.
+trouble with a file, such as a damaged ledger. `status` exits with 3 until every statement is
+accepted.
 
 ## Formats
 Files are UTF-8, with one record on each line and `|` between fields. Amounts are written as
@@ -62,25 +63,58 @@ affects that statement, one in an EMPLOYER or a PERIOD affects the statements un
 one in PART or TOTAL affects the whole part.
 
 ## What's proved, and what's tested
-Proved, for any statements once they've been read:
+The proofs begin once a file has been read into statements or answers, and end before anything is
+spelled out for the terminal. They cover the commands that don't panic or run out of memory.
+
+Proved of the parts:
 - Each statement of a batch goes into exactly one part, whole and in order, and the last EMPLOYER and
-  PERIOD before it are its own.
-- No part's text is longer than the limit that its batch was given.
+  PERIOD before it are its own. No batch has a reference twice.
+- No part's text is longer than the limit that its batch was given, and a batch is refused for size
+  only if a statement doesn't fit in a part by itself.
 - Each part's totals are those of its statements, and the parts' totals add up to the batch's, to
   the cent.
+
+Proved of the answers:
+- The ledger takes an answer exactly when it's for a part of this submission, and either repeats that
+  part's answer, or is its first and names only records that the part has.
 - A statement counts as accepted exactly when its part has an acknowledgment that isn't REJECTED and
   has no error that affects it. Every record of a part affects somebody, and one person's records
   never affect another.
-- A follow-up has no reference that was ever accepted, or that's in an unacknowledged part.
-- The ledger never changes a statement that was sent or an acknowledgment that it has recorded.
-- A new batch gets its folder's name only after its parts are written and the ledger is saved.
+- `status` exits with 0 only if every statement has been accepted, as it was or as corrected, and with
+  3 only if a part is unacknowledged or a statement is still rejected.
+- The totals that are worked out for `status` count each reference once, under its standing.
+
+Proved of a follow-up:
+- The statements chosen for it are exactly the corrections that differ from the rejected statement
+  that was last sent, or with `--unchanged`, all whose statement stands rejected.
+- It has no reference that was ever accepted, or that's in an unacknowledged part.
+- No correction in it changes a statement's employer, period and tax id to another statement's, or
+  changes it into a copy of one that's accepted or unacknowledged. Corrections are refused as
+  duplicates only in those two cases. A statement that was both renumbered and changed may not be
+  recognized (see NOTES.md).
+
+Proved of the ledger:
+- No command saves a ledger that changes or drops a statement or an acknowledgment of the one that
+  it loaded.
+- A ledger's bytes read back as the same ledger, and are refused if any one of them has changed.
+- A new batch gets its folder's name only after its folder is synced and the ledger is saved.
+
+Checked on every run:
+- The ledger's checksum, a CRC-32, which misses about one in four billion cases of wider damage. It
+  can't show that a ledger was forged or is an older copy. A ledger that was saved before there was
+  a checksum isn't checked until it has been saved again.
 
 Only tested:
-- Reading the three kinds of input, spelling each record, and everything that's printed.
-- That a filing is refused for size only when a statement can't fit, and that a follow-up has every
-  rejected statement that was corrected. Generated histories are compared with a model of the receiver.
-- That a person's statement isn't sent again under somebody else's reference.
+- Reading the three kinds of input, including that no field of a filing can end a record.
+- Spelling each record, writing each part to its file, and everything that's printed, including which
+  error is listed under which person.
+- That each command passes its options on, that a new limit is kept, and that `ack` records all of
+  its answers or none.
 - Recovery from a kill, a power loss or a failing disk, and two runs at the same time.
 
+Generated histories are compared with a separate model, for the exact text of every part and each
+line that a command prints. They have repeated and contradictory answers, new limits, partial
+corrections, shared tax ids and renumbered references.
+
 The whole filing is held in memory. With a million statements (67 MB), the slowest command took
-about 2 seconds and 1.3 GB.
+about 3 seconds and 1.2 GB.
