@@ -108,8 +108,8 @@ Only tested:
 - Reading the three kinds of input, including that no field of a filing can end a record.
 - Spelling each record, writing each part to its file, and everything that's printed, including which
   error is listed under which person.
-- That each command passes its options on, that a new limit is kept, and that `ack` records all of
-  its answers or none.
+- That each command joins the proved steps up: it passes its options on, sends what was chosen, keeps
+  a new limit and refuses a damaged ledger, and `ack` records all of its answers or none.
 - Recovery from a kill, a power loss or a failing disk, and two runs at the same time.
 
 Generated histories are compared with a separate model, for the exact text of every part and each
