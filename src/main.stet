@@ -17,6 +17,9 @@ claim before Folder.save(_, saved) {
   last Folder.load returned loaded and if loaded is some(earlier) { keeps_history(earlier, saved) }
 }
 
+// An input may be a pipe whose writer needs the folder, so no command reads one with that locked.
+claim before io.read(_, _) { io.Folder.lock never called }
+
 // Only a Folder writes, and there's no other way to save a ledger.
 claim never uses files except [
   files.read,
