@@ -82,12 +82,11 @@ fn split(path: cli.File, source_file: cli.File, limit: Limit) -> Outcome {
 
 // Records all of the acknowledgments, or none.
 fn acknowledge(path: cli.File, files: [cli.File]) -> Outcome {
+  answers = files.map(file => read_answers(file))
   folder = Folder.open(path.path())
   var ledger = load_ledger(folder, path), output = ""
-  for file in files {
-    contents = io.read(file.path())
-    answers = acknowledgments.parse(contents) catch e { fail malformed(file, e) }
-    for answer in answers {
+  for index, file in files {
+    for answer in answers[index] {
       ledger.acknowledge(answer) catch e {
         fail Refusal { message: "{file.text()}: {mismatch_text(ledger, answer, e)}" }
       }
@@ -98,6 +97,11 @@ fn acknowledge(path: cli.File, files: [cli.File]) -> Outcome {
 
   folder.save(ledger)
   Outcome { output }
+}
+
+fn read_answers(file: cli.File) -> List<Acknowledgment> {
+  contents = io.read(file.path())
+  acknowledgments.parse(contents) catch e { fail malformed(file, e) }
 }
 
 fn follow_up(path: cli.File, file: cli.File, options: FollowUp) -> Outcome {
