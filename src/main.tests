@@ -367,6 +367,20 @@ test "follow-up refuses an accepted statement under another reference" with scen
   })
 }
 
+test "an employer's id can be corrected for people who share a tax id" with scenarios {
+  with_example(() => {
+    shared = example.replace("900-01-0O02", "unknown").replace("900-01-0003", "unknown")
+    write_file("shared", shared)
+    stamped =
+      run_command("split out shared --limit 999").stdout.split(' ').list()[1].trim_suffix(":")
+    expect run_ack(ack_text(1, "PARTIAL", [2]).replace(submission, stamped)).exit_code == 0
+
+    write_file("corrected", shared.replace("11-111", "11-112"))
+    result = run_command("follow-up out corrected")
+    expect result.stderr == "" and result.stdout.ends_with("Still rejected: 0 statements\n")
+  })
+}
+
 // Commands that may run at the same time, once parts 1 and 3 have been answered.
 table Concurrent | arguments: Str {
   accept         | "ack out accepted"
