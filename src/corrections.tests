@@ -1,4 +1,4 @@
-import ./acknowledgments { Acknowledgment, Fault }
+import ./acknowledgments { Acknowledgment, Fault, Verdict }
 import ./filing { Filing }
 import ./samples { bolt, first_half, sample, second_half }
 
@@ -90,4 +90,59 @@ test "a statement that the filing had twice can be sent again unchanged" {
   twins =
     ["rAnn", "rBen", "rCyd", "rDee"].map(reference => with_reference(sample("Ann"), reference))
   expect select(answered_ledger(twins), twins, true).to_send == twins[1..3]
+}
+
+// With so few tax ids, people often share one. `wave` is the follow-up that has their correction.
+data Filer { tax_id: Few, is_second_half: Bool, wave: Few }
+type Few = Int where 0 <= it <= 2
+type Filers = List<Filer> where 1 <= it.size <= 8
+
+// What's put right, in the same way in every statement.
+type Mistake = employer_id | period | tax_id
+
+fn filed_for(filers: [Filer]) -> List<Statement> {
+  List.filled_by(filers.size, index => {
+    period = if filers[index].is_second_half { second_half() } else { first_half() }
+    var statement = sample("P{index}", period: period)
+    statement.employee.tax_id = "t{filers[index].tax_id}"
+    statement
+  })
+}
+
+fn put_right(take statement: Statement, mistake: Mistake) -> Statement {
+  match mistake {
+    :employer_id => statement.employer.id.add("0")
+    :period => statement.period.start = statement.period.end
+    :tax_id => statement.employee.tax_id.add("0")
+  }
+
+  statement
+}
+
+fn Ledger.answer_last_part(edit self, verdict: Verdict, take faults: List<Fault> = []) {
+  submission = @heading.submission
+  @acknowledge(Acknowledgment { submission, part: @parts.size, verdict, faults })
+}
+
+test "a mistake can be put right for everybody, together or in waves" (
+  filers: Filers,
+  mistake: Mistake,
+  is_answered: Bool,
+) {
+  statements = filed_for(filers)
+  var ledger = Ledger.start(Filing { id: "F1", year: 2026, statements }, "", 9999).0
+  ledger.answer_last_part(:rejected)
+
+  for wave in 0..=2 {
+    var corrections = List<Statement>()
+    for index, statement in statements {
+      if filers[index].wave == wave { corrections.push(put_right(statement, mistake)) }
+    }
+
+    expect select(ledger, corrections, false).to_send == corrections
+    if corrections.is_empty() { continue }
+
+    _ = ledger.resend(corrections, ledger.limit)
+    if is_answered { ledger.answer_last_part(:accepted) }
+  }
 }
