@@ -11,7 +11,7 @@
 - A rejected statement can't be withdrawn, so one that should never have been filed stays rejected.
 - May a filing have two statements with one employer, period and tax id? Here `split` takes them. But
   if an export renumbers them and also changes the accepted one, that looks like a correction of the
-  other, and is sent. And if both have the same wrong tax id, only one can be put right.
+  other, and is sent.
 
 ## Rules that must always hold
 1. An employee's statement is never split, and it's always sent under its own employer and period.
@@ -41,7 +41,8 @@
 - Corrections must have the filing's id and tax year. A reference that the filing doesn't have is
   listed as left out.
 - A follow-up is refused if a correction changes a statement's employer, period or tax id so that all
-  three are another statement's, since that suggests that the references were renumbered.
+  three are another statement's, since that suggests that the references were renumbered. It's
+  allowed if the two shared all three in the filing, and the correction keeps its name.
 - It's also refused if a correction changes a statement into a copy, but for the reference, of one
   that's accepted or unacknowledged.
 - A follow-up with nothing to send makes no batch, keeps the old limit and exits with 0.

@@ -88,10 +88,10 @@ Proved of a follow-up:
 - The statements chosen for it are exactly the corrections that differ from the rejected statement
   that was last sent, or with `--unchanged`, all whose statement stands rejected.
 - It has no reference that was ever accepted, or that's in an unacknowledged part.
-- No correction in it changes a statement's employer, period and tax id to another statement's, or
-  changes it into a copy of one that's accepted or unacknowledged. Corrections are refused as
-  duplicates only in those two cases. A statement that was both renumbered and changed may not be
-  recognized (see NOTES.md).
+- No correction in it changes a statement's employer, period and tax id to another statement's, unless
+  the two shared those in the filing and it keeps its name. None changes a statement into a copy of
+  one that's accepted or unacknowledged. Corrections are refused as duplicates only in those two
+  cases. A statement that was both renumbered and changed may not be recognized (see NOTES.md).
 
 Proved of the ledger:
 - No command saves a ledger that changes or drops a statement or an acknowledgment of the one that

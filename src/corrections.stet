@@ -52,6 +52,19 @@ spec fn is_copy_of(statement: Statement?, other: Statement) -> Bool {
     and Employee { ..one.employee, reference: other.employee.reference } == other.employee
 }
 
+// Statements that were filed with one subject share its mistakes, so a correction may keep them
+// together. It has to keep its name, or it could be the other one renumbered.
+spec fn may_join(
+  ledger: Ledger,
+  current: Map<Text, Sending>,
+  filed: Map<Text, Subject>,
+  correction: Statement,
+  other: Str,
+) -> Bool {
+  on_file(ledger, current, correction.employee.reference)?.employee.name == correction.employee.name
+    and filed.get(correction.employee.reference) == filed.get(other)
+}
+
 // The correction changes its subject to one that `other` has once `to_send` has been sent.
 spec fn duplicates(
   ledger: Ledger,
@@ -62,6 +75,7 @@ spec fn duplicates(
 ) -> Bool {
   other != correction.employee.reference
     and not has_subject_of(on_file(ledger, current, correction.employee.reference), correction)
+    and not may_join(ledger, current, filed_subjects(ledger), correction, other)
     and if to_send.any(sent => sent.employee.reference == other) {
       to_send.any(sent => sent.employee.reference == other and has_subject_of(sent, correction))
     } else {
@@ -153,8 +167,35 @@ fn subject_of(statement: Statement) -> Subject {
   }
 }
 
+// The subject that each reference had in the filing, before any correction.
+fn filed_subjects(ledger: Ledger) -> Map<Text, Subject> {
+  claim every part in ledger.parts {
+    part.batch != 1
+      or every statement in part.statements { result.has(statement.employee.reference) }
+  }
+
+  claim every reference, subject in result {
+    any part in ledger.parts {
+      part.batch == 1 and any statement in part.statements {
+        statement.employee.reference == reference and subject_of(statement) == subject
+      }
+    }
+  }
+
+  var subjects = Map<Text, Subject>()
+  for part in ledger.parts {
+    if part.batch != 1 { continue }
+    for statement in part.statements {
+      subjects[statement.employee.reference] = subject_of(statement)
+    }
+  }
+
+  subjects
+}
+
 // If a new export has renumbered its references, a rejected reference may now be on somebody who
-// was accepted. So a correction may change its subject only to one that no other statement has.
+// was accepted. So a correction may change its subject only to one that no other statement has,
+// apart from those that it may join.
 fn refuse_duplicates(ledger: Ledger, current: Map<Text, Sending>, to_send: [Statement]) {
   proved require have_distinct_references(to_send)
   claim if succeeds {
@@ -168,29 +209,8 @@ fn refuse_duplicates(ledger: Ledger, current: Map<Text, Sending>, to_send: [Stat
       and duplicates(ledger, current, to_send, found.correction, found.other_reference)
   }
 
-  moved = to_send.filter(correction => {
-    sending = current[correction.employee.reference]
-    subject_of(correction) != subject_of(ledger.statement(sending))
-  })
-
+  moved = with_new_subjects(ledger, current, to_send)
   if moved.is_empty() { return }
-
-  moved_references = Set.of(moved.map(correction => correction.employee.reference))
-  prove have_distinct_references(moved)
-  prove every correction in moved {
-    to_send.has(correction)
-      and moved_references.has(correction.employee.reference)
-      and not has_subject_of(on_file(ledger, current, correction.employee.reference), correction)
-  }
-
-  prove every correction in to_send {
-    moved.has(correction)
-      or has_subject_of(on_file(ledger, current, correction.employee.reference), correction)
-  }
-
-  prove every reference in moved_references {
-    any correction in moved { correction.employee.reference == reference }
-  }
 
   prove every one in to_send {
     every other in to_send {
@@ -198,52 +218,117 @@ fn refuse_duplicates(ledger: Ledger, current: Map<Text, Sending>, to_send: [Stat
     }
   }
 
-  var references = Map<Subject, Text>()
+  filed = filed_subjects(ledger)
+  arrivals = first_arrivals(ledger, current, filed, moved)
   for reference, sending in current {
-    invariant every subject, holder in references {
-      not moved_references.has(holder) and subject_on_file(ledger, current, holder) == subject
-    }
-
-    invariant every holder, _ in current {
-      _rest.has(holder)
-        or moved_references.has(holder)
-        or (subject_on_file(ledger, current, holder) is some(subject) and references.has(subject))
-    }
-
-    if not moved_references.has(reference) {
-      references[subject_of(ledger.statement(sending))] = reference
-    }
-  }
-
-  spec staying = references
-  for index, correction in moved {
-    invariant every subject, _ in staying { references.has(subject) }
-    invariant every subject, holder in references {
-      staying.get(subject) == holder or any done in 0..index {
-        moved[done].employee.reference == holder and subject_of(moved[done]) == subject
+    invariant every done, _ in current {
+      _rest.has(done) or moved.has(done) or every _, correction in moved {
+        not has_subject_of(on_file(ledger, current, done), correction)
+          or may_join(ledger, current, filed, correction, done)
       }
     }
 
-    invariant every done in 0..index {
-      not staying.has(subject_of(moved[done]))
-        and references.get(subject_of(moved[done])) == moved[done].employee.reference
+    if moved.has(reference) { continue }
+    if arrivals.get(subject_of(ledger.statement(sending))) is some(first) {
+      check_may_join(ledger, current, filed, first, reference)
     }
-
-    if references.get(subject_of(correction)) is some(other_reference) {
-      fail Duplicate { correction, other_reference }
-    }
-
-    references[subject_of(correction)] = correction.employee.reference
-  }
-
-  prove every one in moved {
-    not staying.has(subject_of(one)) and references.get(subject_of(one)) == one.employee.reference
   }
 }
 
-spec fn subject_on_file(ledger: Ledger, current: Map<Text, Sending>, reference: Str) -> Subject? {
-  statement = on_file(ledger, current, reference) else return none
-  subject_of(statement)
+// The corrections that change their subjects, by reference.
+fn with_new_subjects(
+  ledger: Ledger,
+  current: Map<Text, Sending>,
+  to_send: [Statement],
+) -> Map<Text, Statement> {
+  proved require have_distinct_references(to_send)
+  claim every reference, correction in result {
+    to_send.has(correction)
+      and correction.employee.reference == reference
+      and not has_subject_of(on_file(ledger, current, reference), correction)
+  }
+
+  claim every correction in to_send {
+    result.get(correction.employee.reference) == correction
+      or has_subject_of(on_file(ledger, current, correction.employee.reference), correction)
+  }
+
+  var moved = Map<Text, Statement>()
+  for correction in to_send {
+    reference = correction.employee.reference
+    if subject_of(correction) != subject_of(ledger.statement(current[reference])) {
+      moved[reference] = correction
+    }
+  }
+
+  moved
+}
+
+// The first correction to move to each subject. It stands for the rest, which were filed like it.
+fn first_arrivals(
+  ledger: Ledger,
+  current: Map<Text, Sending>,
+  filed: Map<Text, Subject>,
+  moved: Map<Text, Statement>,
+) -> Map<Subject, Statement> {
+  proved require every reference, correction in moved { correction.employee.reference == reference }
+  claim if succeeds {
+    every subject, first in result {
+      moved.get(first.employee.reference) == first and subject_of(first) == subject
+    }
+  }
+
+  claim if succeeds {
+    every reference, correction in moved {
+      result.get(subject_of(correction)) is some(first)
+        and (first == correction
+          or (may_join(ledger, current, filed, correction, first.employee.reference)
+            and may_join(ledger, current, filed, first, reference)))
+    }
+  }
+
+  claim if fails Duplicate(found) {
+    moved.get(found.correction.employee.reference) == found.correction
+      and found.other_reference != found.correction.employee.reference
+      and has_subject_of(moved.get(found.other_reference), found.correction)
+      and not may_join(ledger, current, filed, found.correction, found.other_reference)
+  }
+
+  var arrivals = Map<Subject, Statement>()
+  for reference, correction in moved {
+    invariant every subject, first in arrivals {
+      moved.get(first.employee.reference) == first
+        and subject_of(first) == subject
+        and not _rest.has(first.employee.reference)
+    }
+
+    first = arrivals.get(subject_of(correction)) else {
+      arrivals[subject_of(correction)] = correction
+      continue
+    }
+
+    check_may_join(ledger, current, filed, correction, first.employee.reference)
+    check_may_join(ledger, current, filed, first, reference)
+  }
+
+  arrivals
+}
+
+fn check_may_join(
+  ledger: Ledger,
+  current: Map<Text, Sending>,
+  filed: Map<Text, Subject>,
+  correction: Statement,
+  other_reference: Str,
+) {
+  claim succeeds == may_join(ledger, current, filed, correction, other_reference)
+  claim if fails Duplicate(found) { found == Duplicate { correction, other_reference } }
+
+  Employee { reference, name, .. } = correction.employee
+  is_renamed = name != ledger.statement(current[reference]).employee.name
+  if is_renamed or filed[reference] != filed[other_reference] {
+    fail Duplicate { correction, other_reference }
+  }
 }
 
 // Two statements may have had one subject from the start, as when a placeholder stands for unknown

@@ -86,6 +86,20 @@ test "a statement that shares a tax id can still be corrected" {
   expect select(ledger, corrections, false).to_send == corrections
 }
 
+test "people who shared a tax id can't come to share another under a new name" {
+  ledger = answered_ledger(originals().map(original => with_placeholder(original)))
+  var ben = sample("Ben"), stranger = with_reference(sample("Eve"), "rCyd")
+  stranger.employee.tax_id = "tBen"
+  corrections: List<Statement> = if each(false, true) { [ben, stranger] } else { [stranger, ben] }
+  expect select(ledger, corrections, false) fails Duplicate { other_reference: "rBen", .. }
+}
+
+test "a statement can't take the tax id of one that it wasn't filed with" {
+  var ben = sample("Ben")
+  ben.employee.tax_id = each("tAnn", "tCyd", "tDee")
+  expect select(answered_ledger(), [ben], false) fails Duplicate { .. }
+}
+
 test "a statement that the filing had twice can be sent again unchanged" {
   twins =
     ["rAnn", "rBen", "rCyd", "rDee"].map(reference => with_reference(sample("Ann"), reference))

@@ -34,7 +34,7 @@ pub fn check(people: People, limit: FirstLimit, steps: [Step]) {
   write_file("export", receiver.export(statements))
   result = run_unaligned("split out export --limit {limit}")
   submission = result.stdout.first_bytes("Submission F-12345678".size).trim_prefix("Submission ")
-  var model = Model { submission, limit, people }
+  var model = Model { submission, filed: statements, limit, people }
   report = model.receive_batch(model.divide(statements, limit))
   expect result == CommandResult { stdout: report }
   model.check_status()
@@ -56,6 +56,7 @@ data Sent { part: Int, statement: Received }
 // and a part's number is one more than its index.
 type Model {
   submission: Text,
+  filed: List<List<Text>>,
   limit: Int,
   people: List<Person>,
   sent: Map<Int, Sent> = Map(),
@@ -313,7 +314,11 @@ fn Model.refuse_duplicates(self, to_send: [List<Text>]) {
 
       other =
         to_send.first_where(lines => reference_of(lines) == reference) else sent.statement.lines
-      if subject(correction) != subject(before) and subject(correction) == subject(other) {
+      may_share = name_of(correction) == name_of(before)
+        and subject(@filed[reference_of(correction)]) == subject(@filed[reference])
+      if subject(correction) != subject(before)
+          and subject(correction) == subject(other)
+          and not may_share {
         same = "the same employer, period and tax id"
         messages.push("{person(correction)} would have {same} as statement {reference}")
       }
@@ -394,7 +399,8 @@ fn section(title: Str, lines: Str) -> Text {
 }
 
 fn counted(statements: Int) -> Text { statements.with_noun("statement", "statements") }
-fn person(lines: [Text]) -> Text { "{field(lines[2], 3)} ({field(lines[2], 1)})" }
+fn name_of(lines: [Text]) -> Text { field(lines[2], 3) }
+fn person(lines: [Text]) -> Text { "{name_of(lines)} ({field(lines[2], 1)})" }
 fn subject(lines: [Text]) -> Text { "{lines[0]}|{lines[1]}|{field(lines[2], 2)}" }
 
 fn content(lines: [Text]) -> Text {
