@@ -367,6 +367,29 @@ test "follow-up refuses an accepted statement under another reference" with scen
   })
 }
 
+test "follow-up doesn't resend somebody who was renumbered and changed" with scenarios {
+  after([split_example, "ack out acks"], () => {
+    // Ann was accepted and Ben was rejected. They've changed places, and both have new tax ids.
+    exported = example
+      .replace("S1|900-01-0001", "S2|900-01-0011")
+      .replace("S2|900-01-0O02", "S1|900-01-0002")
+    write_file("renumbered", exported)
+    expect run_command("follow-up out renumbered").exit_code == 1
+    expect read_file("out/batch-2/part-0004.txt") is none
+  })
+}
+
+test "a newcomer can't take the place of somebody who was rejected" with scenarios {
+  after([split_example, "ack out acks"], () => {
+    exported = example
+      .replace("S2|900-01-0O02", "S2|900-01-0009|Bea Lund|0.00|0.00\nEMPLOYEE|S6|900-01-0002")
+      .replace("TOTAL|5", "TOTAL|6")
+    write_file("renumbered", exported)
+    expect run_command("follow-up out renumbered").exit_code == 1
+    expect read_file("out/batch-2/part-0004.txt") is none
+  })
+}
+
 test "an employer's id can be corrected for people who share a tax id" with scenarios {
   with_example(() => {
     shared = example.replace("900-01-0O02", "unknown").replace("900-01-0003", "unknown")
