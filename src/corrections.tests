@@ -1,6 +1,7 @@
 import ./acknowledgments { Acknowledgment, Fault, Verdict }
 import ./filing { Filing }
 import ./samples { bolt, first_half, sample, second_half }
+import ./statements { Money }
 
 fn originals() -> List<Statement> { ["Ann", "Ben", "Cyd", "Dee"].map(name => sample(name)) }
 
@@ -158,5 +159,51 @@ test "a mistake can be put right for everybody, together or in waves" (
 
     _ = ledger.resend(corrections, ledger.limit)
     if is_answered { ledger.answer_last_part(:accepted) }
+  }
+}
+
+// Somebody in the filing, and what a later export says of them. The export numbers its statements
+// in the order of `rank`. A newcomer is only in the export.
+data Exported { role: Role, rank: u8, change: Mistake?, wages: Few }
+type Role = accepted | rejected | rejected_for_name | newcomer
+type Export = List<Exported> where it.size <= 8 and it.any(person => person.role != :newcomer)
+
+test "however an export is renumbered and changed, only rejected people are sent" (export: Export) {
+  var statements = List<Statement>(), faults = List<Fault>(), ranked = List<(u8, Statement)>()
+  var rejected = Set<Text>(), accepted = Set<Text>()
+  for index, person in export {
+    var exported = sample("P{index}", wages: Money.units(person.wages))
+    if person.change is some(mistake) { exported = put_right(exported, mistake) }
+    if person.role == :rejected_for_name { exported.employee.name.add(" Jr") }
+    ranked.push((person.rank, exported))
+    if person.role == :newcomer { continue }
+
+    if person.role == :accepted {
+      accepted.add(exported.employee.name)
+    } else {
+      rejected.add(exported.employee.name)
+      faults.push(Fault { position: 4 + statements.size, code: "E1", message: "" })
+    }
+
+    statements.push(with_reference(sample("P{index}"), "{statements.size}"))
+  }
+
+  var ledger = Ledger.start(Filing { id: "F1", year: 2026, statements }, "", 9999).0
+  ledger.answer_last_part(if faults.is_empty() { :accepted } else { :partial }, faults)
+  has_newcomer = export.any(person => person.role == :newcomer)
+  is_renumbered = has_newcomer or not export.map(person => person.rank).is_sorted()
+  ranked.sort_by(((rank, _)) => rank)
+  corrections = List.filled_by(ranked.size, index => with_reference(ranked[index].1, "{index}"))
+  selection = select(ledger, corrections, true) catch _ {
+    expect is_renumbered
+    return
+  }
+
+  sent = Set.of(selection.to_send.map(statement => statement.employee.name))
+  expect not sent.has_any(accepted)
+
+  // Nothing tells a newcomer from a correction of both the name and the tax id.
+  if not (has_newcomer and export.any(person => person.role == :rejected_for_name)) {
+    expect sent == rejected
   }
 }
