@@ -9,9 +9,11 @@
   never go into a follow-up. Ask the receiver for its answer.
 - Can a receiver change its answer to a part? Here it can't, since a follow-up may have relied on it.
 - A rejected statement can't be withdrawn, so one that should never have been filed stays rejected.
-- May a filing have two statements with one employer, period and tax id? Here `split` takes them. But
-  if an export renumbers them and also changes the accepted one, that looks like a correction of the
-  other, and is sent.
+- May a filing have two statements with one employer, period and tax id? Here `split` takes them.
+- Can every export be trusted to keep its references? If one doesn't, an accepted statement can still
+  be sent again. It has to have changed as well, and its file has to show no name moving, as when it
+  holds only that statement, or both statements have one name. Refusing any correction of both a name
+  and a tax id would catch more of these, but would refuse some real corrections too.
 
 ## Rules that must always hold
 1. An employee's statement is never split, and it's always sent under its own employer and period.
@@ -45,6 +47,8 @@
   allowed if the two shared all three in the filing, and the correction keeps its name.
 - It's also refused if a correction changes a statement into a copy, but for the reference, of one
   that's accepted or unacknowledged.
+- It's refused too if its file shows a name leaving a rejected reference for one that isn't rejected,
+  or the other way round. If that's a coincidence, leave out the statement that isn't rejected.
 - A follow-up with nothing to send makes no batch, keeps the old limit and exits with 0.
 - `status` totals each statement as it was last sent, so corrected amounts replace the source's.
 - Any command finishes a batch that an interrupted run had saved, and a batch is never written twice.

@@ -46,7 +46,8 @@ A **filing** looks like this, and so do **corrections**, which may hold a few st
 
 A statement is an EMPLOYEE and any DETAILs after it. It belongs to the last EMPLOYER and PERIOD, and
 each EMPLOYER needs a PERIOD of its own. The reference is unique in the filing, and is how a
-correction finds its statement, so anything else can be corrected. TOTAL comes last, and has to match.
+correction finds its statement, so it has to stay the same in every export, and anything else can be
+corrected. TOTAL comes last, and has to match.
 
 A **part** is the same, but begins with `PART|submission|part|tax year`. The submission is the
 filing's id and a stamp, which differs for another draft of the filing or another limit.
@@ -90,8 +91,10 @@ Proved of a follow-up:
 - It has no reference that was ever accepted, or that's in an unacknowledged part.
 - No correction in it changes a statement's employer, period and tax id to another statement's, unless
   the two shared those in the filing and it keeps its name. None changes a statement into a copy of
-  one that's accepted or unacknowledged. Corrections are refused as duplicates only in those two
-  cases. A statement that was both renumbered and changed may not be recognized (see NOTES.md).
+  one that's accepted or unacknowledged.
+- It's refused if its file shows a name moving between a rejected reference and one that isn't.
+- Corrections are refused as duplicated or renumbered only in those cases. A statement that was both
+  renumbered and changed can still get through, if its file shows no name moving (see NOTES.md).
 
 Proved of the ledger:
 - No command saves a ledger that changes or drops a statement or an acknowledgment of the one that

@@ -19,6 +19,9 @@ pub data Duplicate { correction: Statement, other_reference: Text }
 // A correction is, but for its reference, a statement that the receiver has accepted or may accept.
 pub data Repeat { correction: Statement, other_reference: Text }
 
+// A statement has the name that was under another reference, and only one of the two is rejected.
+pub data Renumbered { statement: Statement, old_reference: Text }
+
 // The statement that counts for this reference, if the filing has one.
 spec fn on_file(ledger: Ledger, current: Map<Text, Sending>, reference: Str) -> Statement? {
   sending = current.get(reference) else return none
@@ -95,6 +98,21 @@ spec fn repeats(
     and is_copy_of(on_file(ledger, current, other), correction)
 }
 
+// The name that was under the reference of `from` has left it, and is new under that of `to`. Just
+// one of the two references stands rejected, so a follow-up would send the wrong person.
+spec fn is_renumbering(
+  ledger: Ledger,
+  current: Map<Text, Sending>,
+  from: Statement,
+  to: Statement,
+) -> Bool {
+  on_file(ledger, current, from.employee.reference)?.employee.name == to.employee.name
+    and from.employee.name != to.employee.name
+    and on_file(ledger, current, to.employee.reference)?.employee.name != to.employee.name
+    and (current.get(from.employee.reference)?.standing == :rejected)
+      != (current.get(to.employee.reference)?.standing == :rejected)
+}
+
 pub fn select(ledger: Ledger, corrections: [Statement], sends_unchanged: Bool) -> Selection {
   proved require have_distinct_references(corrections)
   claim if succeeds { have_distinct_references(result.to_send) }
@@ -121,6 +139,12 @@ pub fn select(ledger: Ledger, corrections: [Statement], sends_unchanged: Bool) -
     }
   }
 
+  claim if succeeds {
+    every from in corrections {
+      every to in corrections { not is_renumbering(ledger, ledger.current(), from, to) }
+    }
+  }
+
   // Nothing else is refused.
   spec due =
     corrections.filter(correction => is_due(ledger, ledger.current(), correction, sends_unchanged))
@@ -132,6 +156,13 @@ pub fn select(ledger: Ledger, corrections: [Statement], sends_unchanged: Bool) -
   claim if fails Repeat(found) {
     due.has(found.correction)
       and repeats(ledger, ledger.current(), found.correction, found.other_reference)
+  }
+
+  claim if fails Renumbered(found) {
+    corrections.has(found.statement) and any from in corrections {
+      from.employee.reference == found.old_reference
+        and is_renumbering(ledger, ledger.current(), from, found.statement)
+    }
   }
 
   current = ledger.current()
@@ -153,6 +184,7 @@ pub fn select(ledger: Ledger, corrections: [Statement], sends_unchanged: Bool) -
 
   refuse_duplicates(ledger, current, to_send)
   refuse_repeats(ledger, current, to_send)
+  refuse_renumbering(ledger, current, corrections)
   Selection { to_send, omitted }
 }
 
@@ -384,4 +416,75 @@ fn refuse_repeats(ledger: Ledger, current: Map<Text, Sending>, to_send: [Stateme
 fn content_of(take statement: Statement) -> Statement {
   statement.employee.reference = ""
   statement
+}
+
+// A statement that was both renumbered and changed looks like any other correction. But the rest of
+// its file shows that a name has left one reference for another.
+fn refuse_renumbering(ledger: Ledger, current: Map<Text, Sending>, corrections: [Statement]) {
+  claim if succeeds {
+    every from in corrections {
+      every to in corrections { not is_renumbering(ledger, current, from, to) }
+    }
+  }
+
+  claim if fails Renumbered(found) {
+    corrections.has(found.statement) and any from in corrections {
+      from.employee.reference == found.old_reference
+        and is_renumbering(ledger, current, from, found.statement)
+    }
+  }
+
+  vacated = vacated_names(ledger, current, corrections)
+  if vacated.is_empty() { return }
+
+  for index, to in corrections {
+    invariant every done in corrections[..index] {
+      every from in corrections { not is_renumbering(ledger, current, from, done) }
+    }
+
+    sending = current.get(to.employee.reference)
+    if sending is some(sent) and ledger.statement(sent).employee.name == to.employee.name {
+      continue
+    }
+
+    left = Vacated { name: to.employee.name, is_rejected: sending?.standing != :rejected }
+    if vacated.get(left) is some(old_reference) { fail Renumbered { statement: to, old_reference } }
+  }
+}
+
+// A name that has left a reference, and whether that reference stands rejected.
+data Vacated { name: Text, is_rejected: Bool }
+
+spec fn vacated_by(ledger: Ledger, current: Map<Text, Sending>, from: Statement) -> Vacated? {
+  name = on_file(ledger, current, from.employee.reference)?.employee.name else return none
+  if name == from.employee.name { return none }
+  Vacated { name, is_rejected: current.get(from.employee.reference)?.standing == :rejected }
+}
+
+// Gives a reference for each name that these corrections replace.
+fn vacated_names(
+  ledger: Ledger,
+  current: Map<Text, Sending>,
+  corrections: [Statement],
+) -> Map<Vacated, Text> {
+  claim every from in corrections {
+    if vacated_by(ledger, current, from) is some(left) { result.has(left) }
+  }
+
+  claim every left, reference in result {
+    any from in corrections {
+      from.employee.reference == reference and vacated_by(ledger, current, from) == left
+    }
+  }
+
+  var vacated = Map<Vacated, Text>()
+  for from in corrections {
+    sending = current.get(from.employee.reference) else continue
+    name = ledger.statement(sending).employee.name
+    if name == from.employee.name { continue }
+
+    vacated[Vacated { name, is_rejected: sending.standing == :rejected }] = from.employee.reference
+  }
+
+  vacated
 }

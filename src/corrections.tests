@@ -107,6 +107,12 @@ test "a statement that the filing had twice can be sent again unchanged" {
   expect select(answered_ledger(twins), twins, true).to_send == twins[1..3]
 }
 
+test "a name may be corrected to one that somebody else has too" {
+  var corrections = originals()
+  corrections[1].employee.name = each("Ann", "Dee")
+  expect select(answered_ledger(), corrections, false).to_send == [corrections[1]]
+}
+
 // With so few tax ids, people often share one. `wave` is the follow-up that has their correction.
 data Filer { tax_id: Few, is_second_half: Bool, wave: Few }
 type Few = Int where 0 <= it <= 2

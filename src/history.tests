@@ -251,6 +251,7 @@ fn Model.correct(edit self, follow_up: FollowUp) {
   limit = follow_up.limit else @limit
   texts = {
     @refuse_duplicates(to_send)
+    @refuse_renumbering(statements)
     @divide(to_send, limit)
   } catch refusal {
     expect refusal.messages.map(message => refused(message)).has(result)
@@ -333,6 +334,28 @@ fn Model.refuse_duplicates(self, to_send: [List<Text>]) {
   }
 
   if not messages.is_empty() { fail Refusal { messages } }
+}
+
+// Looks for a name that has moved between a rejected reference and any other kind.
+fn Model.refuse_renumbering(self, statements: [List<Text>]) {
+  rejected = @sent.keys().filter(reference => @standing(reference) == "rejected")
+  renamed = statements.filter(lines => @name_sent(reference_of(lines)) != name_of(lines))
+  var messages = List<Text>()
+  for statement in renamed {
+    for reference in renamed.map(lines => reference_of(lines)) {
+      if @name_sent(reference) == name_of(statement)
+          and rejected.has(reference) != rejected.has(reference_of(statement)) {
+        why = "so the references seem to have been renumbered"
+        messages.push("{person(statement)} has the name that statement {reference} had, {why}")
+      }
+    }
+  }
+
+  if not messages.is_empty() { fail Refusal { messages } }
+}
+
+fn Model.name_sent(self, reference: Int) -> Text? {
+  @sent.get(reference).map(sent => name_of(sent.statement.lines))
 }
 
 fn Model.check_status(self) {

@@ -3,7 +3,7 @@ import cli
 import io
 import system
 import ./acknowledgments { Acknowledgment }
-import ./corrections { Duplicate, Repeat }
+import ./corrections { Duplicate, Renumbered, Repeat }
 import ./dividing { TooLarge }
 import ./filing
 import ./folder { Folder, FolderProblem }
@@ -209,6 +209,11 @@ fn main() -> u8 {
         exit_refused,
         "{report.person(repeat.correction)} would be a copy of statement {repeat.other_reference}, "
           + "which has been sent and not rejected",
+      )
+      Renumbered(moved) => stop(
+        exit_refused,
+        "{report.person(moved.statement)} has the name that statement {moved.old_reference} had, "
+          + "so the references seem to have been renumbered",
       )
       FolderProblem(problem) => stop(exit_file_error, "can't use the folder: {problem.message}")
       io.Error(error) => stop(exit_file_error, error.unquoted())

@@ -367,6 +367,11 @@ test "follow-up refuses an accepted statement under another reference" with scen
   })
 }
 
+fn renumbered(person: Str, old_reference: Str) -> CommandResult {
+  why = "so the references seem to have been renumbered"
+  refused("{person} has the name that statement {old_reference} had, {why}")
+}
+
 test "follow-up doesn't resend somebody who was renumbered and changed" with scenarios {
   after([split_example, "ack out acks"], () => {
     // Ann was accepted and Ben was rejected. They've changed places, and both have new tax ids.
@@ -374,7 +379,7 @@ test "follow-up doesn't resend somebody who was renumbered and changed" with sce
       .replace("S1|900-01-0001", "S2|900-01-0011")
       .replace("S2|900-01-0O02", "S1|900-01-0002")
     write_file("renumbered", exported)
-    expect run_command("follow-up out renumbered").exit_code == 1
+    expect run_command("follow-up out renumbered") == renumbered("Ann Archer (S2)", "S1")
     expect read_file("out/batch-2/part-0004.txt") is none
   })
 }
@@ -385,7 +390,7 @@ test "a newcomer can't take the place of somebody who was rejected" with scenari
       .replace("S2|900-01-0O02", "S2|900-01-0009|Bea Lund|0.00|0.00\nEMPLOYEE|S6|900-01-0002")
       .replace("TOTAL|5", "TOTAL|6")
     write_file("renumbered", exported)
-    expect run_command("follow-up out renumbered").exit_code == 1
+    expect run_command("follow-up out renumbered") == renumbered("Ben Okafor (S6)", "S2")
     expect read_file("out/batch-2/part-0004.txt") is none
   })
 }
