@@ -63,11 +63,13 @@ pub fn Folder.save_with_batch(self, ledger: Ledger, parts: [Transmission]) {
 }
 
 pub fn Folder.save(self, ledger: Ledger) {
+  claim if succeeds { io.Folder.save(path: ledger_name, durable: true) returned _ }
+
   @files.save(ledger_name, ledger_file.encode(ledger), mode: file_mode)
 }
 
 fn Folder.write_hidden(self, batch: Int, parts: [Transmission]) {
-  claim if succeeds { io.Folder.sync_tree returned _ }
+  claim if succeeds { io.Folder.sync_tree(path: hidden_name(batch)) returned _ }
 
   hidden = hidden_name(batch)
   @files.remove_tree(hidden)  // An interrupted run may have left other parts there.
