@@ -14,6 +14,11 @@
   be sent again. It has to have changed as well, and its file has to show no name moving, as when it
   holds only that statement, or both statements have one name. Refusing any correction of both a name
   and a tax id would catch more of these, but would refuse some real corrections too.
+- Will a ledger ever be restored from a backup? An older copy is believed. If the later batch's folder
+  is gone too, its statements are sent again under part numbers that were used before, and the old
+  answers are taken for theirs. Only a record kept outside the folder could show that.
+- Are any ledgers from before the checksum still in use? Damage in one isn't noticed, and can move an
+  error to another person. If there are none, they could be refused.
 
 ## Rules that must always hold
 1. An employee's statement is never split, and it's always sent under its own employer and period.
@@ -54,4 +59,5 @@
 - Any command finishes a batch that an interrupted run had saved, and a batch is never written twice.
 - A ledger that was saved before there was a checksum is still read, and gets one from the next `ack`
   or new batch. Earlier builds refuse a ledger that has one.
+- A command reads all of its input before it locks the folder, so a slow pipe holds up no other run.
 - Only their owner can read the ledger and the parts.

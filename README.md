@@ -101,6 +101,7 @@ Proved of the ledger:
   it loaded.
 - A ledger's bytes read back as the same ledger, and are refused if any one of them has changed.
 - A new batch gets its folder's name only after its folder is synced and the ledger is saved.
+- No command reads an input file once it has locked the folder.
 
 Checked on every run:
 - The ledger's checksum, a CRC-32, which misses about one in four billion cases of wider damage. It
@@ -119,5 +120,5 @@ Generated histories are compared with a separate model, for the exact text of ev
 line that a command prints. They have repeated and contradictory answers, new limits, partial
 corrections, shared tax ids and renumbered references.
 
-The whole filing is held in memory. With a million statements (67 MB), the slowest command took
-about 3 seconds and 1.2 GB.
+The whole filing is held in memory. With a million statements, the slowest command took about 3
+seconds and 1.2 GB, or 6 seconds and 1.9 GB to correct the employer of every one.
