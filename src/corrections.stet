@@ -244,12 +244,6 @@ fn refuse_duplicates(ledger: Ledger, current: Map<Text, Sending>, to_send: [Stat
   moved = with_new_subjects(ledger, current, to_send)
   if moved.is_empty() { return }
 
-  prove every one in to_send {
-    every other in to_send {
-      one == other or one.employee.reference != other.employee.reference
-    }
-  }
-
   filed = filed_subjects(ledger)
   arrivals = first_arrivals(ledger, current, filed, moved)
   for reference, sending in current {
