@@ -409,6 +409,49 @@ test "an employer's id can be corrected for people who share a tax id" with scen
   })
 }
 
+const ben_alone = """
+  FILING|PAY26|2026
+  EMPLOYER|11-111|Acme Tools
+  PERIOD|2026-01-01|2026-12-31
+  EMPLOYEE|S2|900-01-0002|Ben Okafor|48250.50|6900.25
+  TOTAL|1|48250.50|6900.25|0.00
+
+  """
+
+fn saved_ledger() -> List<u8> {
+  scenarios.read_file_bytes("out/ledger") else panic("split saved it")
+}
+
+fn move_away(name: Str) {
+  scenarios.main_host().run_function(() => {
+    io.remove_tree("out/{name}") catch e { panic("{e}") }
+  })
+}
+
+// The receiver's acceptance of a part, which repeats what its PART record says.
+fn acceptance_of(file: Str) -> Text {
+  text = read_file("out/{file}") else panic("there's no {file}")
+  ["PART", carried, number, _] = text.cut('\n').0.split('|').list() else panic("no PART record")
+  "ACK|{carried}|{number}|ACCEPTED\nEND|0\n"
+}
+
+test "after a restore, an old answer isn't taken for a different part" with scenarios {
+  after([split_example, "ack out acks"], () => {
+    expect run_ack(ack_text(2, "ACCEPTED")).exit_code == 0
+    backup = saved_ledger()
+    write_file("ben", ben_alone)
+    expect run_command("follow-up out ben").exit_code == 0
+    old_answer = acceptance_of("batch-2/part-0004.txt")
+    expect run_ack(old_answer).exit_code == 0
+
+    move_away("batch-2")
+    write_file("out/ledger", backup)
+    expect run_command("follow-up out fixed --limit 400").exit_code == 0
+    expect run_ack(old_answer).exit_code == 1
+    expect run_command("status out").exit_code == 3
+  })
+}
+
 // Commands that may run at the same time, once parts 1 and 3 have been answered.
 table Concurrent | arguments: Str {
   accept         | "ack out accepted"
