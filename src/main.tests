@@ -428,11 +428,12 @@ fn move_away(name: Str) {
   })
 }
 
-// The receiver's acceptance of a part, which repeats what its PART record says.
-fn acceptance_of(file: Str) -> Text {
-  text = read_file("out/{file}") else panic("there's no {file}")
-  ["PART", carried, number, _] = text.cut('\n').0.split('|').list() else panic("no PART record")
-  "ACK|{carried}|{number}|ACCEPTED\nEND|0\n"
+fn part_in(file: Str) -> Text { read_file("out/{file}") else panic("there's no {file}") }
+
+// The receiver's answer to a whole part, which repeats what its PART record says.
+fn answer_to(part: Str, verdict: Str) -> Text {
+  ["PART", carried, number, _] = part.cut('\n').0.split('|').list() else panic("no PART record")
+  "ACK|{carried}|{number}|{verdict}\nEND|0\n"
 }
 
 test "after a restore, an old answer isn't taken for a different part" with scenarios {
@@ -441,7 +442,7 @@ test "after a restore, an old answer isn't taken for a different part" with scen
     backup = saved_ledger()
     write_file("ben", ben_alone)
     expect run_command("follow-up out ben").exit_code == 0
-    old_answer = acceptance_of("batch-2/part-0004.txt")
+    old_answer = answer_to(part_in("batch-2/part-0004.txt"), "ACCEPTED")
     expect run_ack(old_answer).exit_code == 0
 
     move_away("batch-2")
@@ -449,6 +450,51 @@ test "after a restore, an old answer isn't taken for a different part" with scen
     expect run_command("follow-up out fixed --limit 400").exit_code == 0
     expect run_ack(old_answer).exit_code == 1
     expect run_command("status out").exit_code == 3
+  })
+}
+
+// A follow-up of the example, with a draft of Ben's and of Di's tax id. Draft 0 is the filing's.
+data Attempt { ben: Draft, di: Draft, is_one_per_part: Bool }
+type Draft = Int where 0 <= it <= 2
+type Attempts = List<Attempt> where it.size <= 3
+
+// Makes these follow-ups and returns their parts. The receiver rejects each, so that another can
+// go.
+fn send_attempts(attempts: [Attempt]) -> List<Text> {
+  var parts = List<Text>()
+  for Attempt { ben, di, is_one_per_part } in attempts {
+    write_file("draft", example.replace("0O02", "0O{ben}2").replace("0004", "00{di}4"))
+    result = run_command("follow-up out draft --limit {if is_one_per_part { 250 } else { 400 }}")
+    expect result.exit_code == 0
+    for file in result.stdout.words().filter(word => word.starts_with("batch-")) {
+      parts.push(part_in(file))
+      expect run_ack(answer_to(part_in(file), "REJECTED")).exit_code == 0
+    }
+  }
+
+  parts
+}
+
+test "whatever follows a restore, a lost answer counts only for the part that it answered" (
+  repeated: Attempts,
+  lost: Attempts,
+  instead: Attempts,
+) with scenarios {
+  set_time_limit(120s)
+  after([split_example, "ack out acks"], () => {
+    expect run_ack(ack_text(2, "ACCEPTED")).exit_code == 0
+    backup = saved_ledger()
+    sent_twice = send_attempts(repeated)
+    sent_once = send_attempts(lost)
+
+    for batch in 2..2 + repeated.size + lost.size { move_away("batch-{batch}") }
+    write_file("out/ledger", backup)
+    expect send_attempts(repeated) == sent_twice
+    remade = send_attempts(instead)
+    for part in sent_once {
+      is_taken = run_ack(answer_to(part, "REJECTED")).exit_code == 0
+      expect remade.has(part) == is_taken
+    }
   })
 }
 
