@@ -30,6 +30,7 @@
 6. A statement that the receiver hasn't acknowledged is never taken to be accepted.
 7. A crash, or a second run at the same time, never loses a part or hands one out twice.
 8. A ledger that fails its checksum is never believed.
+9. An answer counts only for the very part that it answered.
 
 ## Other rules
 - The limit counts every byte of a part, whose lines end with LF. A part may be exactly that large.
@@ -43,8 +44,11 @@
   with a space. An error's message may hold anything.
 - Amounts may be negative. Whether a tax id, an amount or a period makes sense is the receiver's
   question, except that a period can't end before it starts.
-- `ack` records all of its files or none. It refuses an answer that's incomplete, that's for another
-  submission, or that names a part or a position that doesn't exist. A repeated answer changes nothing.
+- `ack` records all of its files or none. It refuses an answer that's incomplete, that gives another
+  submission than its part's, or that names a part or a position that doesn't exist. A repeated answer
+  changes nothing.
+- A follow-up that an earlier build wrote carries the first batch's submission, and is answered under
+  that. Earlier builds refuse a ledger that this one has saved.
 - Corrections must have the filing's id and tax year. A reference that the filing doesn't have is
   listed as left out.
 - A follow-up is refused if a correction changes a statement's employer, period or tax id so that all

@@ -49,10 +49,14 @@ each EMPLOYER needs a PERIOD of its own. The reference is unique in the filing, 
 correction finds its statement, so it has to stay the same in every export, and anything else can be
 corrected. TOTAL comes last, and has to match.
 
-A **part** is the same, but begins with `PART|submission|part|tax year`. The submission is the
-filing's id and a stamp, which differs for another draft of the filing or another limit.
+A **part** is the same, but begins with `PART|submission|part|tax year`. Each batch has its own
+submission, which is the filing's id, a hyphen and a stamp. The first batch's stamp differs for
+another draft of the filing or another limit. A follow-up's is the first eight hex digits of the
+SHA-256 of its parts, joined in order, as they would read under the first batch's submission.
+`status` shows the first batch's.
 
-An **acknowledgment** answers one part, and a file may have several:
+An **acknowledgment** answers one part, and has to give the submission in that part's PART record. A
+file may have several, for any batches:
 
     ACK|submission|part|verdict
     ERROR|position|code|message

@@ -141,7 +141,7 @@ fn put_right(take statement: Statement, mistake: Mistake) -> Statement {
 }
 
 fn Ledger.answer_last_part(edit self, verdict: Verdict, take faults: List<Fault> = []) {
-  submission = @heading.submission
+  submission = @submission_of(@parts[@parts.size - 1])
   @acknowledge(Acknowledgment { submission, part: @parts.size, verdict, faults })
 }
 

@@ -1,5 +1,7 @@
 // Takes the program through a generated history, and compares what it writes and prints with a
 // model. Like the receiver's, this model uses nothing of the program's.
+import codec
+import sha256
 import server/scenarios { CommandResult, read_file, run_command, write_file }
 import ./receiver { Answer, Person, Received, ReceivedPart }
 
@@ -12,6 +14,7 @@ pub type Reply =
   | first(part: u8, positions: List<u8>, rejects_all: Bool)  // to a part that's still open
   | repeat(part: u8)  // of an earlier answer, with its errors in reverse
   | stray(part: u8, positions: List<u8>, rejects_all: Bool)  // its part or records may not exist
+  | mislabeled(part: u8, other: u8)  // an acceptance under the submission of any part
 
 pub type Replies = List<Reply> where 1 <= it.size <= 4
 
@@ -55,7 +58,7 @@ data Sent { part: Int, statement: Received }
 // What the provider and the receiver each know. A person's reference is their index in `people`,
 // and a part's number is one more than its index.
 type Model {
-  submission: Text,
+  submission: Text,  // This is the first batch's.
   filed: List<List<Text>>,
   limit: Int,
   people: List<Person>,
@@ -98,6 +101,12 @@ fn Model.divide(self, statements: [List<Text>], limit: Int) -> List<Text> {
   texts
 }
 
+// Gives a follow-up's parts a submission of their own, from how they read under the first batch's.
+fn Model.restamped(self, texts: [Text]) -> List<Text> {
+  stamp = codec.hex(sha256.sha256(texts.join(""))).first_bytes(8)
+  texts.map(text => text.replace("PART|{@submission}|", "PART|F-{stamp}|"))
+}
+
 // Expects the next batch to be just these parts, and returns what should be printed about it.
 fn Model.receive_batch(edit self, texts: [Text]) -> Text {
   var rows = "", all_lines = List<Text>()
@@ -118,7 +127,7 @@ fn Model.receive_batch(edit self, texts: [Text]) -> Text {
   if texts.is_empty() { return "No new parts\n{@open_parts()}" }
 
   @batches += 1
-  "Submission {@submission}: {texts.size.with_noun("part", "parts")} to send\n"
+  "Submission {field(texts[0], 1)}: {texts.size.with_noun("part", "parts")} to send\n"
     + "part bytes statements wages withheld details\n"
     + "{rows}total {receiver.totals(all_lines).join(" ")}\n"
 }
@@ -148,10 +157,11 @@ fn Model.answer(edit self, replies: [Reply], is_one_file: Bool) {
   for number, reply in replies {
     (index, answer) = @choose_answer(reply) else continue
     file = if is_one_file { "answers" } else { "answer{number}" }
-    files.get_or_insert(file, "").add(answer.text(@submission, index + 1))
+    submission = @submission_in(reply, index)
+    files.get_or_insert(file, "").add(answer.text(submission, index + 1))
     if refusal is not none { continue }
 
-    if @problem_with(index, answer) is some(problem) {
+    if @problem_with(index, submission, answer) is some(problem) {
       refusal = "{file}: {problem}"
     } else {
       @answers[index] = answer
@@ -187,7 +197,14 @@ fn Model.choose_answer(self, reply: Reply) -> (Int, Answer)? {
       records = @parts.get(index)?.lines.size else 0
       (index, answer_at(choices.map(at => Int(at) % (records + 2)), rejects_all))
     }
+    :mislabeled(choice, _) => (Int(choice) % (@parts.size + 1), answer_at([], false))
   }
+}
+
+// The submission that a reply gives for the part at this index.
+fn Model.submission_in(self, reply: Reply, index: Int) -> Text {
+  if reply is :mislabeled(_, other) { return @parts[Int(other) % @parts.size].submission }
+  @parts.get(index)?.submission else @submission
 }
 
 // The codes count down, so that errors at one record aren't already in order.
@@ -196,8 +213,9 @@ fn answer_at(positions: [Int], rejects_all: Bool) -> Answer {
   Answer { errors, rejects_all }
 }
 
-fn Model.problem_with(self, index: Int, answer: Answer) -> Text? {
+fn Model.problem_with(self, index: Int, submission: Str, answer: Answer) -> Text? {
   part = @parts.get(index) else return "there is no part {index + 1}"
+  if submission != part.submission { return "it answers {submission}, and not {part.submission}" }
   if @answers.get(index) is some(earlier) {
     if earlier.rejects_all == answer.rejects_all
         and earlier.errors.sorted() == answer.errors.sorted() {
@@ -252,7 +270,7 @@ fn Model.correct(edit self, follow_up: FollowUp) {
   texts = {
     @refuse_duplicates(to_send)
     @refuse_renumbering(statements)
-    @divide(to_send, limit)
+    @restamped(@divide(to_send, limit))
   } catch refusal {
     expect refusal.messages.map(message => refused(message)).has(result)
     expect read_file("out/{@next_file()}") is none

@@ -14,7 +14,7 @@ pub type Limit = Int where it >= 1
 
 pub type Ledger {
   pub readonly filing_id: Text,
-  pub readonly heading: Heading,
+  pub readonly heading: Heading,  // This is the first batch's.
   pub readonly limit: Limit,
   pub readonly parts: List<Part>,  // Parts are numbered from 1, across all the batches.
 }
@@ -22,11 +22,14 @@ pub type Ledger {
 
 // What was sent is never changed or forgotten, and nor is an acknowledgment.
 pub spec fn keeps_history(before: Ledger, after: Ledger) -> Bool {
-  before.parts.size <= after.parts.size and every index, part in before.parts {
-    after.parts[index].statements == part.statements
-      and after.parts[index].batch == part.batch
-      and (part.acknowledgment is none or after.parts[index] == part)
-  }
+  before.heading == after.heading
+    and before.parts.size <= after.parts.size
+    and every index, part in before.parts {
+      after.parts[index].statements == part.statements
+        and after.parts[index].submission == part.submission
+        and after.parts[index].batch == part.batch
+        and (part.acknowledgment is none or after.parts[index] == part)
+    }
 }
 
 pub Ledger is Bytes { is_saved = true }
@@ -40,21 +43,36 @@ pub fn Ledger.start(filing: Filing, source: [u8], limit: Limit) -> (Ledger, List
       and every part in result.1 { part.text.size <= limit }
   }
 
-  heading = Heading { submission: "{filing.id}-{stamp(source, limit)}", year: filing.year }
+  heading = Heading { submission: first_submission(filing.id, source, limit), year: filing.year }
   var ledger = Ledger { filing_id: filing.id, heading, limit, parts: [] }
-  batch = ledger.add_batch(filing.statements, limit)
+  batch = ledger.add_batch(filing.statements, none, limit)
   (ledger, batch)
 }
 
-// A position only means something in the division that it came from. With this in the submission's
-// id, an acknowledgment can't be applied to another draft of the filing, or to one with another
-// limit.
-fn stamp(source: [u8], limit: Limit) -> Text {
+// A position only means something in the division that it came from. With this stamp, an
+// acknowledgment can't be applied to another draft of the filing, or to one with another limit.
+fn first_submission(filing_id: Str, source: [u8], limit: Limit) -> Text {
   var hash = sha256.Sha256.new()
   hash.add("{limit}\n")
   hash.add(source)
-  codec.hex(hash.digest()[..4])
+  stamped(filing_id, hash)
 }
+
+// A ledger that's restored from a backup uses its part numbers again, so a follow-up is stamped
+// with what its parts say. Every stamp is as long as the first, and so the parts divide in the same
+// way.
+fn Ledger.next_submission(self, statements: [Statement], limit: Limit) -> Text {
+  var hash = sha256.Sha256.new()
+  for part in dividing.divide(statements, @heading, @parts.size + 1, limit) { hash.add(part.text) }
+  stamped(@filing_id, hash)
+}
+
+fn stamped(filing_id: Str, hash: sha256.Sha256) -> Text {
+  "{filing_id}-{codec.hex(hash.digest()[..4])}"
+}
+
+// The submission in a part's PART record.
+pub fn Ledger.submission_of(self, part: Part) -> Str { part.submission else @heading.submission }
 
 // Batches are numbered from 1.
 pub fn Ledger.last_batch(self) -> Int { @parts.last()?.batch else 0 }
@@ -99,16 +117,22 @@ pub fn Ledger.resend(edit self, statements: [Statement], limit: Limit) -> List<T
       and every part in result { part.text.size <= limit }
   }
 
-  batch = @add_batch(statements, limit)
+  batch = @add_batch(statements, @next_submission(statements, limit), limit)
   @limit = limit
   batch
 }
 
-fn Ledger.add_batch(edit self, statements: [Statement], limit: Limit) -> List<Transmission> {
-  transmissions = dividing.divide(statements, @heading, @parts.size + 1, limit)
+fn Ledger.add_batch(
+  edit self,
+  statements: [Statement],
+  submission: Text?,
+  limit: Limit,
+) -> List<Transmission> {
+  heading = Heading { ..@heading, submission: submission else @heading.submission }
+  transmissions = dividing.divide(statements, heading, @parts.size + 1, limit)
   batch = @last_batch() + 1
   for transmission in transmissions {
-    @parts.push(Part { batch, statements: transmission.statements })
+    @parts.push(Part { batch, statements: transmission.statements, submission })
   }
 
   transmissions
@@ -116,16 +140,16 @@ fn Ledger.add_batch(edit self, statements: [Statement], limit: Limit) -> List<Tr
 
 // Why an acknowledgment can't be the answer to the part that it names.
 pub type Mismatch =
-  | other_submission
+  | other_submission(expected: Text)
   | unknown_part
   | unknown_record(position: Int, records: Int)
   | already_answered
 
-// It's this submission's, and it repeats its part's answer, or is the first and names only records
-// that the part has.
+// It gives its part's submission, and it repeats that part's answer, or is the first and names only
+// records that the part has.
 spec fn Ledger.can_take(self, answer: Acknowledgment) -> Bool {
   part = @parts.get(answer.part - 1) else return false
-  answer.submission == @heading.submission and match part.acknowledgment {
+  answer.submission == @submission_of(part) and match part.acknowledgment {
     some(earlier) => earlier == answer
     none => every fault in answer.faults {
       1 <= fault.position <= layout.records_of(part.statements).size + 2
@@ -143,13 +167,23 @@ pub fn Ledger.acknowledge(edit self, acknowledgment: Acknowledgment) {
   }
 
   claim if succeeds {
-    acknowledgment.submission == @heading.submission
-      and @parts.get(acknowledgment.part - 1)?.acknowledgment == acknowledgment
+    @parts.get(acknowledgment.part - 1) is some(part)
+      and acknowledgment.submission == @submission_of(part)
+      and part.acknowledgment == acknowledgment
   }
 
-  if acknowledgment.submission != @heading.submission { fail Mismatch.other_submission }
   index = acknowledgment.part - 1
-  part = @parts.get(index) else fail Mismatch.unknown_part
+  part = @parts.get(index) else {
+    is_ours = @parts.any(sent => @submission_of(sent) == acknowledgment.submission)
+    fail if is_ours {
+      Mismatch.unknown_part
+    } else {
+      Mismatch.other_submission(@heading.submission)
+    }
+  }
+
+  expected = @submission_of(part)
+  if acknowledgment.submission != expected { fail Mismatch.other_submission(expected) }
   if part.acknowledgment is some(earlier) {
     if earlier != acknowledgment { fail Mismatch.already_answered }
     return

@@ -1,11 +1,21 @@
-// The ledger after README.md's split and ack, as it's saved now and before there was a checksum.
+// The ledger after README.md's split and ack, as earlier builds saved it with and without a
+// checksum.
 const checked: [u8] = embed "golden/checked.ledger"
 const unchecked: [u8] = embed "golden/unchecked.ledger"
+
+// The ledger after its follow-up too, as it's saved now.
+const stamped: [u8] = embed "golden/stamped.ledger"
 
 test "ledgers that were saved with and without a checksum are both read" {
   ledger = decode(checked) else panic("it's intact")
   expect ledger.heading.submission == "PAY26-29115c56"
-  expect decode(unchecked) == ledger and encode(ledger) == checked
+  expect decode(unchecked) == ledger
+}
+
+test "a ledger keeps each part's submission, and is saved as the same bytes" {
+  ledger = decode(stamped) else panic("it's intact")
+  expect ledger.parts.map(part => part.submission) == [none, none, none, "PAY26-3014d2a2"]
+  expect encode(ledger) == stamped
 }
 
 test "a ledger with any bit flipped is refused" {

@@ -88,7 +88,7 @@ fn acknowledge(path: cli.File, files: [cli.File]) -> Outcome {
   for index, file in files {
     for answer in answers[index] {
       ledger.acknowledge(answer) catch e {
-        fail Refusal { message: "{file.text()}: {mismatch_text(ledger, answer, e)}" }
+        fail Refusal { message: "{file.text()}: {mismatch_text(answer, e)}" }
       }
 
       output.add(report.answer(ledger, answer.part))
@@ -143,9 +143,9 @@ fn status(path: cli.File) -> Outcome {
   }
 }
 
-fn mismatch_text(ledger: Ledger, answer: Acknowledgment, mismatch: Mismatch) -> Text {
+fn mismatch_text(answer: Acknowledgment, mismatch: Mismatch) -> Text {
   match mismatch {
-    :other_submission => "it answers {answer.submission}, and not {ledger.heading.submission}"
+    :other_submission(expected) => "it answers {answer.submission}, and not {expected}"
     :unknown_part => "there is no part {answer.part}"
     :unknown_record(position, records) =>
       "part {answer.part} has records 1 to {records}, and no record {position}"

@@ -6,7 +6,9 @@ const example: Str = embed "../example/filing.txt"
 const example_acks: Str = embed "../example/acks.txt"
 const example_corrections: Str = embed "../example/corrections.txt"
 const unchecked_ledger: [u8] = embed "golden/unchecked.ledger"
+const one_submission_ledger: [u8] = embed "golden/one_submission.ledger"
 const submission = "PAY26-29115c56"
+const follow_up_submission = "PAY26-3014d2a2"  // This is for the example's corrections in one part.
 const split_example = "split out filing --limit 300"
 
 fn with_example(scene: fn()) {
@@ -26,9 +28,9 @@ fn after(commands: [Str], scene: fn()) {
   })
 }
 
-fn ack_text(part: Int, verdict: Str, positions: [Int] = []) -> Text {
+fn ack_text(part: Int, verdict: Str, positions: [Int] = [], under: Str = submission) -> Text {
   errors = positions.map(position => "ERROR|{position}|E{position}|wrong\n").join("")
-  "ACK|{submission}|{part}|{verdict}\n{errors}END|{positions.size}\n"
+  "ACK|{under}|{part}|{verdict}\n{errors}END|{positions.size}\n"
 }
 
 fn run_ack(contents: Str) -> CommandResult {
@@ -264,7 +266,7 @@ test "follow-up sends the corrected statements with their context, once" with sc
   after([split_example, "ack out acks"], () => {
     expect run_command("follow-up out fixed --limit 400") == CommandResult {
       stdout: """
-        Submission {submission}: 1 part to send
+        Submission {follow_up_submission}: 1 part to send
         part                   bytes  statements     wages  withheld  details
         batch-2/part-0004.txt    293           2  62350.50   8110.65   330.15
         total                                  2  62350.50   8110.65   330.15
@@ -274,11 +276,12 @@ test "follow-up sends the corrected statements with their context, once" with sc
     }
 
     expect read_file("out/batch-2/part-0004.txt")
-      == example_corrections.replace("FILING|PAY26|", "PART|{submission}|4|")
+      == example_corrections.replace("FILING|PAY26|", "PART|{follow_up_submission}|4|")
     expect run_command("follow-up out fixed --unchanged").stdout.starts_with("No new parts")
 
     // The old errors don't apply to the new statements, even if they arrive again.
-    expect run_ack(ack_text(4, "ACCEPTED") + ack_text(2, "ACCEPTED") + example_acks).exit_code == 0
+    accepted = ack_text(4, "ACCEPTED", under: follow_up_submission) + ack_text(2, "ACCEPTED")
+    expect run_ack(accepted + example_acks).exit_code == 0
     expect run_command("follow-up out fixed --unchanged").stdout.starts_with("No new parts")
     expect run_command("status out") == CommandResult {
       stdout: """
@@ -317,7 +320,10 @@ test "follow-up says what it leaves out" with scenarios {
 
 test "a follow-up's limit is kept for the next one" with scenarios {
   after([split_example, "ack out acks", "follow-up out fixed --limit 250"], () => {
-    expect run_ack(ack_text(4, "REJECTED") + ack_text(5, "REJECTED")).exit_code == 0
+    for number in [4, 5] {
+      expect run_ack(answer_to(part_in("batch-2/part-000{number}.txt"), "REJECTED")).exit_code == 0
+    }
+
     expect run_command("follow-up out fixed --unchanged").stdout.contains("2 parts to send")
     expect read_file("out/batch-3/part-0007.txt") is not none
   })
@@ -448,8 +454,62 @@ test "after a restore, an old answer isn't taken for a different part" with scen
     move_away("batch-2")
     write_file("out/ledger", backup)
     expect run_command("follow-up out fixed --limit 400").exit_code == 0
-    expect run_ack(old_answer).exit_code == 1
+    expect run_ack(old_answer)
+      == refused("answer: it answers PAY26-8c96b7a4, and not {follow_up_submission}")
     expect run_command("status out").exit_code == 3
+  })
+}
+
+test "each part is answered under its own batch's submission, and one file may have both"
+    with scenarios {
+  after([split_example, "ack out acks"], () => {
+    expect run_ack(ack_text(2, "ACCEPTED")).exit_code == 0
+    expect run_command("follow-up out fixed --limit 400").exit_code == 0
+    before = saved_ledger()
+    expect run_ack(ack_text(4, "ACCEPTED"))
+      == refused("answer: it answers {submission}, and not {follow_up_submission}")
+    expect run_ack(ack_text(2, "ACCEPTED", under: follow_up_submission))
+      == refused("answer: it answers {follow_up_submission}, and not {submission}")
+    expect run_ack(ack_text(5, "ACCEPTED", under: follow_up_submission))
+      == refused("answer: there is no part 5")
+    expect run_ack(ack_text(5, "ACCEPTED", under: "PAY25-00000000"))
+      == refused("answer: it answers PAY25-00000000, and not {submission}")
+    expect saved_ledger() == before
+    expect run_command("status out") == CommandResult {
+      exit_code: 3,
+      stdout: """
+        Submission {submission}
+        Unacknowledged:
+          batch-2/part-0004.txt: 2 statements
+        standing        statements      wages  withheld  details
+        accepted                 3  128800.95  19150.10  6850.00
+        rejected                 0       0.00      0.00     0.00
+        unacknowledged           2   62350.50   8110.65   330.15
+        total                    5  191151.45  27260.75  7180.15
+
+        """,
+    }
+
+    expect run_ack(ack_text(2, "ACCEPTED") + ack_text(4, "ACCEPTED", under: follow_up_submission))
+      == CommandResult {
+        stdout: "Part 2: 1 accepted, 0 rejected\nPart 4: 2 accepted, 0 rejected\n",
+      }
+  })
+}
+
+test "an earlier build's follow-up is answered under the submission that it carries"
+    with scenarios {
+  with_example(() => {
+    write_file("out/ledger", one_submission_ledger)  // It has README.md's split, ack and follow-up.
+    expect run_ack(ack_text(4, "REJECTED", under: follow_up_submission))
+      == refused("answer: it answers {follow_up_submission}, and not {submission}")
+    expect run_ack(ack_text(4, "REJECTED")).exit_code == 0
+
+    expect run_command("follow-up out fixed --unchanged").exit_code == 0
+    expect run_ack(ack_text(5, "ACCEPTED")).exit_code == 1
+    expect run_ack(answer_to(part_in("batch-3/part-0005.txt"), "ACCEPTED")).exit_code == 0
+    expect run_ack(ack_text(4, "REJECTED") + ack_text(2, "ACCEPTED")).exit_code == 0
+    expect run_command("status out").exit_code == 0
   })
 }
 

@@ -3,7 +3,13 @@ import ./acknowledgments { Acknowledgment }
 import ./layout
 import ./statements { Statement }
 
-pub data Part { batch: Int, statements: List<Statement>, acknowledgment: Acknowledgment? = none }
+pub data Part {
+  batch: Int,
+  statements: List<Statement>,
+  acknowledgment: Acknowledgment? = none,
+  // This is none if the part carries the first batch's, as an earlier build's follow-ups did too.
+  submission: Text? = none,
+}
 
 pub type Standing = accepted | rejected | unacknowledged
 

@@ -86,7 +86,7 @@ fn column(lines: [Text], kind: Str, field: Int) -> Text {
 // A statement that the receiver has read, and the position of each of its lines.
 pub data Received { reference: Int, lines: List<Text>, positions: List<Int> }
 
-pub data ReceivedPart { lines: List<Text>, statements: List<Received> }
+pub data ReceivedPart { submission: Text, lines: List<Text>, statements: List<Received> }
 
 // Reads a part by itself, as the receiver would, and checks its totals.
 pub fn receive(text: Str, number: Int) -> ReceivedPart {
@@ -125,7 +125,7 @@ pub fn receive(text: Str, number: Int) -> ReceivedPart {
   }
 
   expect not statements.is_empty()
-  ReceivedPart { lines, statements }
+  ReceivedPart { submission, lines, statements }
 }
 
 // What the receiver says of a part. Each error is a position and a code.

@@ -22,7 +22,8 @@ pub fn new_batch(ledger: Ledger, parts: [Transmission]) -> Text {
   }
 
   rows.push(["total", ""] + totals.fields())
-  "Submission {ledger.heading.submission}: {parts.size.with_noun("part", "parts")} to send\n"
+  submission = ledger.submission_of(ledger.parts[ledger.parts.size - 1])
+  "Submission {submission}: {parts.size.with_noun("part", "parts")} to send\n"
     + unicode.format_table(rows, [:left, :right, :right, :right, :right, :right])
 }
 

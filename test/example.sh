@@ -16,7 +16,7 @@ code=0
 
 # Acknowledgments may come through a pipe.
 mkfifo answers
-printf 'ACK|PAY26-29115c56|%s|ACCEPTED\nEND|0\n' 2 4 > answers &
+printf 'ACK|PAY26-%s|%s|ACCEPTED\nEND|0\n' 29115c56 2 3014d2a2 4 > answers &
 "$PROGRAM" ack filed answers > out
 "$PROGRAM" status filed > out
 
