@@ -80,8 +80,9 @@ Proved of the parts:
   the cent.
 
 Proved of the answers:
-- The ledger takes an answer exactly when it's for a part of this submission, and either repeats that
-  part's answer, or is its first and names only records that the part has.
+- The ledger takes an answer exactly when it gives the number and the submission of a part, and either
+  repeats that part's answer, or is its first and names only records that the part has.
+- The number and the submission that the ledger keeps for a new part are those in its PART record.
 - A statement counts as accepted exactly when its part has an acknowledgment that isn't REJECTED and
   has no error that affects it. Every record of a part affects somebody, and one person's records
   never affect another.
@@ -101,8 +102,8 @@ Proved of a follow-up:
   renumbered and changed can still get through, if its file shows no name moving (see NOTES.md).
 
 Proved of the ledger:
-- No command saves a ledger that changes or drops a statement or an acknowledgment of the one that
-  it loaded.
+- No command saves a ledger that changes or drops a statement, a submission or an acknowledgment of
+  the one that it loaded.
 - A ledger's bytes read back as the same ledger, and are refused if any one of them has changed.
 - A new batch gets its folder's name only after its folder is synced and the ledger is saved.
 - No command reads an input file once it has locked the folder.
@@ -118,11 +119,13 @@ Only tested:
   error is listed under which person.
 - That each command joins the proved steps up: it passes its options on, sends what was chosen, keeps
   a new limit and refuses a damaged ledger, and `ack` records all of its answers or none.
+- Working out the stamps, and so that an answer from before a restore is taken only for a part with
+  the same bytes. Two different batches get one stamp about once in four billion times.
 - Recovery from a kill, a power loss or a failing disk, and two runs at the same time.
 
 Generated histories are compared with a separate model, for the exact text of every part and each
-line that a command prints. They have repeated and contradictory answers, new limits, partial
-corrections, shared tax ids and renumbered references.
+line that a command prints. They have repeated and contradictory answers, answers under another
+batch's submission, new limits, partial corrections, shared tax ids and renumbered references.
 
 The whole filing is held in memory. With a million statements, the slowest command took about 3
 seconds and 1.2 GB, or 6 seconds and 1.9 GB to correct the employer of every one.

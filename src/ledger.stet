@@ -77,13 +77,21 @@ pub fn Ledger.submission_of(self, part: Part) -> Str { part.submission else @hea
 // Batches are numbered from 1.
 pub fn Ledger.last_batch(self) -> Int { @parts.last()?.batch else 0 }
 
-// The parts after the first `earlier` are these, under the same numbers, and none is acknowledged.
+// The parts after the first `earlier` are these, under the numbers and the submission that their
+// PART records give, and none is acknowledged.
 pub spec fn Ledger.ends_with(self, earlier: Int, batch: [Transmission]) -> Bool {
   earlier >= 0 and @parts.size == earlier + batch.size and every index, sent in batch {
     sent.number == earlier + index + 1
+      and sent.text.bytes.starts_with(
+        layout.header_line(@heading_of(@parts[earlier + index]), sent.number)
+      )
       and @parts[earlier + index].statements == sent.statements
       and @parts[earlier + index].acknowledgment is none
   }
+}
+
+spec fn Ledger.heading_of(self, part: Part) -> Heading {
+  Heading { ..@heading, submission: @submission_of(part) }
 }
 
 // Each time that a statement with this reference was sent, the receiver rejected it.
