@@ -558,6 +558,47 @@ test "whatever follows a restore, a lost answer counts only for the part that it
   })
 }
 
+const every_command: List<Text> = [
+  "status out",
+  "ack out acks",
+  "follow-up out fixed",
+  split_example,
+]
+
+// Each command has to stop, name this batch and leave the ledger as it was.
+fn expect_out_of_date(batch: Str) {
+  before = scenarios.read_file_bytes("out/ledger")
+  for command in every_command {
+    result = run_command(command)
+    expect result.exit_code == 2 and result.stdout == "" and result.stderr.contains(" {batch},")
+  }
+
+  expect scenarios.read_file_bytes("out/ledger") == before
+}
+
+test "an older ledger isn't believed beside a later batch" with scenarios {
+  after([split_example, "ack out acks"], () => {
+    backup = saved_ledger()
+    expect run_command("follow-up out fixed").exit_code == 0
+    write_file("out/ledger", backup)
+    expect_out_of_date("batch-2")
+  })
+}
+
+test "an older ledger doesn't hand anybody out again if the next batch is gone" with scenarios {
+  after([split_example, "ack out acks"], () => {
+    backup = saved_ledger()
+    expect run_command("follow-up out fixed").exit_code == 0
+    expect run_ack(answer_to(part_in("batch-2/part-0004.txt"), "REJECTED")).exit_code == 0
+    expect run_command("follow-up out fixed --unchanged").exit_code == 0
+    move_away("batch-2")
+    write_file("out/ledger", backup)
+    _ = run_command("follow-up out fixed")
+    expect read_file("out/batch-2/part-0004.txt") is none
+    expect_out_of_date("batch-3")
+  })
+}
+
 // Commands that may run at the same time, once parts 1 and 3 have been answered.
 table Concurrent | arguments: Str {
   accept         | "ack out accepted"
