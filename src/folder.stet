@@ -39,6 +39,16 @@ pub fn Folder.load(self) -> Ledger? {
   claim before Folder.publish(_, _) { io.Folder.sync returned _ }
   claim if succeeds and result is not none { io.Folder.sync returned _ }
 
+  // Nothing is finished or returned unless the ledger knows of every batch that the folder has.
+  claim before Folder.publish(_, batch) {
+    last io.Folder.list_names(_, "") returned names and has_no_batch_after(names, batch)
+  }
+
+  claim if succeeds {
+    last io.Folder.list_names(_, "") returned names
+      and has_no_batch_after(names, result?.last_batch() else 0)
+  }
+
   saved = @files.read(ledger_name) catch io.Error { reason: :missing, .. } { return none }
   ledger = ledger_file.decode(saved) else fail FolderProblem.damaged
 
@@ -46,6 +56,12 @@ pub fn Folder.load(self) -> Ledger? {
   @files.sync()
   if @files.exists(hidden_name(ledger.last_batch())) { @publish(ledger.last_batch()) }
   ledger
+}
+
+spec fn has_no_batch_after(names: [Text], last: Int) -> Bool {
+  every batch: Int {
+    batch < 1 or batch <= last or not names.has(batch_name(batch))
+  }
 }
 
 // Saves a ledger whose last batch is new, and that batch's parts.

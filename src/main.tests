@@ -565,15 +565,17 @@ const every_command: List<Text> = [
   split_example,
 ]
 
-// Each command has to stop, name this batch and leave the ledger as it was.
+fn all_files() -> Map<Text, List<u8>> { scenarios.main_host().edit_disk(disk => copy disk.files) }
+
+// Each command has to stop, name this batch and change nothing.
 fn expect_out_of_date(batch: Str) {
-  before = scenarios.read_file_bytes("out/ledger")
+  before = all_files()
   for command in every_command {
     result = run_command(command)
     expect result.exit_code == 2 and result.stdout == "" and result.stderr.contains(" {batch},")
   }
 
-  expect scenarios.read_file_bytes("out/ledger") == before
+  expect all_files() == before
 }
 
 test "an older ledger isn't believed beside a later batch" with scenarios {
@@ -596,6 +598,65 @@ test "an older ledger doesn't hand anybody out again if the next batch is gone" 
     _ = run_command("follow-up out fixed")
     expect read_file("out/batch-2/part-0004.txt") is none
     expect_out_of_date("batch-3")
+  })
+}
+
+// Something in the folder that has a batch's number in its name.
+data Entry { number: BatchNumber, misspelling: Misspelling? }
+type BatchNumber = Int where 0 <= it <= 12
+type Entries = List<Entry> where it.size <= 6
+type BatchCount = Int where 0 <= it <= 3
+
+table Misspelling | before: Str  | after: Str {
+  zipped          | "batch-"     | ".zip"
+  sent            | "batch-"     | "-sent/part-0009.txt"
+  padded          | "batch-0"    | "/part-0009.txt"
+  signed          | "batch-+"    | "/part-0009.txt"
+  negative        | "batch--"    | "/part-0009.txt"
+  prefixed        | "old-batch-" | "/part-0009.txt"
+  nested          | "old/batch-" | "/part-0009.txt"
+}
+
+test "a command goes on exactly when the ledger knows of every batch in the folder" (
+  known: BatchCount,
+  entries: Entries,
+  is_interrupted: Bool,
+) with scenarios {
+  set_time_limit(120s)
+  with_example(() => {
+    if known > 0 {
+      expect run_command(split_example).exit_code == 0
+      expect run_command("ack out acks").exit_code == 0
+      _ = send_attempts(List.filled_by(known - 1, draft => Attempt {
+        ben: draft + 1,
+        di: 0,
+        is_one_per_part: false,
+      }))
+    }
+
+    for batch in 1..=known { move_away("batch-{batch}") }
+    var later = List<Int>()
+    for Entry { number, misspelling } in entries {
+      if misspelling is some(other) {
+        write_file("out/{other.before}{number}{other.after}", "sent")
+      } else if number != known or not is_interrupted {
+        write_file("out/batch-{number}/part-0009.txt", "sent")
+        if number > known { later.push(number) }
+      }
+    }
+
+    if is_interrupted {
+      write_file("out/.unfinished-{max(known, 1)}/part-0001.txt", "saved")
+    }
+
+    if later.min() is some(earliest) {
+      expect_out_of_date("batch-{earliest}")
+    } else if known == 0 {
+      expect run_command(split_example).exit_code == 0
+    } else {
+      expect every_command.map(command => run_command(command).exit_code) == [3, 0, 0, 1]
+      expect (read_file("out/batch-{known}/part-0001.txt") == "saved") == is_interrupted
+    }
   })
 }
 
