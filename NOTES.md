@@ -31,6 +31,7 @@
 7. A crash, or a second run at the same time, never loses a part or hands one out twice.
 8. A ledger that fails its checksum is never believed.
 9. An answer counts only for the very part that it answered.
+10. No command acts on a ledger that the folder shows to be out of date.
 
 ## Other rules
 - The limit counts every byte of a part, whose lines end with LF. A part may be exactly that large.
@@ -60,8 +61,11 @@
   or the other way round. If that's a coincidence, leave out the statement that isn't rejected.
 - A follow-up with nothing to send makes no batch, keeps the old limit and exits with 0.
 - `status` totals each statement as it was last sent, so corrected amounts replace the source's.
+- Anything that's named `batch-` and a number from 1 up, with no sign or leading zero, counts as a
+  batch, even an empty folder or a file.
 - Any command finishes a batch that an interrupted run had saved, and a batch is never written twice.
 - A ledger that was saved before there was a checksum is still read, and gets one from the next `ack`
   or new batch. Earlier builds refuse a ledger that has one.
 - A command reads all of its input before it locks the folder, so a slow pipe holds up no other run.
+  Input that's wrong in itself is therefore reported before a ledger that's damaged or out of date.
 - Only their owner can read the ledger and the parts.

@@ -31,6 +31,10 @@ The exit code is 1 if the input was refused, which records nothing, and 2 for a 
 trouble with a file, such as a damaged ledger. `status` exits with 3 until every statement is
 accepted.
 
+If the folder has a batch that's later than its ledger's last, or a batch and no ledger, every command
+names the earliest such batch, changes nothing and exits with 2. Only names like `batch-2` count, and
+not `batch-2.zip` or `batch-2-sent`.
+
 ## Formats
 Files are UTF-8, with one record on each line and `|` between fields. Amounts are written as
 `1250.00`, and dates as `2026-12-31`.
@@ -105,6 +109,8 @@ Proved of the ledger:
 - No command saves a ledger that changes or drops a statement, a submission or an acknowledgment of
   the one that it loaded.
 - A ledger's bytes read back as the same ledger, and are refused if any one of them has changed.
+- No ledger is loaded, and no interrupted run is finished, if the folder's listing has a batch later
+  than the ledger's last. Nor does a folder with a batch and no ledger pass for a new one.
 - A new batch gets its folder's name only after its folder is synced and the ledger is saved.
 - No command reads an input file once it has locked the folder.
 
@@ -121,6 +127,7 @@ Only tested:
   a new limit and refuses a damaged ledger, and `ack` records all of its answers or none.
 - Working out the stamps, and so that an answer from before a restore is taken only for a part with
   the same bytes. Two different batches get one stamp about once in four billion times.
+- Which batch is named when a ledger is out of date, and that no other name stops a command.
 - Recovery from a kill, a power loss or a failing disk, and two runs at the same time.
 
 Generated histories are compared with a separate model, for the exact text of every part and each

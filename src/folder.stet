@@ -17,9 +17,14 @@ const folder_mode = 0o700
 // Other runs wait for as long as this exists.
 pub type Folder { files: io.Folder, lock: io.Lock }
 
-pub table FolderProblem | message: Str {
-  damaged               | "the ledger is damaged, or was saved by a newer version"
-  out_of_date           | "it has a batch that the ledger doesn't know of, which may have been sent"
+pub type FolderProblem = damaged | out_of_date(batch: Text)
+
+pub fn FolderProblem.message(self) -> Text {
+  match self {
+    :damaged => "the ledger is damaged, or was saved by a newer version"
+    :out_of_date(batch) =>
+      "it has {batch}, which may have been sent, and no ledger that knows of it"
+  }
 }
 
 pub fn Folder.open(path: Path) -> Folder {
@@ -49,8 +54,13 @@ pub fn Folder.load(self) -> Ledger? {
       and has_no_batch_after(names, result?.last_batch() else 0)
   }
 
-  saved = @files.read(ledger_name) catch io.Error { reason: :missing, .. } { return none }
+  saved = @files.read(ledger_name) catch io.Error { reason: :missing, .. } {
+    @refuse_batches_after(0)
+    return none
+  }
+
   ledger = ledger_file.decode(saved) else fail FolderProblem.damaged
+  @refuse_batches_after(ledger.last_batch())
 
   // That run may not have synced it, and nothing may rely on a ledger that could still be lost.
   @files.sync()
@@ -64,14 +74,35 @@ spec fn has_no_batch_after(names: [Text], last: Int) -> Bool {
   }
 }
 
+// A batch gets its name only once a saved ledger has it, so a later one shows that this isn't the
+// latest ledger.
+fn Folder.refuse_batches_after(self, last: Int) {
+  later = @files.list_names().filter(name => is_batch_after(name, last))
+  if later.min_by(name => (name.size, name[..])) is some(earliest) {
+    fail FolderProblem.out_of_date(earliest)
+  }
+}
+
+// Only a number that's spelled as `batch_name` would spell it counts, however large it is.
+fn is_batch_after(name: Str, last: Int) -> Bool {
+  digits = name.strip_prefix("batch-") else return false
+  if digits.get(0) is not some('1'..='9') or not digits.bytes.all(c => c.is_digit()) {
+    return false
+  }
+
+  batch = digits.to_int() else return true
+  batch > last
+}
+
 // Saves a ledger whose last batch is new, and that batch's parts.
 pub fn Folder.save_with_batch(self, ledger: Ledger, parts: [Transmission]) {
   proved require ledger.ends_with(ledger.parts.size - parts.size, parts)
   claim before Folder.save(_, _) { Folder.write_hidden returned _ }
   claim before Folder.publish(_, _) { Folder.save returned _ }
 
+  // `load` goes by exact names, but a disk that ignores case may have this one spelled another way.
   batch = ledger.last_batch()
-  if @files.exists(batch_name(batch)) { fail FolderProblem.out_of_date }
+  if @files.exists(batch_name(batch)) { fail FolderProblem.out_of_date(batch_name(batch)) }
 
   @write_hidden(batch, parts)
   @save(ledger)

@@ -82,9 +82,7 @@ pub fn Ledger.last_batch(self) -> Int { @parts.last()?.batch else 0 }
 pub spec fn Ledger.ends_with(self, earlier: Int, batch: [Transmission]) -> Bool {
   earlier >= 0 and @parts.size == earlier + batch.size and every index, sent in batch {
     sent.number == earlier + index + 1
-      and sent.text.bytes.starts_with(
-        layout.header_line(@heading_of(@parts[earlier + index]), sent.number)
-      )
+      and carries(sent, @heading_of(@parts[earlier + index]))
       and @parts[earlier + index].statements == sent.statements
       and @parts[earlier + index].acknowledgment is none
   }
@@ -92,6 +90,11 @@ pub spec fn Ledger.ends_with(self, earlier: Int, batch: [Transmission]) -> Bool 
 
 spec fn Ledger.heading_of(self, part: Part) -> Heading {
   Heading { ..@heading, submission: @submission_of(part) }
+}
+
+spec fn carries(sent: Transmission, heading: Heading) -> Bool {
+  opaque
+  sent.text.bytes.starts_with(layout.header_line(heading, sent.number))
 }
 
 // Each time that a statement with this reference was sent, the receiver rejected it.

@@ -215,7 +215,7 @@ fn main() -> u8 {
         "{report.person(moved.statement)} has the name that statement {moved.old_reference} had, "
           + "so the references seem to have been renumbered",
       )
-      FolderProblem(problem) => stop(exit_file_error, "can't use the folder: {problem.message}")
+      FolderProblem(problem) => stop(exit_file_error, "can't use the folder: {problem.message()}")
       io.Error(error) => stop(exit_file_error, error.unquoted())
     }
   }

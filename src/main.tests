@@ -94,12 +94,12 @@ test "a folder takes only one filing, even if its ledger is damaged or gone" wit
     write_file("out/ledger", "?")
     expect run_command(split_example) == folder_problem(:damaged)
     scenarios.remove_file("out/ledger")
-    expect run_command(split_example) == folder_problem(:out_of_date)
+    expect run_command(split_example) == folder_problem(:out_of_date("batch-1"))
   })
 }
 
 fn folder_problem(problem: FolderProblem) -> CommandResult {
-  CommandResult { exit_code: 2, stderr: "divider: can't use the folder: {problem.message}\n" }
+  CommandResult { exit_code: 2, stderr: "divider: can't use the folder: {problem.message()}\n" }
 }
 
 test "no command believes a ledger in which an error has moved to somebody else" with scenarios {
@@ -598,6 +598,28 @@ test "an older ledger doesn't hand anybody out again if the next batch is gone" 
     _ = run_command("follow-up out fixed")
     expect read_file("out/batch-2/part-0004.txt") is none
     expect_out_of_date("batch-3")
+  })
+}
+
+test "the earliest later batch is named, however long its number is" with scenarios {
+  after([split_example], () => {
+    for batch in ["batch-100000000000000000000", "batch-10", "batch-9", "batch-4"] {
+      write_file("out/{batch}/part-0006.txt", "sent\n")
+      expect_out_of_date(batch)
+    }
+
+    expect run_command("status out").stderr
+      == "divider: can't use the folder: it has batch-4, which may have been sent, and no ledger that knows of it\n"
+  })
+}
+
+test "a follow-up isn't saved if a disk that ignores case has its batch's name" with scenarios {
+  after([split_example, "ack out acks"], () => {
+    scenarios.main_host().edit_disk(disk => { disk.ignores_case = true })
+    write_file("out/Batch-2/part-0004.txt", "sent\n")
+    before = all_files()
+    expect run_command("follow-up out fixed") == folder_problem(:out_of_date("batch-2"))
+    expect all_files() == before
   })
 }
 
