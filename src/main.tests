@@ -119,6 +119,19 @@ test "no command believes a ledger in which an error has moved to somebody else"
   })
 }
 
+test "no command believes a ledger without a checksum, damaged or not" with scenarios {
+  after([split_example, "ack out acks"], () => {
+    var saved = copy unchecked_ledger
+    position = (saved.find_bytes("E12") else panic("it has Ben's error")) + 3
+    saved[position] = each(4, 6)  // Record 4 is Ann's, and 6 is Ben's.
+    write_file("out/ledger", saved)
+
+    before = all_files()
+    for command in every_command { expect run_command(command) == folder_problem(:damaged) }
+    expect all_files() == before
+  })
+}
+
 test "a ledger from before there was a checksum gets one when it's next saved" with scenarios {
   after([split_example, "ack out acks"], () => {
     saved = scenarios.read_file_bytes("out/ledger")
