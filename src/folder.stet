@@ -44,6 +44,11 @@ pub fn Folder.load(self) -> Ledger? {
   claim before Folder.publish(_, _) { io.Folder.sync returned _ }
   claim if succeeds and result is not none { io.Folder.sync returned _ }
 
+  // A ledger only ever comes from a file whose checksum is right.
+  claim if succeeds and result is not none {
+    last io.Folder.read(path: ledger_name) returned saved and ledger_file.is_intact(saved)
+  }
+
   // Nothing is finished or returned unless the ledger knows of every batch that the folder has.
   claim before Folder.publish(_, batch) {
     last io.Folder.list_names(_, "") returned names and has_no_batch_after(names, batch)

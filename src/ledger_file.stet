@@ -23,14 +23,14 @@ pub fn encode(ledger: Ledger) -> List<u8> {
 
 // Returns none if the ledger is damaged.
 pub fn decode(saved: [u8]) -> Ledger? {
-  claim result is none or is_intact(saved) or saved.starts_with(unchecked_start)
+  claim result is none or is_intact(saved)
 
   if saved.starts_with(unchecked_start) { return bytes.try_decode<Ledger>(saved) }
   if not is_intact(saved) { return none }
   bytes.try_decode<Ledger>(saved[marker.size..saved.size - checksum_size])
 }
 
-fn is_intact(saved: [u8]) -> Bool {
+pub fn is_intact(saved: [u8]) -> Bool {
   end = saved.size - checksum_size
   end >= marker.size and saved.starts_with(marker) and saved.be32(end) == crc.crc32(0, saved[..end])
 }
