@@ -17,8 +17,6 @@
 - Will a ledger ever be restored from a backup? An older copy is believed. If the later batch's folder
   is gone too, its statements are sent again under part numbers that were used before, and the old
   answers are taken for theirs. Only a record kept outside the folder could show that.
-- Are any ledgers from before the checksum still in use? Damage in one isn't noticed, and can move an
-  error to another person. If there are none, they could be refused.
 
 ## Rules that must always hold
 1. An employee's statement is never split, and it's always sent under its own employer and period.
@@ -29,7 +27,7 @@
 5. A statement that the receiver has accepted is never sent again.
 6. A statement that the receiver hasn't acknowledged is never taken to be accepted.
 7. A crash, or a second run at the same time, never loses a part or hands one out twice.
-8. A ledger that fails its checksum is never believed.
+8. No command acts on a ledger that has no valid checksum.
 9. An answer counts only for the very part that it answered.
 10. No command acts on a ledger that the folder shows to be out of date.
 
@@ -64,8 +62,6 @@
 - Anything that's named `batch-` and a number from 1 up, with no sign or leading zero, counts as a
   batch, even an empty folder or a file.
 - Any command finishes a batch that an interrupted run had saved, and a batch is never written twice.
-- A ledger that was saved before there was a checksum is still read, and gets one from the next `ack`
-  or new batch. Earlier builds refuse a ledger that has one.
 - A command reads all of its input before it locks the folder, so a slow pipe holds up no other run.
   Input that's wrong in itself is therefore reported before a ledger that's damaged or out of date.
 - Only their owner can read the ledger and the parts.

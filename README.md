@@ -28,8 +28,8 @@ The second command above prints, among other lines:
 
 You may move parts away once they're sent, but keep the ledger, and use one folder for each filing.
 The exit code is 1 if the input was refused, which records nothing, and 2 for a wrong command line or
-trouble with a file, such as a damaged ledger. `status` exits with 3 until every statement is
-accepted.
+trouble with a file, such as a ledger that's damaged or has no checksum. `status` exits with 3 until
+every statement is accepted.
 
 If the folder has a batch that's later than its ledger's last, or a batch and no ledger, every command
 names the earliest such batch, changes nothing and exits with 2. Only names like `batch-2` count, and
@@ -109,6 +109,7 @@ Proved of the ledger:
 - No command saves a ledger that changes or drops a statement, a submission or an acknowledgment of
   the one that it loaded.
 - A ledger's bytes read back as the same ledger, and are refused if any one of them has changed.
+- A ledger is loaded only from a file that has a valid checksum.
 - No ledger is loaded, and no interrupted run is finished, if the folder's listing has a batch later
   than the ledger's last. Nor does a folder with a batch and no ledger pass for a new one.
 - A new batch gets its folder's name only after its folder is synced and the ledger is saved.
@@ -116,8 +117,7 @@ Proved of the ledger:
 
 Checked on every run:
 - The ledger's checksum, a CRC-32, which misses about one in four billion cases of wider damage. It
-  can't show that a ledger was forged or is an older copy. A ledger that was saved before there was
-  a checksum isn't checked until it has been saved again.
+  can't show that a ledger was forged or is an older copy.
 
 Only tested:
 - Reading the three kinds of input, including that no field of a filing can end a record.

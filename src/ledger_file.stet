@@ -7,10 +7,6 @@ import ./ledger { Ledger }
 const marker = "LEDGER 2\n"
 const checksum_size = 4
 
-// How every ledger began before there was a checksum. It differs from the marker in each byte, so
-// a damaged marker can't pass for it.
-const unchecked_start: [u8; 3] = [0x84, 0x5d, 0x88]
-
 pub fn encode(ledger: Ledger) -> List<u8> {
   claim is_intact(result)
   claim decode(result) == ledger
@@ -21,11 +17,10 @@ pub fn encode(ledger: Ledger) -> List<u8> {
   saved
 }
 
-// Returns none if the ledger is damaged.
+// Returns none if the ledger is damaged, or has no checksum.
 pub fn decode(saved: [u8]) -> Ledger? {
   claim result is none or is_intact(saved)
 
-  if saved.starts_with(unchecked_start) { return bytes.try_decode<Ledger>(saved) }
   if not is_intact(saved) { return none }
   bytes.try_decode<Ledger>(saved[marker.size..saved.size - checksum_size])
 }

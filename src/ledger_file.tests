@@ -6,10 +6,10 @@ const unchecked: [u8] = embed "golden/unchecked.ledger"
 // The ledger after its follow-up too, as it's saved now.
 const stamped: [u8] = embed "golden/stamped.ledger"
 
-test "ledgers that were saved with and without a checksum are both read" {
+test "an earlier build's ledger is read only if it has a checksum" {
   ledger = decode(checked) else panic("it's intact")
   expect ledger.heading.submission == "PAY26-29115c56"
-  expect decode(unchecked) == ledger
+  expect decode(unchecked) is none
 }
 
 test "a ledger keeps each part's submission, and is saved as the same bytes" {

@@ -132,16 +132,6 @@ test "no command believes a ledger without a checksum, damaged or not" with scen
   })
 }
 
-test "a ledger from before there was a checksum gets one when it's next saved" with scenarios {
-  after([split_example, "ack out acks"], () => {
-    saved = scenarios.read_file_bytes("out/ledger")
-    write_file("out/ledger", unchecked_ledger)
-    expect run_command("status out").stdout.contains("Ben Okafor (S2)")
-    expect run_command("ack out acks").exit_code == 0
-    expect scenarios.read_file_bytes("out/ledger") == saved
-  })
-}
-
 test "ack names the people behind each position, and may be repeated" with scenarios {
   after([split_example], () => {
     expected = """
