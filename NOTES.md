@@ -1,22 +1,9 @@
 # Notes
 
 ## Open questions
-- SPEC.md gives no formats, so those in README.md are invented, and so is what an error in a header
-  or in the totals rejects.
-- If a statement is changed after the receiver accepted it, that's an amendment, which SPEC.md
-  doesn't describe. It's listed as left out, and isn't sent.
-- A part that's never acknowledged stays open for good. The receiver may have it, so its statements
-  never go into a follow-up. Ask the receiver for its answer.
-- Can a receiver change its answer to a part? Here it can't, since a follow-up may have relied on it.
-- A rejected statement can't be withdrawn, so one that should never have been filed stays rejected.
-- May a filing have two statements with one employer, period and tax id? Here `split` takes them.
-- Can every export be trusted to keep its references? If one doesn't, an accepted statement can still
-  be sent again. It has to have changed as well, and its file has to show no name moving, as when it
-  holds only that statement, or both statements have one name. Refusing any correction of both a name
-  and a tax id would catch more of these, but would refuse some real corrections too.
-- Will a ledger ever be restored from a backup? An older copy is believed. If the later batch's folder
-  is gone too, its statements are sent again under part numbers that were used before, and the old
-  answers are taken for theirs. Only a record kept outside the folder could show that.
+- Should a hidden `.unfinished-N` count as a later batch? Here it never does, since it was never handed
+  out. But if N is two or more past the ledger's last, it does suggest that the ledger is an older
+  copy. That matters only if the batches between have been moved away.
 
 ## Rules that must always hold
 1. An employee's statement is never split, and it's always sent under its own employer and period.
@@ -24,7 +11,8 @@
 3. Every statement is sent once in the first batch, and the parts' totals add up to the source's, to
    the cent.
 4. An error is blamed on the people whose records it points at, and on nobody else.
-5. A statement that the receiver has accepted is never sent again.
+5. A statement that the receiver has accepted is never sent again. That relies on exports keeping their
+   references, and on a restored folder being brought up to date as README.md says.
 6. A statement that the receiver hasn't acknowledged is never taken to be accepted.
 7. A crash, or a second run at the same time, never loses a part or hands one out twice.
 8. No command acts on a ledger that has no valid checksum.
@@ -37,6 +25,7 @@
 - If a statement can't fit in a part by itself, the whole batch is refused.
 - Part numbers run on from one batch to the next.
 - `split` refuses a filing with no statements, and a folder that already has a ledger.
+- A filing may have two statements with one employer, period and tax id.
 - A header with no statements under it isn't sent, and nor is one that repeats the header in force.
 - Input may have blank lines, CR LF and a byte-order mark.
 - A filing's fields can't be blank or hold `|` or a control character, and an id can't begin or end
@@ -46,6 +35,11 @@
 - `ack` records all of its files or none. It refuses an answer that's incomplete, that gives another
   submission than its part's, or that names a part or a position that doesn't exist. A repeated answer
   changes nothing.
+- A part's answer is final, since a follow-up may have relied on it.
+- A part that's never acknowledged stays open for good. The receiver may have it, so its statements
+  never go into a follow-up.
+- Nothing that's accepted is amended. If it has changed since, it's listed as left out, and isn't sent.
+- Nothing is withdrawn, so a rejected statement that should never have been filed stays rejected.
 - A follow-up that an earlier build wrote carries the first batch's submission, and is answered under
   that. Earlier builds refuse a ledger that this one has saved.
 - Corrections must have the filing's id and tax year. A reference that the filing doesn't have is

@@ -31,9 +31,22 @@ The exit code is 1 if the input was refused, which records nothing, and 2 for a 
 trouble with a file, such as a ledger that's damaged or has no checksum. `status` exits with 3 until
 every statement is accepted.
 
+## Restoring a backup
 If the folder has a batch that's later than its ledger's last, or a batch and no ledger, every command
 names the earliest such batch, changes nothing and exits with 2. Only names like `batch-2` count, and
 not `batch-2.zip` or `batch-2-sent`.
+
+Beyond that, a restored folder can't know what was sent since the backup, and a follow-up from it may
+hold statements that the receiver already has. To recover:
+
+1. Move any later batches out of the folder, and keep them as a record of what has gone.
+2. Repeat the lost commands in their order, with the same files and options. Each follow-up gives the
+   same bytes as before, and takes the answers that you already have.
+3. Don't send again a remade part that had already gone.
+
+A follow-up that comes out differently gets another submission, so `ack` refuses the old answers to
+its part numbers. If a lost follow-up was made by an earlier build, and so carried the first batch's
+submission, repeat the commands up to that one with that build.
 
 ## Formats
 Files are UTF-8, with one record on each line and `|` between fields. Amounts are written as
@@ -103,7 +116,8 @@ Proved of a follow-up:
   one that's accepted or unacknowledged.
 - It's refused if its file shows a name moving between a rejected reference and one that isn't.
 - Corrections are refused as duplicated or renumbered only in those cases. A statement that was both
-  renumbered and changed can still get through, if its file shows no name moving (see NOTES.md).
+  renumbered and changed can still get through, if its file shows no name moving, so an export must
+  keep its references.
 
 Proved of the ledger:
 - No command saves a ledger that changes or drops a statement, a submission or an acknowledgment of
@@ -135,4 +149,4 @@ line that a command prints. They have repeated and contradictory answers, answer
 batch's submission, new limits, partial corrections, shared tax ids and renumbered references.
 
 The whole filing is held in memory. With a million statements, the slowest command took about 3
-seconds and 1.2 GB, or 6 seconds and 1.9 GB to correct the employer of every one.
+seconds and 1.2 GB, or 6 seconds and 2.1 GB to correct the employer of every one.
