@@ -1,15 +1,15 @@
 # Notes
 
 ## Open questions
-- Should a hidden `.unfinished-N` count as a later batch? Here it never does, since it was never handed
-  out. But if N is two or more past the ledger's last, it does suggest that the ledger is an older
-  copy. That matters only if the batches between have been moved away.
+- Should `add` refuse a withdrawn statement that comes back, unchanged, under a new reference? Here
+  it's new and is sent, since a withdrawn statement blocks nothing, and that's the only way to undo a
+  withdrawal that was a mistake. So rule 11 goes by the reference.
 
 ## Rules that must always hold
 1. An employee's statement is never split, and it's always sent under its own employer and period.
 2. No part is larger than the limit.
-3. Every statement is sent once in the first batch, and the parts' totals add up to the source's, to
-   the cent.
+3. Every statement of the filing is sent once in the first batch, and the parts' totals add up to the
+   source's, to the cent.
 4. An error is blamed on the people whose records it points at, and on nobody else.
 5. A statement that the receiver has accepted is never sent again. That relies on exports keeping their
    references, and on a restored folder being brought up to date as README.md says.
@@ -18,6 +18,11 @@
 8. No command acts on a ledger that has no valid checksum.
 9. An answer counts only for the very part that it answered.
 10. No command acts on a ledger that the folder shows to be out of date.
+11. A withdrawn statement is never sent again, or counted as accepted. In a restored folder, that
+    relies on lost withdrawals being repeated.
+12. Nothing that's accepted or unacknowledged is withdrawn or sent again.
+13. The rows of `reconcile` add up to its total, to the cent. That's the total of `status`, and the sum
+    of every employer's.
 
 ## Other rules
 - The limit counts every byte of a part, whose lines end with LF. A part may be exactly that large.
@@ -39,22 +44,39 @@
 - A part that's never acknowledged stays open for good. The receiver may have it, so its statements
   never go into a follow-up.
 - Nothing that's accepted is amended. If it has changed since, it's listed as left out, and isn't sent.
-- Nothing is withdrawn, so a rejected statement that should never have been filed stays rejected.
+- `withdraw` takes all of its references or none, and names the first that's unknown, accepted or
+  unacknowledged. It lists each reference once, in the order given, with its recorded reason.
+- A reason is kept as it was typed. One that's only white space, of any script, is blank. Withdrawing
+  again keeps the first reason and place.
+- A withdrawn reference in a file for `follow-up` or `add` is always listed as left out.
+- A withdrawn statement blocks no correction as a duplicate or a copy. For the rule about names moving,
+  it counts as not rejected.
+- `ack` reports what the receiver said, so it still lists a withdrawn statement as rejected.
 - A follow-up that an earlier build wrote carries the first batch's submission, and is answered under
   that. Earlier builds refuse a ledger that this one has saved.
-- Corrections must have the filing's id and tax year. A reference that the filing doesn't have is
-  listed as left out.
+- A file for `follow-up` or `add` must have the filing's id and tax year. `follow-up` lists a reference
+  that the folder has never had as left out.
 - A follow-up is refused if a correction changes a statement's employer, period or tax id so that all
   three are another statement's, since that suggests that the references were renumbered. It's
-  allowed if the two shared all three in the filing, and the correction keeps its name.
+  allowed if the two shared all three as they were first sent, and the correction keeps its name.
 - It's also refused if a correction changes a statement into a copy, but for the reference, of one
   that's accepted or unacknowledged.
 - It's refused too if its file shows a name leaving a rejected reference for one that isn't rejected,
   or the other way round. If that's a coincidence, leave out the statement that isn't rejected.
-- A follow-up with nothing to send makes no batch, keeps the old limit and exits with 0.
-- `status` totals each statement as it was last sent, so corrected amounts replace the source's.
+- `add` never sends a known reference, and lists it as left out if it differs from what was last sent.
+- `add` refuses the whole file if a new statement has the employer id, period and tax id of one in the
+  folder, as last sent, that isn't withdrawn. New statements in one file may share all three.
+- It also refuses the file if a new statement has the name that a known reference had when last sent,
+  even a withdrawn one, and the file gives that reference another name.
+- An added statement is then like any other, as if the filing had held it as it was added.
+- A `follow-up` or an `add` with nothing to send makes no batch, keeps the old limit and exits with 0.
+- `status` totals each statement as it was last sent, so corrected amounts replace the source's. A
+  withdrawn statement is in no row, and is listed in the order withdrawn.
+- `reconcile` lists references in the order first sent, under the name last sent, and omits a
+  reference's row whose four figures are all zero.
+- `reconcile --employer` takes any id that a part has, even if nothing is left under it.
 - Anything that's named `batch-` and a number from 1 up, with no sign or leading zero, counts as a
-  batch, even an empty folder or a file.
+  batch, even an empty folder or a file. A hidden `.unfinished-N` never does.
 - Any command finishes a batch that an interrupted run had saved, and a batch is never written twice.
 - A command reads all of its input before it locks the folder, so a slow pipe holds up no other run.
   Input that's wrong in itself is therefore reported before a ledger that's damaged or out of date.
