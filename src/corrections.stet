@@ -9,6 +9,7 @@ pub table Omission | message: Str {
   accepted         | "it has changed, but was already accepted"
   unacknowledged   | "it has changed, but its part hasn't been acknowledged"
   unknown          | "the filing has no statement with this reference"
+  withdrawn        | "it was withdrawn"
 }
 
 pub data Selection { to_send: List<Statement>, omitted: List<(Statement, Omission)> }
@@ -118,7 +119,9 @@ pub fn select(ledger: Ledger, corrections: [Statement], sends_unchanged: Bool) -
   claim if succeeds { have_distinct_references(result.to_send) }
   claim if succeeds {
     every statement in result.to_send {
-      corrections.has(statement) and was_always_rejected(ledger.parts, statement.employee.reference)
+      corrections.has(statement)
+        and was_always_rejected(ledger.parts, statement.employee.reference)
+        and not ledger.withdrawals.has(statement.employee.reference)
     }
   }
 
@@ -179,6 +182,7 @@ pub fn select(ledger: Ledger, corrections: [Statement], sends_unchanged: Bool) -
       :rejected => omitted.push((correction, :unchanged))
       :accepted => if is_changed { omitted.push((correction, :accepted)) }
       :unacknowledged => if is_changed { omitted.push((correction, :unacknowledged)) }
+      :withdrawn => omitted.push((correction, :withdrawn))
     }
   }
 

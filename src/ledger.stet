@@ -1,5 +1,5 @@
-// What has been handed out for sending, and what the receiver has said of it. It's the only state
-// that the program keeps.
+// What has been handed out for sending, what the receiver has said of it, and what has been given
+// up on. It's the only state that the program keeps.
 import bytes { Bytes }
 import codec
 import sha256
@@ -17,12 +17,17 @@ pub type Ledger {
   pub readonly heading: Heading,  // This is the first batch's.
   pub readonly limit: Limit,
   pub readonly parts: List<Part>,  // Parts are numbered from 1, across all the batches.
+  // Reasons by reference, in the order withdrawn.
+  pub readonly withdrawals: Map<Text, Text> = Map(),
 }
   claim every method { keeps_history(old self, self) }
 
-// What was sent is never changed or forgotten, and nor is an acknowledgment.
+// What was sent is never changed or forgotten, and nor is an acknowledgment or a withdrawal.
 pub spec fn keeps_history(before: Ledger, after: Ledger) -> Bool {
   before.heading == after.heading
+    and (every reference, reason in before.withdrawals {
+      after.withdrawals.get(reference) == reason
+    })
     and before.parts.size <= after.parts.size
     and every index, part in before.parts {
       after.parts[index].statements == part.statements
@@ -120,6 +125,7 @@ pub fn Ledger.resend(edit self, statements: [Statement], limit: Limit) -> List<T
   proved require have_distinct_references(statements)
   proved require every statement in statements {
     was_always_rejected(@parts, statement.employee.reference)
+      and not @withdrawals.has(statement.employee.reference)
   }
 
   claim if succeeds {
@@ -211,14 +217,60 @@ pub fn Ledger.acknowledge(edit self, acknowledgment: Acknowledgment) {
   @parts[index].acknowledgment = acknowledgment
 }
 
+// Why a reference can't be withdrawn.
+pub table Obstacle | message: Str {
+  unknown          | "the filing has no statement with this reference"
+  accepted         | "it was accepted"
+  unacknowledged   | "its part hasn't been acknowledged"
+}
+
+pub data NotRejected { reference: Text, obstacle: Obstacle }
+
+// Gives up on all of these statements, or on none. One that's withdrawn already keeps its reason.
+pub fn Ledger.withdraw(edit self, references: [Text], reason: Str) {
+  claim succeeds == every reference in references {
+    (old self).current().get(reference)?.standing is some(:rejected | :withdrawn)
+  }
+
+  claim @parts == old @parts
+  claim if fails { identical(@withdrawals, old @withdrawals) }
+  claim if succeeds {
+    every reference: Text {
+      if references.has(reference) and not (old @withdrawals).has(reference) {
+        @withdrawals.get(reference) == reason and was_always_rejected(@parts, reference)
+      } else {
+        @withdrawals.get(reference) == (old @withdrawals).get(reference)
+      }
+    }
+  }
+
+  current = @current()
+  for reference in references {
+    sending = current.get(reference) else fail NotRejected { reference, obstacle: :unknown }
+    match sending.standing {
+      :accepted => fail NotRejected { reference, obstacle: :accepted }
+      :unacknowledged => fail NotRejected { reference, obstacle: :unacknowledged }
+      :rejected | :withdrawn => {}
+    }
+  }
+
+  for reference in references {
+    if not @withdrawals.has(reference) { @withdrawals[reference] = reason }
+  }
+}
+
 // One time that a statement was sent, as indexes into the ledger's parts and that part's
 // statements.
 pub data Sending { part: Size, index: Size, standing: Standing }
 
-spec fn is_sending_of(parts: [Part], sending: Sending, reference: Str) -> Bool {
+spec fn is_place_of(parts: [Part], sending: Sending, reference: Str) -> Bool {
   sending.part < parts.size
     and sending.index < parts[sending.part].statements.size
     and parts[sending.part].statements[sending.index].employee.reference == reference
+}
+
+spec fn is_sending_of(parts: [Part], sending: Sending, reference: Str) -> Bool {
+  is_place_of(parts, sending, reference)
     and parts[sending.part].standings()[sending.index] == sending.standing
 }
 
@@ -233,8 +285,32 @@ spec fn is_covered(parts: [Part], current: Map<Text, Sending>, part: Int, index:
       and (part < sending.part or (part == sending.part and index <= sending.index)))
 }
 
-// The sending that counts for each reference. A later one takes the place only of a rejected one.
+// The sending that counts for each reference, in the order first sent, and where it stands today.
 pub fn Ledger.current(self) -> Map<Text, Sending> {
+  claim result.keys() == @last_sendings().keys()
+  claim every reference, sending in @last_sendings() {
+    result.get(reference)
+      == if @withdrawals.has(reference) {
+        Sending { ..sending, standing: :withdrawn }
+      } else {
+        sending
+      }
+  }
+
+  claim every reference, sending in result { is_place_of(@parts, sending, reference) }
+  claim every reference, _ in @withdrawals { result.has(reference) }
+  claim every reference, sending in result {
+    (sending.standing == :withdrawn) == @withdrawals.has(reference)
+  }
+
+  var current = @last_sendings()
+  for reference, _ in @withdrawals { current[reference].standing = :withdrawn }
+  current
+}
+
+// Where the receiver has left each reference. A later sending takes the place only of a rejected
+// one.
+fn Ledger.last_sendings(self) -> Map<Text, Sending> {
   claim every reference, sending in result { is_sending_of(@parts, sending, reference) }
   claim every part in @parts {
     every statement in part.statements { result.has(statement.employee.reference) }

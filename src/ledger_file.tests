@@ -3,8 +3,11 @@
 const checked: [u8] = embed "golden/checked.ledger"
 const unchecked: [u8] = embed "golden/unchecked.ledger"
 
-// The ledger after its follow-up too, as it's saved now.
+// The ledger after its follow-up too, from before there were withdrawals.
 const stamped: [u8] = embed "golden/stamped.ledger"
+
+// The ledger once that follow-up was rejected and withdrawn, as it's saved now.
+const withdrawn: [u8] = embed "golden/withdrawn.ledger"
 
 test "an earlier build's ledger is read only if it has a checksum" {
   ledger = decode(checked) else panic("it's intact")
@@ -13,9 +16,16 @@ test "an earlier build's ledger is read only if it has a checksum" {
 }
 
 test "a ledger keeps each part's submission, and is saved as the same bytes" {
+  ledger = decode(withdrawn) else panic("it's intact")
+  expect ledger.parts.map(part => part.submission) == [none, none, none, "PAY26-3014d2a2"]
+  expect ledger.withdrawals.keys() == ["S4", "S2"] and ledger.withdrawals["S2"] == "not ours"
+  expect encode(ledger) == withdrawn
+}
+
+test "a ledger from before there were withdrawals has none" {
   ledger = decode(stamped) else panic("it's intact")
   expect ledger.parts.map(part => part.submission) == [none, none, none, "PAY26-3014d2a2"]
-  expect encode(ledger) == stamped
+  expect ledger.withdrawals.is_empty() and decode(encode(ledger)) == ledger
 }
 
 test "a ledger with any bit flipped is refused" {

@@ -7,7 +7,7 @@ import ./corrections { Duplicate, Renumbered, Repeat }
 import ./dividing { TooLarge }
 import ./filing
 import ./folder { Folder, FolderProblem }
-import ./ledger { Ledger, Limit, Mismatch, keeps_history }
+import ./ledger { Ledger, Limit, Mismatch, NotRejected, keeps_history }
 import ./lines { Malformed }
 import ./report
 import ./tally { Tally }
@@ -35,9 +35,15 @@ type Command =
   | split(folder: cli.File, filing: cli.File, Split)  // divide a filing into parts, in FOLDER
   | ack(folder: cli.File, acknowledgments: Files)  // record the receiver's answers
   | follow_up(folder: cli.File, corrections: cli.File, FollowUp)  // divide corrected statements
+  | withdraw(folder: cli.File, references: References, Withdraw)  // give up on rejected statements
   | status(folder: cli.File)  // show what's accepted, rejected and unacknowledged
 
 type Files = List<cli.File> where it.size > 0
+type References = List<Text> where it.size > 0
+
+type Reason = Text
+  where not it.is_blank() and not it.chars.any(c => c.is_unsafe_to_print()),
+    "can't be blank or have a control character"
 
 data Split {
   limit: Limit,  // the most bytes that a part may have
@@ -48,9 +54,14 @@ data FollowUp {
   unchanged: Bool,  // also send rejected statements that haven't changed
 }
 
+data Withdraw {
+  reason: Reason,  // why, for the record
+}
+
 Command is cli.Cli
 Split is cli.Cli { limit as "--limit BYTES" }
 FollowUp is cli.Cli { limit as "--limit BYTES" }
+Withdraw is cli.Cli { reason as "--reason TEXT" }
 
 data Outcome { output: Text, exit_code: u8 = 0 }
 
@@ -125,13 +136,21 @@ fn follow_up(path: cli.File, file: cli.File, options: FollowUp) -> Outcome {
   Outcome { output: report.new_batch(ledger, parts) + report.left_out(ledger, selection.omitted) }
 }
 
+fn withdraw(path: cli.File, references: [Text], reason: Str) -> Outcome {
+  folder = Folder.open(path.path())
+  var ledger = load_ledger(folder, path)
+  ledger.withdraw(references, reason)
+  folder.save(ledger)
+  Outcome { output: report.withdrawal(ledger, references) }
+}
+
 fn status(path: cli.File) -> Outcome {
   claim if succeeds {
     last Folder.load returned some(ledger)
       and if result.exit_code == 0 {
-        tally.is_all_accepted(ledger.parts)
+        tally.is_all_accepted(ledger)
       } else {
-        tally.has_work_left(ledger.parts)
+        tally.has_work_left(ledger)
       }
   }
 
@@ -162,20 +181,21 @@ fn malformed(file: cli.File, error: Malformed) -> Refusal {
 }
 
 fn run(command: Command) -> u8 {
-  // `status` exits with 0 only if every statement is accepted, and with 3 only if there's work
-  // left.
+  // `status` exits with 0 only if every statement is accepted or withdrawn, and with 3 only if
+  // there's work left.
   claim if succeeds and command is :status(_) and result == 0 {
-    last Folder.load returned some(ledger) and tally.is_all_accepted(ledger.parts)
+    last Folder.load returned some(ledger) and tally.is_all_accepted(ledger)
   }
 
   claim if succeeds and command is :status(_) and result == 3 {
-    last Folder.load returned some(ledger) and tally.has_work_left(ledger.parts)
+    last Folder.load returned some(ledger) and tally.has_work_left(ledger)
   }
 
   outcome = match command {
     :split(path, source, options) => split(path, source, options.limit)
     :ack(path, files) => acknowledge(path, files)
     :follow_up(path, file, options) => follow_up(path, file, options)
+    :withdraw(path, references, options) => withdraw(path, references, options.reason)
     :status(path) => status(path)
   }
 
@@ -215,6 +235,8 @@ fn main() -> u8 {
         "{report.person(moved.statement)} has the name that statement {moved.old_reference} had, "
           + "so the references seem to have been renumbered",
       )
+      NotRejected(kept) =>
+        stop(exit_refused, "can't withdraw {kept.reference}: {kept.obstacle.message}")
       FolderProblem(problem) => stop(exit_file_error, "can't use the folder: {problem.message()}")
       io.Error(error) => stop(exit_file_error, error.unquoted())
     }

@@ -11,7 +11,8 @@ pub data Part {
   submission: Text? = none,
 }
 
-pub type Standing = accepted | rejected | unacknowledged
+// A part gives only the first three. It's the ledger that knows what has been withdrawn.
+pub type Standing = accepted | rejected | unacknowledged | withdrawn
 
 spec fn accepts(answer: Acknowledgment, placed: layout.Placements, index: Int) -> Bool {
   answer.verdict != :rejected
@@ -26,7 +27,7 @@ spec fn accepts(answer: Acknowledgment, placed: layout.Placements, index: Int) -
 // The standing of each statement in this part. It's worked out from what was sent and what was
 // heard, and never stored, so it can't disagree with them.
 pub fn Part.standings(self) -> List<Standing> {
-  claim result.size == @statements.size
+  claim result.size == @statements.size and not result.has(:withdrawn)
   claim every standing in result { (standing == :unacknowledged) == (@acknowledgment is none) }
   claim if @acknowledgment is some(answer) {
     every index in 0..@statements.size {
@@ -49,7 +50,7 @@ pub fn Part.standings(self) -> List<Standing> {
   for index, placement in placed.statements {
     invariant standings.size == index
     invariant every done in 0..index {
-      standings[done] != :unacknowledged
+      (standings[done] is :accepted | :rejected)
         and (standings[done] == :accepted) == accepts(acknowledgment, placed, done)
     }
 

@@ -33,9 +33,26 @@ pub fn no_batch(ledger: Ledger) -> Text { "No new parts\n" + unacknowledged_part
 // Says what a follow-up has left out, and how much still needs one.
 pub fn left_out(ledger: Ledger, omitted: [(Statement, Omission)]) -> Text {
   lines = omitted.map(((statement, why)) => "  {person(statement)}: {why.message}\n")
-  rejected = ledger.current().count((_, sending) => sending.standing == :rejected)
-  section("Left out", lines.join(""))
-    + "Still rejected: {rejected.with_noun("statement", "statements")}\n"
+  section("Left out", lines.join("")) + still_rejected(ledger.current())
+}
+
+// Lists these withdrawn references once each, and says how much still needs a follow-up.
+pub fn withdrawal(ledger: Ledger, references: [Text]) -> Text {
+  current = ledger.current()
+  withdrawn(ledger, current, Set.of(references).keys()) + still_rejected(current)
+}
+
+fn withdrawn(ledger: Ledger, current: Map<Text, Sending>, references: [Text]) -> Text {
+  lines = references.map(reference => {
+    "  {person(ledger.statement(current[reference]))}: {ledger.withdrawals[reference]}\n"
+  })
+
+  section("Withdrawn", lines.join(""))
+}
+
+fn still_rejected(current: Map<Text, Sending>) -> Text {
+  rejected = current.count((_, sending) => sending.standing == :rejected)
+  "Still rejected: {rejected.with_noun("statement", "statements")}\n"
 }
 
 // Says what the receiver made of a part, and names the people that it rejected.
@@ -48,7 +65,7 @@ pub fn answer(ledger: Ledger, number: Int) -> Text {
     + rejections(part, number, index => standings[index] == :rejected)
 }
 
-// Lists what's still open, and divides the filing's totals by standing.
+// Lists what's still open and what was withdrawn, and divides the filing's totals by standing.
 pub fn status(ledger: Ledger, tally: Tally) -> Text {
   var rejected = ""
   for part_index, part in ledger.parts {
@@ -61,6 +78,7 @@ pub fn status(ledger: Ledger, tally: Tally) -> Text {
   "Submission {ledger.heading.submission}\n"
     + section("Rejected", rejected)
     + unacknowledged_parts(ledger)
+    + withdrawn(ledger, tally.current, ledger.withdrawals.keys())
     + totals_by_standing(tally.rows)
 }
 

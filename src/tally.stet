@@ -8,7 +8,7 @@ pub data Tally { current: Map<Text, Sending>, rows: Rows, is_complete: Bool }
 pub data Rows { accepted: Totals, rejected: Totals, unacknowledged: Totals, all: Totals }
 
 pub fn Tally.of(ledger: Ledger) -> Tally {
-  claim if result.is_complete { is_all_accepted(ledger.parts) } else { has_work_left(ledger.parts) }
+  claim if result.is_complete { is_all_accepted(ledger) } else { has_work_left(ledger) }
 
   // `current` has one sending for each reference, so a statement that was sent again counts once.
   claim identical(result.current, ledger.current())
@@ -16,7 +16,7 @@ pub fn Tally.of(ledger: Ledger) -> Tally {
 
   current = ledger.current()
   rows = Rows.of(ledger, current.values())
-  is_complete = current.all((_, sending) => sending.standing == :accepted)
+  is_complete = current.all((_, sending) => sending.standing is :accepted | :withdrawn)
   Tally { current, rows, is_complete }
 }
 
@@ -50,6 +50,7 @@ fn Rows.of(ledger: Ledger, sendings: [Sending]) -> Rows {
       :accepted => accepted = accepted.plus(statement)
       :rejected => rejected = rejected.plus(statement)
       :unacknowledged => unacknowledged = unacknowledged.plus(statement)
+      :withdrawn => continue
     }
 
     all = all.plus(statement)
@@ -62,23 +63,30 @@ spec fn Rows.are_of(self, parts: [Part], sendings: [Sending]) -> Bool {
   @accepted.are_of(statements_at(parts, with_standing(sendings, :accepted)))
     and @rejected.are_of(statements_at(parts, with_standing(sendings, :rejected)))
     and @unacknowledged.are_of(statements_at(parts, with_standing(sendings, :unacknowledged)))
-    and @all.are_of(statements_at(parts, sendings))
+    and @all.are_of(
+      statements_at(parts, sendings.filter(sending => sending.standing != :withdrawn))
+    )
 }
 
-// Each statement that was ever sent has been accepted, as it was or as it was corrected.
-pub spec fn is_all_accepted(parts: [Part]) -> Bool {
+// Each statement that was ever sent has been accepted, as it was or as it was corrected, unless
+// it's withdrawn.
+pub spec fn is_all_accepted(ledger: Ledger) -> Bool {
   opaque
-  every part in parts {
-    every statement in part.statements { was_accepted(parts, statement.employee.reference) }
+  every part in ledger.parts {
+    every statement in part.statements {
+      was_accepted(ledger.parts, statement.employee.reference)
+        or ledger.withdrawals.has(statement.employee.reference)
+    }
   }
 }
 
 // A part is waiting for its answer, or a statement for its correction.
-pub spec fn has_work_left(parts: [Part]) -> Bool {
+pub spec fn has_work_left(ledger: Ledger) -> Bool {
   opaque
-  any part in parts {
+  any part in ledger.parts {
     part.acknowledgment is none or any statement in part.statements {
-      was_always_rejected(parts, statement.employee.reference)
+      was_always_rejected(ledger.parts, statement.employee.reference)
+        and not ledger.withdrawals.has(statement.employee.reference)
     }
   }
 }
