@@ -69,7 +69,8 @@ spec fn may_join(
     and filed.get(correction.employee.reference) == filed.get(other)
 }
 
-// The correction changes its subject to one that `other` has once `to_send` has been sent.
+// The correction changes its subject to one that `other` has once `to_send` has been sent. A
+// withdrawn statement no longer has any.
 spec fn duplicates(
   ledger: Ledger,
   current: Map<Text, Sending>,
@@ -78,6 +79,7 @@ spec fn duplicates(
   other: Str,
 ) -> Bool {
   other != correction.employee.reference
+    and current.get(other)?.standing != :withdrawn
     and not has_subject_of(on_file(ledger, current, correction.employee.reference), correction)
     and not may_join(ledger, current, filed_subjects(ledger), correction, other)
     and if to_send.any(sent => sent.employee.reference == other) {
@@ -87,14 +89,14 @@ spec fn duplicates(
     }
 }
 
-// The correction changes its statement into a copy of `other`, which hasn't been rejected.
+// The correction changes its statement into a copy of `other`, which is accepted or may yet be.
 spec fn repeats(
   ledger: Ledger,
   current: Map<Text, Sending>,
   correction: Statement,
   other: Str,
 ) -> Bool {
-  current.get(other)?.standing != :rejected
+  (current.get(other)?.standing is some(:accepted | :unacknowledged))
     and on_file(ledger, current, correction.employee.reference) != correction
     and is_copy_of(on_file(ledger, current, other), correction)
 }
@@ -231,9 +233,13 @@ fn filed_subjects(ledger: Ledger) -> Map<Text, Subject> {
 
 // If a new export has renumbered its references, a rejected reference may now be on somebody who
 // was accepted. So a correction may change its subject only to one that no other statement has,
-// apart from those that it may join.
+// apart from those that it may join and those that are withdrawn.
 fn refuse_duplicates(ledger: Ledger, current: Map<Text, Sending>, to_send: [Statement]) {
   proved require have_distinct_references(to_send)
+  proved require every correction in to_send {
+    current.get(correction.employee.reference)?.standing != :withdrawn
+  }
+
   claim if succeeds {
     every correction in to_send {
       every other, _ in current { not duplicates(ledger, current, to_send, correction, other) }
@@ -251,14 +257,17 @@ fn refuse_duplicates(ledger: Ledger, current: Map<Text, Sending>, to_send: [Stat
   filed = filed_subjects(ledger)
   arrivals = first_arrivals(ledger, current, filed, moved)
   for reference, sending in current {
-    invariant every done, _ in current {
-      _rest.has(done) or moved.has(done) or every _, correction in moved {
-        not has_subject_of(on_file(ledger, current, done), correction)
-          or may_join(ledger, current, filed, correction, done)
-      }
+    invariant every done, sent in current {
+      _rest.has(done)
+        or moved.has(done)
+        or sent.standing == :withdrawn
+        or every _, correction in moved {
+          not has_subject_of(on_file(ledger, current, done), correction)
+            or may_join(ledger, current, filed, correction, done)
+        }
     }
 
-    if moved.has(reference) { continue }
+    if moved.has(reference) or sending.standing == :withdrawn { continue }
     if arrivals.get(subject_of(ledger.statement(sending))) is some(first) {
       check_may_join(ledger, current, filed, first, reference)
     }
@@ -403,8 +412,10 @@ fn refuse_repeats(ledger: Ledger, current: Map<Text, Sending>, to_send: [Stateme
     other = ledger.statement(sending)
     prove on_file(ledger, current, other_reference) == other
 
+    if sending.standing is :rejected | :withdrawn { continue }
+
     // Testing the tax id first saves copying nearly every statement.
-    if sending.standing == :rejected or not tax_ids.has(other.employee.tax_id) { continue }
+    if not tax_ids.has(other.employee.tax_id) { continue }
     if changed.get(content_of(other)) is some(correction) {
       fail Repeat { correction, other_reference }
     }

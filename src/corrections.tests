@@ -113,6 +113,20 @@ test "a name may be corrected to one that somebody else has too" {
   expect select(answered_ledger(), corrections, false).to_send == [corrections[1]]
 }
 
+test "a withdrawn statement blocks no correction as a duplicate or a copy" {
+  var ledger = answered_ledger()
+  ledger.withdraw(["rCyd"], "keyed twice")
+  corrections = [with_reference(sample("Cyd", wages: each(5, 100)), "rBen")]
+  expect select(ledger, corrections, false).to_send == corrections
+}
+
+test "a name can't move between a withdrawn reference and a rejected one" {
+  var ledger = answered_ledger()
+  ledger.withdraw(["rCyd"], "keyed twice")
+  corrections = [with_reference(sample("Cyd"), "rBen"), with_reference(sample("Ben"), "rCyd")]
+  expect select(ledger, corrections, false) fails Renumbered { old_reference: "rCyd", .. }
+}
+
 // With so few tax ids, people often share one. `wave` is the follow-up that has their correction.
 data Filer { tax_id: Few, is_second_half: Bool, wave: Few }
 type Few = Int where 0 <= it <= 2

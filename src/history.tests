@@ -27,7 +27,15 @@ pub type Edit =
 // The file holds everybody, or `only` these people in this order, of whom one may be a stranger.
 pub data FollowUp { edits: List<Edit>, only: List<u8>?, limit: NewLimit?, sends_unchanged: Bool }
 
-pub type Step = answer(replies: Replies, is_one_file: Bool) | correct(FollowUp)
+// Each u8 chooses among the rejected and withdrawn people. `anybody` may be accepted, or a
+// stranger.
+pub data Withdrawal { chosen: Choices, anybody: u8?, reason: u8 }
+pub type Choices = List<u8> where 1 <= it.size <= 3
+
+pub type Step =
+  | answer(replies: Replies, is_one_file: Bool)
+  | correct(FollowUp)
+  | withdraw(Withdrawal)
 
 pub type Steps = List<Step> where it.size <= 12
 
@@ -46,6 +54,7 @@ pub fn check(people: People, limit: FirstLimit, steps: [Step]) {
     match step {
       :answer(replies, is_one_file) => model.answer(replies, is_one_file)
       :correct(follow_up) => model.correct(follow_up)
+      :withdraw(withdrawal) => model.withdraw(withdrawal)
     }
 
     model.check_status()
@@ -67,12 +76,19 @@ type Model {
   files: List<Text> = [],
   answers: Map<Int, Answer> = Map(),
   batches: Int = 0,
+  reasons: Map<Int, Text> = Map(),
 }
 
 fn Model.standing(self, reference: Int) -> Str {
-  Sent { part, statement } = @sent[reference]
+  Sent { part, statement } = @sent.get(reference) else return "unknown"
+  if @reasons.has(reference) { return "withdrawn" }
+
   answer = @answers.get(part) else return "unacknowledged"
   if answer.rejects(@parts[part], statement) { "rejected" } else { "accepted" }
+}
+
+fn Model.is_with_receiver(self, reference: Int) -> Bool {
+  @standing(reference) is "accepted" | "unacknowledged"
 }
 
 // Why the program should refuse a command. It may give any one of these messages.
@@ -140,9 +156,7 @@ fn Model.check_not_resent(self, statement: [Text]) {
   if statement == @sent[reference_of(statement)].statement.lines { return }
 
   for reference, sent in @sent {
-    if @standing(reference) != "rejected" {
-      expect content(sent.statement.lines) != content(statement)
-    }
+    if @is_with_receiver(reference) { expect content(sent.statement.lines) != content(statement) }
   }
 }
 
@@ -279,11 +293,15 @@ fn Model.correct(edit self, follow_up: FollowUp) {
 
   for statement in to_send { @check_not_resent(statement) }
   report = @receive_batch(texts) + section("Left out", left_out)
-  rejected = @sent.count((reference, _) => @standing(reference) == "rejected")
-  expect result == CommandResult { stdout: "{report}Still rejected: {counted(rejected)}\n" }
+  expect result == CommandResult { stdout: report + @still_rejected() }
 
   @people = people
   if not texts.is_empty() { @limit = limit }
+}
+
+fn Model.still_rejected(self) -> Text {
+  rejected = @sent.count((reference, _) => @standing(reference) == "rejected")
+  "Still rejected: {counted(rejected)}\n"
 }
 
 fn edited(take people: List<Person>, edits: [Edit]) -> List<Person> {
@@ -304,11 +322,11 @@ fn Model.select(self, statements: [List<Text>], sends_unchanged: Bool) -> (List<
   var to_send = List<List<Text>>(), left_out = ""
   for statement in statements {
     reference = reference_of(statement)
-    standing = if @sent.has(reference) { @standing(reference) } else { "unknown" }
+    standing = @standing(reference)
     is_changed = @sent.get(reference)?.statement.lines != statement
     if standing == "rejected" and (is_changed or sends_unchanged) {
       to_send.push(statement)
-    } else if standing == "rejected" or is_changed {
+    } else if (standing is "rejected" | "withdrawn") or is_changed {
       left_out.add("  {person(statement)}: {why_left_out(standing)}\n")
     }
   }
@@ -320,6 +338,7 @@ table why_left_out(standing: Str) -> Str {
   "rejected"       => "it's the same as the one that was rejected (--unchanged sends it anyway)"
   "accepted"       => "it has changed, but was already accepted"
   "unacknowledged" => "it has changed, but its part hasn't been acknowledged"
+  "withdrawn"      => "it was withdrawn"
   else             => "the filing has no statement with this reference"
 }
 
@@ -329,7 +348,7 @@ fn Model.refuse_duplicates(self, to_send: [List<Text>]) {
   for correction in to_send {
     before = @sent[reference_of(correction)].statement.lines
     for reference, sent in @sent {
-      if reference == reference_of(correction) { continue }
+      if reference == reference_of(correction) or @reasons.has(reference) { continue }
 
       other =
         to_send.first_where(lines => reference_of(lines) == reference) else sent.statement.lines
@@ -344,7 +363,7 @@ fn Model.refuse_duplicates(self, to_send: [List<Text>]) {
 
       if correction != before
           and content(correction) == content(other)
-          and @standing(reference) != "rejected" {
+          and @is_with_receiver(reference) {
         why = "which has been sent and not rejected"
         messages.push("{person(correction)} would be a copy of statement {reference}, {why}")
       }
@@ -376,6 +395,38 @@ fn Model.name_sent(self, reference: Int) -> Text? {
   @sent.get(reference).map(sent => name_of(sent.statement.lines))
 }
 
+fn Model.withdraw(edit self, withdrawal: Withdrawal) {
+  allowed = @sent.keys().filter(reference => not @is_with_receiver(reference))
+  var references = withdrawal.chosen.filter_map(choice => pick(allowed, choice))
+  if withdrawal.anybody is some(choice) { references.push(Int(choice) % (@people.size + 1)) }
+  if references.is_empty() { return }
+
+  operands = references.map(reference => "{reference}").join(" ")
+  result = run_command("withdraw out {operands} --reason why-{withdrawal.reason}")
+  if references.first_where(reference => not allowed.has(reference)) is some(reference) {
+    expect result == refused("can't withdraw {reference}: {why_kept(@standing(reference))}")
+    return
+  }
+
+  for reference in references {
+    _ = @reasons.get_or_insert(reference, "why-{withdrawal.reason}")
+  }
+
+  expect result
+    == CommandResult { stdout: @withdrawn(Set.of(references).keys()) + @still_rejected() }
+}
+
+table why_kept(standing: Str) -> Str {
+  "accepted"       => "it was accepted"
+  "unacknowledged" => "its part hasn't been acknowledged"
+  else             => "the filing has no statement with this reference"
+}
+
+fn Model.withdrawn(self, references: [Int]) -> Text {
+  lines = references.map(at => "  {person(@sent[at].statement.lines)}: {@reasons[at]}\n")
+  section("Withdrawn", lines.join(""))
+}
+
 fn Model.check_status(self) {
   var rejected = ""
   for index, part in @parts {
@@ -386,7 +437,7 @@ fn Model.check_status(self) {
     }
   }
 
-  everyone = @sent.keys()
+  everyone = @sent.keys().filter(reference => not @reasons.has(reference))
   var table = "standing statements wages withheld details\n"
   for standing in ["accepted", "rejected", "unacknowledged"] {
     table.add(@row(standing, everyone.filter(reference => @standing(reference) == standing)))
@@ -395,6 +446,7 @@ fn Model.check_status(self) {
   expect run_unaligned("status out") == CommandResult {
     exit_code: if everyone.all(reference => @standing(reference) == "accepted") { 0 } else { 3 },
     stdout: "Submission {@submission}\n{section("Rejected", rejected)}{@open_parts()}"
+      + @withdrawn(@reasons.keys())
       + table
       + @row("total", everyone),
   }

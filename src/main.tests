@@ -859,11 +859,8 @@ test "what an interrupted follow-up left unsaved is never handed out" with scena
   })
 }
 
-test "any history of answers and corrections matches a model" (
-  people: People,
-  limit: FirstLimit,
-  steps: Steps,
-) with scenarios {
+test "any history of commands matches a model" (people: People, limit: FirstLimit, steps: Steps)
+    with scenarios {
   set_time_limit(120s)
   scenarios.run(main, autostart: false, () => history.check(people, limit, steps))
 }
