@@ -10,21 +10,23 @@ pub table Omission | message: Str {
   unacknowledged   | "it has changed, but its part hasn't been acknowledged"
   unknown          | "the filing has no statement with this reference"
   withdrawn        | "it was withdrawn"
+  not_new          | "it has changed, but isn't new"
 }
 
 pub data Selection { to_send: List<Statement>, omitted: List<(Statement, Omission)> }
 
-// A correction would give one person a second statement for the same employer and period.
+// A correction or an addition would give one person a second statement for the same employer and
+// period.
 pub data Duplicate { correction: Statement, other_reference: Text }
 
 // A correction is, but for its reference, a statement that the receiver has accepted or may accept.
 pub data Repeat { correction: Statement, other_reference: Text }
 
-// A statement has the name that was under another reference, and only one of the two is rejected.
+// A statement has the name that was under another reference, so the wrong person might be sent.
 pub data Renumbered { statement: Statement, old_reference: Text }
 
 // The statement that counts for this reference, if the filing has one.
-spec fn on_file(ledger: Ledger, current: Map<Text, Sending>, reference: Str) -> Statement? {
+pub spec fn on_file(ledger: Ledger, current: Map<Text, Sending>, reference: Str) -> Statement? {
   sending = current.get(reference) else return none
   part = ledger.parts.get(sending.part) else return none
   part.statements.get(sending.index)
@@ -41,11 +43,16 @@ spec fn is_due(
     and (sends_unchanged or on_file(ledger, current, correction.employee.reference) != correction)
 }
 
-spec fn has_subject_of(statement: Statement?, other: Statement) -> Bool {
+pub spec fn has_subject_of(statement: Statement?, other: Statement) -> Bool {
   statement is some(one)
     and one.employer.id == other.employer.id
     and one.period == other.period
     and one.employee.tax_id == other.employee.tax_id
+}
+
+spec fn subject_on_file(ledger: Ledger, sendings: Map<Text, Sending>, reference: Str) -> Subject? {
+  statement = on_file(ledger, sendings, reference) else return none
+  subject_of(statement)
 }
 
 spec fn is_copy_of(statement: Statement?, other: Statement) -> Bool {
@@ -56,17 +63,18 @@ spec fn is_copy_of(statement: Statement?, other: Statement) -> Bool {
     and Employee { ..one.employee, reference: other.employee.reference } == other.employee
 }
 
-// Statements that were filed with one subject share its mistakes, so a correction may keep them
-// together. It has to keep its name, or it could be the other one renumbered.
+// Statements that were first sent with one subject share its mistakes, so a correction may keep
+// them together. It has to keep its name, or it could be the other one renumbered.
 spec fn may_join(
   ledger: Ledger,
   current: Map<Text, Sending>,
-  filed: Map<Text, Subject>,
+  filed: Map<Text, Sending>,
   correction: Statement,
   other: Str,
 ) -> Bool {
   on_file(ledger, current, correction.employee.reference)?.employee.name == correction.employee.name
-    and filed.get(correction.employee.reference) == filed.get(other)
+    and subject_on_file(ledger, filed, correction.employee.reference)
+      == subject_on_file(ledger, filed, other)
 }
 
 // The correction changes its subject to one that `other` has once `to_send` has been sent. A
@@ -81,7 +89,7 @@ spec fn duplicates(
   other != correction.employee.reference
     and current.get(other)?.standing != :withdrawn
     and not has_subject_of(on_file(ledger, current, correction.employee.reference), correction)
-    and not may_join(ledger, current, filed_subjects(ledger), correction, other)
+    and not may_join(ledger, current, ledger.first_sendings(), correction, other)
     and if to_send.any(sent => sent.employee.reference == other) {
       to_send.any(sent => sent.employee.reference == other and has_subject_of(sent, correction))
     } else {
@@ -195,40 +203,14 @@ pub fn select(ledger: Ledger, corrections: [Statement], sends_unchanged: Bool) -
 }
 
 // Who and what a statement is about, as the receiver sees it.
-data Subject { employer_id: Text, period: Period, tax_id: Text }
+pub data Subject { employer_id: Text, period: Period, tax_id: Text }
 
-fn subject_of(statement: Statement) -> Subject {
+pub fn subject_of(statement: Statement) -> Subject {
   Subject {
     employer_id: statement.employer.id,
     period: statement.period,
     tax_id: statement.employee.tax_id,
   }
-}
-
-// The subject that each reference had in the filing, before any correction.
-fn filed_subjects(ledger: Ledger) -> Map<Text, Subject> {
-  claim every part in ledger.parts {
-    part.batch != 1
-      or every statement in part.statements { result.has(statement.employee.reference) }
-  }
-
-  claim every reference, subject in result {
-    any part in ledger.parts {
-      part.batch == 1 and any statement in part.statements {
-        statement.employee.reference == reference and subject_of(statement) == subject
-      }
-    }
-  }
-
-  var subjects = Map<Text, Subject>()
-  for part in ledger.parts {
-    if part.batch != 1 { continue }
-    for statement in part.statements {
-      subjects[statement.employee.reference] = subject_of(statement)
-    }
-  }
-
-  subjects
 }
 
 // If a new export has renumbered its references, a rejected reference may now be on somebody who
@@ -254,7 +236,7 @@ fn refuse_duplicates(ledger: Ledger, current: Map<Text, Sending>, to_send: [Stat
   moved = with_new_subjects(ledger, current, to_send)
   if moved.is_empty() { return }
 
-  filed = filed_subjects(ledger)
+  filed = ledger.first_sendings()
   arrivals = first_arrivals(ledger, current, filed, moved)
   for reference, sending in current {
     invariant every done, sent in current {
@@ -307,7 +289,7 @@ fn with_new_subjects(
 fn first_arrivals(
   ledger: Ledger,
   current: Map<Text, Sending>,
-  filed: Map<Text, Subject>,
+  filed: Map<Text, Sending>,
   moved: Map<Text, Statement>,
 ) -> Map<Subject, Statement> {
   proved require every reference, correction in moved { correction.employee.reference == reference }
@@ -356,7 +338,7 @@ fn first_arrivals(
 fn check_may_join(
   ledger: Ledger,
   current: Map<Text, Sending>,
-  filed: Map<Text, Subject>,
+  filed: Map<Text, Sending>,
   correction: Statement,
   other_reference: Str,
 ) {
@@ -365,7 +347,8 @@ fn check_may_join(
 
   Employee { reference, name, .. } = correction.employee
   is_renamed = name != ledger.statement(current[reference]).employee.name
-  if is_renamed or filed[reference] != filed[other_reference] {
+  first_subject = subject_of(ledger.statement(filed[reference]))
+  if is_renamed or first_subject != subject_of(ledger.statement(filed[other_reference])) {
     fail Duplicate { correction, other_reference }
   }
 }

@@ -1,25 +1,9 @@
 import ./acknowledgments { Acknowledgment, Fault, Verdict }
 import ./filing { Filing }
-import ./samples { bolt, first_half, sample, second_half }
+import ./samples {
+  answered_ledger, bolt, first_half, originals, sample, second_half, with_reference,
+}
 import ./statements { Money }
-
-fn originals() -> List<Statement> { ["Ann", "Ben", "Cyd", "Dee"].map(name => sample(name)) }
-
-// Ann is accepted, Ben and Cyd are rejected, and Dee's part is unacknowledged.
-fn answered_ledger(take statements: List<Statement> = originals()) -> Ledger {
-  var ledger = Ledger.start(Filing { id: "F1", year: 2026, statements }, "", 220).0
-  expect ledger.parts.map(part => part.statements.size) == [3, 1]
-
-  faults = [Size(5), 6].map(position => Fault { position, code: "E1", message: "" })
-  submission = ledger.heading.submission
-  ledger.acknowledge(Acknowledgment { submission, part: 1, verdict: :partial, faults })
-  ledger
-}
-
-fn with_reference(take statement: Statement, reference: Str) -> Statement {
-  statement.employee.reference = reference
-  statement
-}
 
 test "only a rejected statement that has changed is sent" {
   changed = ["Ann", "Ben", "Dee", "Eve"].map(name => sample(name, wages: 5))
@@ -177,7 +161,7 @@ test "a mistake can be put right for everybody, together or in waves" (
     expect select(ledger, corrections, false).to_send == corrections
     if corrections.is_empty() { continue }
 
-    _ = ledger.resend(corrections, ledger.limit)
+    _ = ledger.send(corrections, ledger.limit)
     if is_answered { ledger.answer_last_part(:accepted) }
   }
 }

@@ -102,7 +102,8 @@ spec fn carries(sent: Transmission, heading: Heading) -> Bool {
   sent.text.bytes.starts_with(layout.header_line(heading, sent.number))
 }
 
-// Each time that a statement with this reference was sent, the receiver rejected it.
+// Each time that a statement with this reference was sent, the receiver rejected it. That's also
+// true of a new reference.
 pub spec fn was_always_rejected(parts: [Part], reference: Str) -> Bool {
   every part in parts {
     every index, statement in part.statements {
@@ -120,8 +121,8 @@ pub spec fn was_accepted(parts: [Part], reference: Str) -> Bool {
   }
 }
 
-// Divides corrected statements, as a new batch. Its limit is kept for later ones.
-pub fn Ledger.resend(edit self, statements: [Statement], limit: Limit) -> List<Transmission> {
+// Divides corrected or added statements, as a new batch. Its limit is kept for later ones.
+pub fn Ledger.send(edit self, statements: [Statement], limit: Limit) -> List<Transmission> {
   proved require have_distinct_references(statements)
   proved require every statement in statements {
     was_always_rejected(@parts, statement.employee.reference)
@@ -349,6 +350,26 @@ fn Ledger.last_sendings(self) -> Map<Text, Sending> {
   }
 
   current
+}
+
+// How each reference came into the folder, with the filing or by `add`.
+pub fn Ledger.first_sendings(self) -> Map<Text, Sending> {
+  claim every reference, sending in result { is_sending_of(@parts, sending, reference) }
+  claim every part_index, part in @parts {
+    every statement in part.statements {
+      result.get(statement.employee.reference) is some(first) and first.part <= part_index
+    }
+  }
+
+  var first = Map<Text, Sending>()
+  for part_index, part in @parts {
+    for index, standing in part.standings() {
+      reference = part.statements[index].employee.reference
+      _ = first.get_or_insert(reference, Sending { part: part_index, index, standing })
+    }
+  }
+
+  first
 }
 
 pub fn Ledger.statement(self, sending: Sending) -> read Statement {

@@ -3,13 +3,15 @@ import cli
 import io
 import system
 import ./acknowledgments { Acknowledgment }
-import ./corrections { Duplicate, Renumbered, Repeat }
+import ./additions
+import ./corrections { Duplicate, Renumbered, Repeat, Selection }
 import ./dividing { TooLarge }
-import ./filing
+import ./filing { Filing }
 import ./folder { Folder, FolderProblem }
-import ./ledger { Ledger, Limit, Mismatch, NotRejected, keeps_history }
+import ./ledger { Ledger, Limit, Mismatch, NotRejected, keeps_history, was_always_rejected }
 import ./lines { Malformed }
 import ./report
+import ./statements { have_distinct_references }
 import ./tally { Tally }
 
 // No command saves a ledger that has lost or changed any of the history in the one it replaces.
@@ -35,6 +37,7 @@ type Command =
   | split(folder: cli.File, filing: cli.File, Split)  // divide a filing into parts, in FOLDER
   | ack(folder: cli.File, acknowledgments: Files)  // record the receiver's answers
   | follow_up(folder: cli.File, corrections: cli.File, FollowUp)  // divide corrected statements
+  | add(folder: cli.File, file: cli.File, Add)  // divide statements that were left out
   | withdraw(folder: cli.File, references: References, Withdraw)  // give up on rejected statements
   | status(folder: cli.File)  // show what's accepted, rejected and unacknowledged
 
@@ -54,6 +57,10 @@ data FollowUp {
   unchanged: Bool,  // also send rejected statements that haven't changed
 }
 
+data Add {
+  limit: Limit?,  // a new limit, for this batch and later ones
+}
+
 data Withdraw {
   reason: Reason,  // why, for the record
 }
@@ -61,6 +68,7 @@ data Withdraw {
 Command is cli.Cli
 Split is cli.Cli { limit as "--limit BYTES" }
 FollowUp is cli.Cli { limit as "--limit BYTES" }
+Add is cli.Cli { limit as "--limit BYTES" }
 Withdraw is cli.Cli { reason as "--reason TEXT" }
 
 data Outcome { output: Text, exit_code: u8 = 0 }
@@ -116,22 +124,54 @@ fn read_answers(file: cli.File) -> List<Acknowledgment> {
 }
 
 fn follow_up(path: cli.File, file: cli.File, options: FollowUp) -> Outcome {
-  contents = io.read(file.path())
-  corrected = filing.parse(contents) catch e { fail malformed(file, e) }
+  corrected = read_filing(file)
   folder = Folder.open(path.path())
   var ledger = load_ledger(folder, path)
-  if corrected.id != ledger.filing_id or corrected.year != ledger.heading.year {
+  refuse_other_filing(ledger, file, corrected)
+  selection = corrections.select(ledger, corrected.statements, options.unchanged)
+  send_selection(folder, edit ledger, selection, options.limit)
+}
+
+fn add(path: cli.File, file: cli.File, limit: Limit?) -> Outcome {
+  offered = read_filing(file)
+  folder = Folder.open(path.path())
+  var ledger = load_ledger(folder, path)
+  refuse_other_filing(ledger, file, offered)
+  selection = additions.select(ledger, offered.statements)
+  send_selection(folder, edit ledger, selection, limit)
+}
+
+fn read_filing(file: cli.File) -> Filing {
+  contents = io.read(file.path())
+  filing.parse(contents) catch e { fail malformed(file, e) }
+}
+
+fn refuse_other_filing(ledger: Ledger, file: cli.File, given: Filing) {
+  if given.id != ledger.filing_id or given.year != ledger.heading.year {
     fail Refusal {
       message: "{file.text()} doesn't begin with FILING|{ledger.filing_id}|{ledger.heading.year}",
     }
   }
+}
 
-  selection = corrections.select(ledger, corrected.statements, options.unchanged)
+// Makes the next batch, if there's anything to send.
+fn send_selection(
+  folder: Folder,
+  edit ledger: Ledger,
+  selection: Selection,
+  limit: Limit?,
+) -> Outcome {
+  proved require have_distinct_references(selection.to_send)
+  proved require every statement in selection.to_send {
+    was_always_rejected(ledger.parts, statement.employee.reference)
+      and not ledger.withdrawals.has(statement.employee.reference)
+  }
+
   if selection.to_send.is_empty() {
     return Outcome { output: report.no_batch(ledger) + report.left_out(ledger, selection.omitted) }
   }
 
-  parts = ledger.resend(selection.to_send, options.limit else ledger.limit)
+  parts = ledger.send(selection.to_send, limit else ledger.limit)
   folder.save_with_batch(ledger, parts)
   Outcome { output: report.new_batch(ledger, parts) + report.left_out(ledger, selection.omitted) }
 }
@@ -195,6 +235,7 @@ fn run(command: Command) -> u8 {
     :split(path, source, options) => split(path, source, options.limit)
     :ack(path, files) => acknowledge(path, files)
     :follow_up(path, file, options) => follow_up(path, file, options)
+    :add(path, file, options) => add(path, file, options.limit)
     :withdraw(path, references, options) => withdraw(path, references, options.reason)
     :status(path) => status(path)
   }

@@ -12,10 +12,12 @@ const follow_up_submission = "PAY26-3014d2a2"  // This is for the example's corr
 const split_example = "split out filing --limit 300"
 
 fn with_example(scene: fn()) {
+  late = late_statement()
   files: [(Str, [u8])] = [
     ("filing", example),
     ("acks", example_acks),
     ("fixed", example_corrections),
+    ("late", late),
   ]
   scenarios.run(main, autostart: false, files: files, scene)
 }
@@ -651,11 +653,82 @@ test "a withdrawn statement is never sent, changed or not, and ack prints as bef
   })
 }
 
+fn late_statement(employer: Str = "11-111", tax_id: Str = "900-01-0007") -> Text {
+  """
+    FILING|PAY26|2026
+    EMPLOYER|{employer}|Acme Tools
+    PERIOD|2026-01-01|2026-12-31
+    EMPLOYEE|S7|{tax_id}|Flo Adeyemi|9200.00|610.50
+    TOTAL|1|9200.00|610.50|0.00
+
+    """
+}
+
+test "add sends a late statement once, and keeps its limit only if it sends" with scenarios {
+  after([split_example, "ack out acks"], () => {
+    expect run_command("add out late --limit 200").exit_code == 0
+    expect part_in("batch-2/part-0004.txt").cut('\n').1 == late_statement().cut('\n').1
+    expect run_command("add out late --limit 999") == CommandResult {
+      stdout: """
+        No new parts
+        Unacknowledged:
+          batch-1/part-0002.txt: 1 statement
+          batch-2/part-0004.txt: 1 statement
+        Still rejected: 2 statements
+
+        """,
+    }
+
+    expect run_command("follow-up out fixed").stdout.contains("2 parts to send")
+  })
+}
+
+test "add changes nothing if it can't use its file" with scenarios {
+  after([split_example, "ack out acks"], () => {
+    write_file("other", late_statement().replace("PAY26|2026", each("PAY26|2025", "PAY25|2026")))
+    write_file("twice", late_statement(tax_id: "900-01-0001"))
+    write_file(
+      "moved",
+      example
+        .replace("S2|900-01-0O02", "S2|900-01-0009|Bea Lund|0.00|0.00\nEMPLOYEE|S6|900-01-0002")
+        .replace("TOTAL|5", "TOTAL|6"),
+    )
+
+    before = all_files()
+    expect run_command("add out other") == refused("other doesn't begin with FILING|PAY26|2026")
+    expect run_command("add out twice")
+      == refused("Flo Adeyemi (S7) would have the same employer, period and tax id as statement S1")
+    expect run_command("add out moved") == renumbered("Ben Okafor (S6)", "S2")
+    expect run_command("add out late --limit 100") == refused(
+      "the statement of Flo Adeyemi (S7) needs a part of 162 bytes, and the limit is 100"
+    )
+    expect all_files() == before
+  })
+}
+
+test "statements that were added with one tax id can be corrected together" with scenarios {
+  after([split_example, "ack out acks"], () => {
+    both = late_statement("11-112", "unknown")
+      .replace("TOTAL|1", "EMPLOYEE|S8|unknown|Gus Berg|0.00|0.00\nTOTAL|2")
+    write_file("both", both)
+    expect run_command("add out both").exit_code == 0
+    expect run_ack(answer_to(part_in("batch-2/part-0004.txt"), "REJECTED")).exit_code == 0
+
+    write_file("joined", late_statement(tax_id: "900-01-0001"))
+    expect run_command("follow-up out joined")
+      == refused("Flo Adeyemi (S7) would have the same employer, period and tax id as statement S1")
+    write_file("both", both.replace("11-112", "11-111"))
+    expect run_command("follow-up out both").exit_code == 0
+    expect part_in("batch-3/part-0005.txt").ends_with("TOTAL|2|9200.00|610.50|0.00\n")
+  })
+}
+
 const every_command: List<Text> = [
   "status out",
   "ack out acks",
   withdraw_ben,
   "follow-up out fixed",
+  "add out late",
   split_example,
 ]
 
@@ -770,7 +843,7 @@ test "a command goes on exactly when the ledger knows of every batch in the fold
     } else if known == 0 {
       expect run_command(split_example).exit_code == 0
     } else {
-      expect every_command.map(command => run_command(command).exit_code) == [3, 0, 0, 0, 1]
+      expect every_command.map(command => run_command(command).exit_code) == [3, 0, 0, 0, 0, 1]
       expect (read_file("out/batch-{known}/part-0001.txt") == "saved") == is_interrupted
     }
   })
@@ -782,6 +855,7 @@ table Concurrent | arguments: Str {
   reject         | "ack out rejected"
   follow_up      | "follow-up out fixed"
   resend         | "follow-up out filing --unchanged"
+  add            | "add out late"
   withdraw       | withdraw_ben
   status         | "status out"
 }
@@ -824,6 +898,12 @@ test "an interrupted follow-up makes one batch" with scenarios {
   after([split_example, "ack out acks"], () => {
     scenarios.check_all_or_nothing("follow-up out fixed", reads: ["status out"])
   })
+}
+
+test "an interrupted add makes one batch" with scenarios {
+  after([split_example], () => scenarios.check_all_or_nothing("add out late", reads: [
+    "status out",
+  ]))
 }
 
 test "a batch that was saved but not yet renamed is finished and listed" with scenarios {

@@ -30,7 +30,7 @@ pub fn new_batch(ledger: Ledger, parts: [Transmission]) -> Text {
 // An interrupted run may have made a batch without saying so, so this lists the open parts.
 pub fn no_batch(ledger: Ledger) -> Text { "No new parts\n" + unacknowledged_parts(ledger) }
 
-// Says what a follow-up has left out, and how much still needs one.
+// Says what a batch has left out, and how much still needs a follow-up.
 pub fn left_out(ledger: Ledger, omitted: [(Statement, Omission)]) -> Text {
   lines = omitted.map(((statement, why)) => "  {person(statement)}: {why.message}\n")
   section("Left out", lines.join("")) + still_rejected(ledger.current())

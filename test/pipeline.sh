@@ -24,3 +24,5 @@ feed_after_status "$example/acks.txt" ack filed pipe
 grep -q 'Ben Okafor (S2)' out
 feed_after_status "$example/corrections.txt" follow-up filed pipe
 grep -q 'batch-2/part-0004.txt' out
+feed_after_status "$example/corrections.txt" add filed pipe
+grep -q 'No new parts' out
