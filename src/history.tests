@@ -27,6 +27,10 @@ pub type Edit =
 // The file holds everybody, or `only` these people in this order, of whom one may be a stranger.
 pub data FollowUp { edits: List<Edit>, only: List<u8>?, limit: NewLimit?, sends_unchanged: Bool }
 
+// The file is as for a follow-up, once the newcomers have joined the provider's records.
+pub data Addition { newcomers: Newcomers, edits: List<Edit>, only: List<u8>?, limit: NewLimit? }
+pub type Newcomers = List<Person> where it.size <= 3
+
 // Each u8 chooses among the rejected and withdrawn people. `anybody` may be accepted, or a
 // stranger.
 pub data Withdrawal { chosen: Choices, anybody: u8?, reason: u8 }
@@ -35,6 +39,7 @@ pub type Choices = List<u8> where 1 <= it.size <= 3
 pub type Step =
   | answer(replies: Replies, is_one_file: Bool)
   | correct(FollowUp)
+  | add(Addition)
   | withdraw(Withdrawal)
 
 pub type Steps = List<Step> where it.size <= 12
@@ -45,7 +50,7 @@ pub fn check(people: People, limit: FirstLimit, steps: [Step]) {
   write_file("export", receiver.export(statements))
   result = run_unaligned("split out export --limit {limit}")
   submission = result.stdout.first_bytes("Submission F-12345678".size).trim_prefix("Submission ")
-  var model = Model { submission, filed: statements, limit, people }
+  var model = Model { submission, limit, people }
   report = model.receive_batch(model.divide(statements, limit))
   expect result == CommandResult { stdout: report }
   model.check_status()
@@ -54,6 +59,7 @@ pub fn check(people: People, limit: FirstLimit, steps: [Step]) {
     match step {
       :answer(replies, is_one_file) => model.answer(replies, is_one_file)
       :correct(follow_up) => model.correct(follow_up)
+      :add(addition) => model.add(addition)
       :withdraw(withdrawal) => model.withdraw(withdrawal)
     }
 
@@ -68,9 +74,9 @@ data Sent { part: Int, statement: Received }
 // and a part's number is one more than its index.
 type Model {
   submission: Text,  // This is the first batch's.
-  filed: List<List<Text>>,
   limit: Int,
   people: List<Person>,
+  filed: Map<Int, List<Text>> = Map(),  // Each statement as it was first sent.
   sent: Map<Int, Sent> = Map(),
   parts: List<ReceivedPart> = [],
   files: List<Text> = [],
@@ -130,6 +136,7 @@ fn Model.receive_batch(edit self, texts: [Text]) -> Text {
     expect read_file("out/{@next_file()}") == text
     part = receiver.receive(text, @parts.size + 1)
     for statement in part.statements {
+      _ = @filed.get_or_insert(statement.reference, statement.lines)
       @sent[statement.reference] = Sent { part: @parts.size, statement }
     }
 
@@ -152,8 +159,8 @@ fn Model.receive_batch(edit self, texts: [Text]) -> Text {
 // statement that it has accepted or may yet accept, under its old reference or another. The filing
 // itself may have had one twice.
 fn Model.check_not_resent(self, statement: [Text]) {
-  expect @standing(reference_of(statement)) == "rejected"
-  if statement == @sent[reference_of(statement)].statement.lines { return }
+  expect @standing(reference_of(statement)) is "rejected" | "unknown"
+  if @sent.get(reference_of(statement))?.statement.lines == statement { return }
 
   for reference, sent in @sent {
     if @is_with_receiver(reference) { expect content(sent.statement.lines) != content(statement) }
@@ -269,34 +276,99 @@ fn Model.blame(self, index: Int, statement: Received) -> Text {
 
 fn Model.correct(edit self, follow_up: FollowUp) {
   people = edited(@people, follow_up.edits)
-  chosen = follow_up.only.map(choices => choices.map(choice => Int(choice) % (people.size + 1)))
+  statements = write_export(people, follow_up.only)
+  command = "follow-up out export{if follow_up.sends_unchanged { " --unchanged" } else { "" }}"
+  (to_send, left_out) = @select(statements, follow_up.sends_unchanged)
+  {
+    @refuse_duplicates(to_send)
+    @refuse_renumbering(statements)
+  } catch refusal {
+    @expect_refusal(run_with_limit(command, follow_up.limit), refusal)
+    return
+  }
+
+  for statement in to_send { expect @standing(reference_of(statement)) == "rejected" }
+  if @send(command, follow_up.limit, to_send, left_out) { @people = people }
+}
+
+fn Model.add(edit self, addition: Addition) {
+  people = edited(@people + addition.newcomers, addition.edits)
+  statements = write_export(people, addition.only)
+  var new = List<List<Text>>(), left_out = ""
+  for statement in statements {
+    reference = reference_of(statement)
+    if not @sent.has(reference) {
+      new.push(statement)
+    } else if @reasons.has(reference) {
+      left_out.add("  {person(statement)}: it was withdrawn\n")
+    } else if statement != @sent[reference].statement.lines {
+      left_out.add("  {person(statement)}: it has changed, but isn't new\n")
+    }
+  }
+
+  messages = new.flat_map(statement => @objections_to_adding(statement, statements))
+  if not messages.is_empty() {
+    @expect_refusal(run_with_limit("add out export", addition.limit), Refusal { messages })
+  } else if @send("add out export", addition.limit, new, left_out) {
+    @people = people
+  }
+}
+
+fn Model.objections_to_adding(self, new: [Text], file: [List<Text>]) -> List<Text> {
+  var messages = List<Text>()
+  for reference, sent in @sent {
+    if subject(sent.statement.lines) == subject(new) and not @reasons.has(reference) {
+      same = "the same employer, period and tax id"
+      messages.push("{person(new)} would have {same} as statement {reference}")
+    }
+
+    if name_of(sent.statement.lines) == name_of(new)
+        and file.any(lines => reference_of(lines) == reference and name_of(lines) != name_of(new)) {
+      why = "so the references seem to have been renumbered"
+      messages.push("{person(new)} has the name that statement {reference} had, {why}")
+    }
+  }
+
+  messages
+}
+
+fn write_export(people: [Person], only: List<u8>?) -> List<List<Text>> {
+  chosen = only.map(choices => choices.map(choice => Int(choice) % (people.size + 1)))
   references = Set.of(chosen else numbers_below(people.size)).keys()
   statements = references.map(reference => people[reference % people.size].lines(reference))
   write_file("export", receiver.export(statements))
+  statements
+}
 
-  var command = "follow-up out export"
-  if follow_up.sends_unchanged { command.add(" --unchanged") }
-  if follow_up.limit is some(limit) { command.add(" --limit {limit}") }
-  result = run_unaligned(command)
-
-  (to_send, left_out) = @select(statements, follow_up.sends_unchanged)
-  limit = follow_up.limit else @limit
-  texts = {
-    @refuse_duplicates(to_send)
-    @refuse_renumbering(statements)
-    @restamped(@divide(to_send, limit))
-  } catch refusal {
-    expect refusal.messages.map(message => refused(message)).has(result)
-    expect read_file("out/{@next_file()}") is none
-    return
+// Runs a command that should send these statements. Returns false if one of them is too large.
+fn Model.send(
+  edit self,
+  command: Str,
+  new_limit: NewLimit?,
+  to_send: [List<Text>],
+  left_out: Str,
+) -> Bool {
+  result = run_with_limit(command, new_limit)
+  limit = new_limit else @limit
+  texts = @restamped(@divide(to_send, limit)) catch refusal {
+    @expect_refusal(result, refusal)
+    return false
   }
 
   for statement in to_send { @check_not_resent(statement) }
   report = @receive_batch(texts) + section("Left out", left_out)
   expect result == CommandResult { stdout: report + @still_rejected() }
-
-  @people = people
   if not texts.is_empty() { @limit = limit }
+  true
+}
+
+fn run_with_limit(command: Str, limit: NewLimit?) -> CommandResult {
+  run_unaligned(if limit is some(bytes) { "{command} --limit {bytes}" } else { "{command}" })
+}
+
+fn Model.expect_refusal(self, result: CommandResult, refusal: Refusal) {
+  expect refusal.messages.map(message => refused(message)).has(result)
+  expect read_file("out/{@next_file()}") is none
 }
 
 fn Model.still_rejected(self) -> Text {
