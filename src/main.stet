@@ -10,6 +10,7 @@ import ./filing { Filing }
 import ./folder { Folder, FolderProblem }
 import ./ledger { Ledger, Limit, Mismatch, NotRejected, keeps_history, was_always_rejected }
 import ./lines { Malformed }
+import ./reconciliation { Reconciliation, UnknownEmployer }
 import ./report
 import ./statements { have_distinct_references }
 import ./tally { Tally }
@@ -40,6 +41,7 @@ type Command =
   | add(folder: cli.File, file: cli.File, Add)  // divide statements that were left out
   | withdraw(folder: cli.File, references: References, Withdraw)  // give up on rejected statements
   | status(folder: cli.File)  // show what's accepted, rejected and unacknowledged
+  | reconcile(folder: cli.File, Reconcile)  // explain how the totals have moved from the source's
 
 type Files = List<cli.File> where it.size > 0
 type References = List<Text> where it.size > 0
@@ -65,11 +67,16 @@ data Withdraw {
   reason: Reason,  // why, for the record
 }
 
+data Reconcile {
+  employer: Text?,  // count only what was sent under this employer's id
+}
+
 Command is cli.Cli
 Split is cli.Cli { limit as "--limit BYTES" }
 FollowUp is cli.Cli { limit as "--limit BYTES" }
 Add is cli.Cli { limit as "--limit BYTES" }
 Withdraw is cli.Cli { reason as "--reason TEXT" }
+Reconcile is cli.Cli { employer as "--employer ID" }
 
 data Outcome { output: Text, exit_code: u8 = 0 }
 
@@ -202,6 +209,11 @@ fn status(path: cli.File) -> Outcome {
   }
 }
 
+fn reconcile(path: cli.File, employer: Text?) -> Outcome {
+  ledger = load_ledger(Folder.open(path.path()), path)
+  Outcome { output: report.changes(ledger, Reconciliation.of(ledger, employer)) }
+}
+
 fn mismatch_text(answer: Acknowledgment, mismatch: Mismatch) -> Text {
   match mismatch {
     :other_submission(expected) => "it answers {answer.submission}, and not {expected}"
@@ -238,6 +250,7 @@ fn run(command: Command) -> u8 {
     :add(path, file, options) => add(path, file, options.limit)
     :withdraw(path, references, options) => withdraw(path, references, options.reason)
     :status(path) => status(path)
+    :reconcile(path, options) => reconcile(path, options.employer)
   }
 
   io.write_stdout(outcome.output) catch e {
@@ -278,6 +291,7 @@ fn main() -> u8 {
       )
       NotRejected(kept) =>
         stop(exit_refused, "can't withdraw {kept.reference}: {kept.obstacle.message}")
+      UnknownEmployer(employer) => stop(exit_refused, "no part has the employer id {employer.id}")
       FolderProblem(problem) => stop(exit_file_error, "can't use the folder: {problem.message()}")
       io.Error(error) => stop(exit_file_error, error.unquoted())
     }

@@ -8,6 +8,7 @@ import ./folder
 import ./layout { Placement }
 import ./ledger { Ledger, Sending }
 import ./part { Part }
+import ./reconciliation { Reconciliation }
 import ./statements { Statement, Totals }
 import ./tally { Rows, Tally }
 
@@ -80,6 +81,23 @@ pub fn status(ledger: Ledger, tally: Tally) -> Text {
     + unacknowledged_parts(ledger)
     + withdrawn(ledger, tally.current, ledger.withdrawals.keys())
     + totals_by_standing(tally.rows)
+}
+
+// Lists each change between the source's totals and today's.
+pub fn changes(ledger: Ledger, reconciled: Reconciliation) -> Text {
+  var rows: List<List<Text>> = [
+    ["change", "statements", "wages", "withheld", "details"],
+    ["source"] + reconciled.source.fields(),
+  ]
+  for change in reconciled.changes {
+    rows.push(
+      ["{change.kind.name} {person(ledger.statement(change.last))}"] + change.totals.fields()
+    )
+  }
+
+  rows.push(["total"] + reconciled.total.fields())
+  "Submission {ledger.heading.submission}\n"
+    + unicode.format_table(rows, [:left, :right, :right, :right, :right])
 }
 
 fn unacknowledged_parts(ledger: Ledger) -> Text {

@@ -57,6 +57,22 @@ pub fn Totals.plus(self, statement: Statement) -> Totals {
   }
 }
 
+pub fn Totals.add(edit self, other: Totals) {
+  @statements += other.statements
+  @wages += other.wages
+  @withheld += other.withheld
+  @details += other.details
+}
+
+pub fn Totals.minus(self, other: Totals) -> Totals {
+  Totals {
+    statements: @statements - other.statements,
+    wages: @wages - other.wages,
+    withheld: @withheld - other.withheld,
+    details: @details - other.details,
+  }
+}
+
 pub fn Totals.of(statements: [Statement]) -> Totals {
   claim result.are_of(statements)
 
