@@ -3,7 +3,7 @@
 import codec
 import sha256
 import server/scenarios { CommandResult, read_file, run_command, write_file }
-import ./receiver { Answer, Person, Received, ReceivedPart }
+import ./receiver { Amount, Answer, Person, Received, ReceivedPart }
 
 pub type People = List<Person> where 1 <= it.size <= 12
 pub type FirstLimit = Int where 260 <= it <= 700  // Any Person fits in the smallest.
@@ -65,6 +65,8 @@ pub fn check(people: People, limit: FirstLimit, steps: [Step]) {
 
     model.check_status()
   }
+
+  for employer in ["", "1", "2"] { model.check_reconcile(statements, employer) }
 }
 
 // The last time that somebody's statement was sent.
@@ -527,6 +529,63 @@ fn Model.check_status(self) {
 fn Model.row(self, title: Str, references: [Int]) -> Text {
   lines = references.flat_map(reference => @sent[reference].statement.lines)
   "{title} {receiver.totals(lines).join(" ")}\n"
+}
+
+// Each statement's share of the totals is worked out from its lines. "" stands for all employers.
+fn Model.check_reconcile(self, source: [List<Text>], employer: Str) {
+  result = run_unaligned(
+    if employer == "" { "reconcile out" } else { "reconcile out --employer {employer}" }
+  )
+  if not @parts.any(part => part.statements.any(sent => is_under(employer, sent.lines))) {
+    expect result == refused("no part has the employer id {employer}")
+    return
+  }
+
+  var rows = "", today = List<List<Text>>()
+  for reference, first in @filed {
+    last = @sent[reference].statement.lines
+    var changes = List<(Text, Text)>()
+    if reference >= source.size { changes.push(("added", difference(employer, [first], []))) }
+    changes.push(("corrected", difference(employer, [last], [first])))
+    if @reasons.has(reference) {
+      changes.push(("withdrawn", difference(employer, [], [last])))
+    } else {
+      today.push(last)
+    }
+
+    for (kind, figures) in changes {
+      if figures != "0 0.00 0.00 0.00" { rows.add("{kind} {person(last)} {figures}\n") }
+    }
+  }
+
+  expect result == CommandResult {
+    stdout: "Submission {@submission}\nchange statements wages withheld details\n"
+      + "source {difference(employer, source, [])}\n{rows}total {difference(employer, today, [])}\n",
+  }
+
+  // Whatever the rules for each row say, the printed rows have to add up to the printed total.
+  printed = result.stdout.lines()[2..]
+    .map(line => line.words().list().last_items(4).map(cell => units(cell)))
+  for column in 0..4 {
+    expect printed[..printed.size - 1].sum(row => row[column]) == printed[printed.size - 1][column]
+  }
+}
+
+fn is_under(employer: Str, lines: [Text]) -> Bool {
+  employer == "" or field(lines[0], 1) == employer
+}
+
+// The four figures of the statements in `plus`, less those in `minus`.
+fn difference(employer: Str, plus: [List<Text>], minus: [List<Text>]) -> Text {
+  added = receiver.totals(plus.filter(lines => is_under(employer, lines)).flat_map(lines => lines))
+  taken = receiver.totals(minus.filter(lines => is_under(employer, lines)).flat_map(lines => lines))
+  figures = numbers_below(4).map(column => units(added[column]) - units(taken[column]))
+  "{figures[0]} {figures[1..].map(cents => Amount.units(cents).text()).join(" ")}"
+}
+
+// A count, or an amount in cents.
+fn units(figure: Str) -> Int {
+  figure.replace(".", "").to_int() else panic("not a figure: {figure}")
 }
 
 fn Model.open_parts(self) -> Text {
