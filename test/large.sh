@@ -1,13 +1,14 @@
 #!/bin/sh
 # Takes a large filing through each command of the built program, $PROGRAM, and checks the parts
-# with awk. Every tenth statement is rejected and then corrected.
+# with awk. Every tenth statement is rejected and then corrected. Then as many again are added,
+# and every tenth of those is rejected and withdrawn.
 set -eu
 count=${STATEMENTS:-200000}
 limit=${LIMIT:-65536}
 
-# Writes the filing. In its second version, every name has changed.
+# Writes a version of the filing, with this many statements. Each version has other names.
 export_filing() {
-  awk -v count="$count" -v version="$1" '
+  awk -v version="$1" -v count="$2" '
     function amount(cents) { return sprintf("%.0f.%02d", int(cents / 100), cents % 100) }
     BEGIN {
       print "FILING|LARGE|2026"
@@ -43,7 +44,7 @@ answer() {
     }'
 }
 
-export_filing 1 > filing
+export_filing 1 "$count" > filing
 "$PROGRAM" split filed filing --limit "$limit" > out
 [ -z "$(find filed/batch-1 -type f -size +"$limit"c)" ]
 [ "$(read_parts 1 | add_totals)" = "$(add_totals < filing)" ]
@@ -55,7 +56,7 @@ read_parts 1 | answer > acks
 rejected=$(awk -v count="$count" 'BEGIN { for (i = 0; i < count; i += 10) print i }' | cksum)
 [ "$(awk '$1 == "Person" { print $2 }' out | cksum)" = "$rejected" ]
 
-export_filing 2 > corrected
+export_filing 2 "$count" > corrected
 "$PROGRAM" follow-up filed corrected > out
 [ "$(read_parts 2 | grep '^EMPLOYEE' | cut -d'|' -f2 | cksum)" = "$rejected" ]
 
@@ -63,3 +64,22 @@ read_parts 2 | answer > acks
 "$PROGRAM" ack filed acks > out
 "$PROGRAM" status filed > out
 grep -q "^accepted  *$count " out
+
+export_filing 1 $((2 * count)) > late
+"$PROGRAM" add filed late > out
+[ "$(read_parts 3 | grep -c '^EMPLOYEE')" = "$count" ]
+[ "$(grep -c "isn't new" out)" = $((count / 10)) ]
+
+read_parts 3 | answer > acks
+"$PROGRAM" ack filed acks > out
+awk '$1 == "Person" { print $2 }' out | xargs "$PROGRAM" withdraw filed --reason late > withdrawn
+"$PROGRAM" status filed > status
+[ "$(grep -c ': late$' status)" = $((count / 10)) ]
+
+# Adds up the four figures of the rows that it reads.
+add_rows() { awk '{ print "TOTAL|" $(NF - 3) "|" $(NF - 2) "|" $(NF - 1) "|" $NF }' | add_totals; }
+
+"$PROGRAM" reconcile filed > out
+[ "$(grep '^source' out | add_rows)" = "$(add_totals < filing)" ]
+[ "$(sed '1,2d;$d' out | add_rows)" = "$(tail -n 1 status | add_rows)" ]
+[ "$(tail -n 1 out | add_rows)" = "$(tail -n 1 status | add_rows)" ]
