@@ -137,7 +137,19 @@ fn refuse_renumbering(
   }
 
   var vacated = Map<Text, Text>()  // A reference for each name that the file replaces.
-  for from in offered {
+  for index, from in offered {
+    invariant every name, reference in vacated {
+      any done in offered {
+        done.employee.reference == reference and gives_up(ledger, current, done, name)
+      }
+    }
+
+    invariant every done in offered[..index] {
+      every name: Text {
+        vacated.has(name) or not gives_up(ledger, current, done, name)
+      }
+    }
+
     sending = current.get(from.employee.reference) else continue
     name = ledger.statement(sending).employee.name
     if name != from.employee.name { vacated[name] = from.employee.reference }

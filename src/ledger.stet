@@ -21,6 +21,14 @@ pub type Ledger {
   pub readonly withdrawals: Map<Text, Text> = Map(),
 }
   claim every method { keeps_history(old self, self) }
+  claim every method except [add_batch] {
+    if (old self).withdrew_only_rejected() { @withdrew_only_rejected() }
+  }
+
+// The receiver hasn't accepted a withdrawn statement, and has none that it could yet accept.
+spec fn Ledger.withdrew_only_rejected(self) -> Bool {
+  every reference, _ in @withdrawals { was_always_rejected(@parts, reference) }
+}
 
 // What was sent is never changed or forgotten, and nor is an acknowledgment or a withdrawal.
 pub spec fn keeps_history(before: Ledger, after: Ledger) -> Bool {
@@ -44,6 +52,7 @@ pub fn Ledger.start(filing: Filing, source: [u8], limit: Limit) -> (Ledger, List
   proved require have_distinct_references(filing.statements)
   claim if succeeds {
     result.1.flat_map(part => part.statements) == filing.statements
+      and result.0.withdrawals.is_empty()
       and result.0.ends_with(0, result.1)
       and every part in result.1 { part.text.size <= limit }
   }
@@ -255,7 +264,17 @@ pub fn Ledger.withdraw(edit self, references: [Text], reason: Str) {
     }
   }
 
-  for reference in references {
+  for index, reference in references {
+    invariant @parts == old @parts and @heading == old @heading
+    invariant every other: Text {
+      @withdrawals.get(other)
+        == if references[..index].has(other) and not (old @withdrawals).has(other) {
+          reason
+        } else {
+          (old @withdrawals).get(other)
+        }
+    }
+
     if not @withdrawals.has(reference) { @withdrawals[reference] = reason }
   }
 }
@@ -288,24 +307,51 @@ spec fn is_covered(parts: [Part], current: Map<Text, Sending>, part: Int, index:
 
 // The sending that counts for each reference, in the order first sent, and where it stands today.
 pub fn Ledger.current(self) -> Map<Text, Sending> {
-  claim result.keys() == @last_sendings().keys()
-  claim every reference, sending in @last_sendings() {
-    result.get(reference)
-      == if @withdrawals.has(reference) {
-        Sending { ..sending, standing: :withdrawn }
-      } else {
-        sending
-      }
+  claim every reference, sending in result { is_place_of(@parts, sending, reference) }
+  claim every part in @parts {
+    every statement in part.statements { result.has(statement.employee.reference) }
   }
 
-  claim every reference, sending in result { is_place_of(@parts, sending, reference) }
   claim every reference, _ in @withdrawals { result.has(reference) }
   claim every reference, sending in result {
     (sending.standing == :withdrawn) == @withdrawals.has(reference)
   }
 
+  claim every reference, sending in result {
+    sending.standing == :withdrawn
+      or (sending.standing == :rejected) == was_always_rejected(@parts, reference)
+  }
+
+  claim every reference, sending in result {
+    sending.standing != :accepted or was_accepted(@parts, reference)
+  }
+
+  claim every _, sending in result {
+    sending.standing != :unacknowledged or @parts[sending.part].acknowledgment is none
+  }
+
+  claim every part_index, part in @parts {
+    every index in 0..part.statements.size { is_covered(@parts, result, part_index, index) }
+  }
+
   var current = @last_sendings()
-  for reference, _ in @withdrawals { current[reference].standing = :withdrawn }
+  spec answered = current
+  for reference, _ in @withdrawals {
+    invariant every known, _ in answered { current.has(known) }
+    invariant every done, _ in @withdrawals { _rest.has(done) or current.has(done) }
+    invariant every known, sending in current {
+      answered.get(known) is some(was)
+        and sending
+          == if @withdrawals.has(known) and not _rest.has(known) {
+            Sending { ..was, standing: :withdrawn }
+          } else {
+            was
+          }
+    }
+
+    current[reference].standing = :withdrawn
+  }
+
   current
 }
 
@@ -313,6 +359,7 @@ pub fn Ledger.current(self) -> Map<Text, Sending> {
 // one.
 fn Ledger.last_sendings(self) -> Map<Text, Sending> {
   claim every reference, sending in result { is_sending_of(@parts, sending, reference) }
+  claim every _, sending in result { sending.standing != :withdrawn }
   claim every part in @parts {
     every statement in part.statements { result.has(statement.employee.reference) }
   }
@@ -370,6 +417,10 @@ pub fn Ledger.first_sendings(self) -> Map<Text, Sending> {
   }
 
   first
+}
+
+pub fn Ledger.has_employer(self, id: Str) -> Bool {
+  @parts.any(part => part.statements.any(statement => statement.employer.id == id))
 }
 
 pub fn Ledger.statement(self, sending: Sending) -> read Statement {

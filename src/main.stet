@@ -10,7 +10,7 @@ import ./filing { Filing }
 import ./folder { Folder, FolderProblem }
 import ./ledger { Ledger, Limit, Mismatch, NotRejected, keeps_history, was_always_rejected }
 import ./lines { Malformed }
-import ./reconciliation { Reconciliation, UnknownEmployer }
+import ./reconciliation { Reconciliation }
 import ./report
 import ./statements { have_distinct_references }
 import ./tally { Tally }
@@ -211,6 +211,10 @@ fn status(path: cli.File) -> Outcome {
 
 fn reconcile(path: cli.File, employer: Text?) -> Outcome {
   ledger = load_ledger(Folder.open(path.path()), path)
+  if employer is some(id) and not ledger.has_employer(id) {
+    fail Refusal { message: "no part has the employer id {id}" }
+  }
+
   Outcome { output: report.changes(ledger, Reconciliation.of(ledger, employer)) }
 }
 
@@ -291,7 +295,6 @@ fn main() -> u8 {
       )
       NotRejected(kept) =>
         stop(exit_refused, "can't withdraw {kept.reference}: {kept.obstacle.message}")
-      UnknownEmployer(employer) => stop(exit_refused, "no part has the employer id {employer.id}")
       FolderProblem(problem) => stop(exit_file_error, "can't use the folder: {problem.message()}")
       io.Error(error) => stop(exit_file_error, error.unquoted())
     }

@@ -1,6 +1,8 @@
 // The way from the source's totals to today's, as `reconcile` reports it.
 import ./ledger { Ledger, Sending }
-import ./statements { Statement, Totals }
+import ./part { Part }
+import ./statements { Statement, Totals, detail_cents, wage_cents, withheld_cents }
+import ./tally { Tally, counted }
 
 pub data Reconciliation {
   source: Totals = Totals {},
@@ -12,27 +14,17 @@ pub data Reconciliation {
 pub data Change { kind: Kind, last: Sending, totals: Totals }
 pub type Kind = added | corrected | withdrawn
 
-// No part has a statement under this employer's id.
-pub data UnknownEmployer { id: Text }
-
 // If an employer's id is given, only what was sent under that id counts.
 pub fn Reconciliation.of(ledger: Ledger, employer: Text?) -> Reconciliation {
-  claim fails
-    == (employer is some(id) and every part in ledger.parts {
-      every statement in part.statements { statement.employer.id != id }
-    })
-
-  claim if succeeds { result.adds_up() }
-
-  if employer is some(id)
-      and not ledger.parts.any(part => part.statements.any(sent => sent.employer.id == id)) {
-    fail UnknownEmployer { id }
-  }
+  claim result.adds_up()
+  claim result.total.are_of(under(employer, counted(ledger.parts, ledger.current().values())))
 
   first_sendings = ledger.first_sendings()
+  last_sendings = ledger.current().values()
   var rows = Reconciliation {}
-  for last in ledger.current().values() {
+  for index, last in last_sendings {
     invariant rows.adds_up()
+    invariant rows.total.are_of(under(employer, counted(ledger.parts, last_sendings[..index])))
 
     statement = ledger.statement(last)
     first = first_sendings[statement.employee.reference]
@@ -73,4 +65,101 @@ fn share(statement: Statement, employer: Text?) -> Totals {
   } else {
     Totals {}
   }
+}
+
+spec fn under(employer: Text?, statements: [Statement]) -> [Statement] {
+  id = employer else return statements
+  statements.filter(statement => statement.employer.id == id)
+}
+
+pub proof fn total_is_that_of_status(ledger: Ledger) {
+  claim if Reconciliation.of(ledger, none) returns reconciled {
+    if Tally.of(ledger) returns status { reconciled.total == status.rows.all }
+  }
+}
+
+// The employers' totals add up to the whole, if each is what `Reconciliation.of` claims it to be.
+pub proof fn employers_add_up(
+  ledger: Ledger,
+  sendings: [Sending],
+  ids: [Text],
+  totals: [Totals],
+  whole: Totals,
+) {
+  require every part in ledger.parts { has_each_employer_once(ids, part.statements) }
+
+  spec all = counted(ledger.parts, sendings)
+
+  require totals.size == ids.size
+    and every index, id in ids { totals[index].are_of(under(id, all)) }
+  require whole.are_of(under(none, all))
+
+  claim whole.statements == totals.sum(each => each.statements)
+    and whole.wages == totals.sum(each => each.wages)
+    and whole.withheld == totals.sum(each => each.withheld)
+    and whole.details == totals.sum(each => each.details)
+
+  counted_once(ledger.parts, sendings, ids)
+  sum_by_employer(all, ids, _ => 1, totals, each => each.statements)
+  sum_by_employer(all, ids, wage_cents, totals, each => each.wages)
+  sum_by_employer(all, ids, withheld_cents, totals, each => each.withheld)
+  sum_by_employer(all, ids, detail_cents, totals, each => each.details)
+}
+
+proof fn counted_once(parts: [Part], sendings: [Sending], ids: [Text]) {
+  require every part in parts { has_each_employer_once(ids, part.statements) }
+  claim has_each_employer_once(ids, counted(parts, sendings))
+}
+
+spec fn has_each_employer_once(ids: [Text], statements: [Statement]) -> Bool {
+  every statement in statements { ids.count(id => id == statement.employer.id) == 1 }
+}
+
+proof fn sum_by_employer(
+  statements: [Statement],
+  ids: [Text],
+  figure: fn(Statement) -> Int,
+  totals: [Totals],
+  column: fn(Totals) -> Int,
+) {
+  require has_each_employer_once(ids, statements) and totals.size == ids.size
+  require every index, id in ids { column(totals[index]) == under(id, statements).sum(figure) }
+  claim totals.sum(column) == statements.sum(figure)
+
+  same_sums(totals, column, ids, id => under(id, statements).sum(figure))
+  prove every id in ids {
+    under(id, statements).sum(figure)
+      == statements.sum(one => if one.employer.id == id { figure(one) } else { 0 })
+  } by {
+    filter_sum(statements, one => one.employer.id == id, figure)
+  }
+
+  prove every one in statements {
+    figure(one) == ids.sum(id => if one.employer.id == id { figure(one) } else { 0 })
+  } by {
+    sum_of_matches(ids, one.employer.id, figure(one))
+  }
+
+  sum_by_rows_or_columns(
+    ids,
+    statements,
+    (id, one) => if one.employer.id == id { figure(one) } else { 0 },
+    id => under(id, statements).sum(figure),
+    figure,
+  )
+}
+
+proof fn same_sums(
+  totals: [Totals],
+  column: fn(Totals) -> Int,
+  ids: [Text],
+  amount: fn(Text) -> Int,
+) {
+  require totals.size == ids.size and every index, id in ids { column(totals[index]) == amount(id) }
+  claim totals.sum(column) == ids.sum(amount)
+}
+
+proof fn sum_of_matches(ids: [Text], wanted: Text, amount: Int) {
+  claim ids.sum(id => if wanted == id { amount } else { 0 })
+    == amount * ids.count(id => id == wanted)
 }

@@ -35,6 +35,11 @@ spec fn with_standing(sendings: [Sending], standing: Standing) -> [Sending] {
   sendings.filter(sending => sending.standing == standing)
 }
 
+// The statements that make up the total.
+pub spec fn counted(parts: [Part], sendings: [Sending]) -> [Statement] {
+  statements_at(parts, sendings.filter(sending => sending.standing != :withdrawn))
+}
+
 fn Rows.of(ledger: Ledger, sendings: [Sending]) -> Rows {
   claim result.are_of(ledger.parts, sendings)
 
@@ -63,9 +68,7 @@ spec fn Rows.are_of(self, parts: [Part], sendings: [Sending]) -> Bool {
   @accepted.are_of(statements_at(parts, with_standing(sendings, :accepted)))
     and @rejected.are_of(statements_at(parts, with_standing(sendings, :rejected)))
     and @unacknowledged.are_of(statements_at(parts, with_standing(sendings, :unacknowledged)))
-    and @all.are_of(
-      statements_at(parts, sendings.filter(sending => sending.standing != :withdrawn))
-    )
+    and @all.are_of(counted(parts, sendings))
 }
 
 // Each statement that was ever sent has been accepted, as it was or as it was corrected, unless
