@@ -265,7 +265,6 @@ pub fn Ledger.withdraw(edit self, references: [Text], reason: Str) {
   }
 
   for index, reference in references {
-    invariant @parts == old @parts and @heading == old @heading
     invariant every other: Text {
       @withdrawals.get(other)
         == if references[..index].has(other) and not (old @withdrawals).has(other) {
@@ -388,8 +387,6 @@ fn Ledger.last_sendings(self) -> Map<Text, Sending> {
     }
 
     for index, standing in part.standings() {
-      invariant every at in 0..index { is_covered(@parts, current, part_index, at) }
-
       reference = part.statements[index].employee.reference
       if current.get(reference) is some(earlier) and earlier.standing != :rejected { continue }
       current[reference] = Sending { part: part_index, index, standing }

@@ -1,6 +1,5 @@
 // The way from the source's totals to today's, as `reconcile` reports it.
 import ./ledger { Ledger, Sending }
-import ./part { Part }
 import ./statements { Statement, Totals, detail_cents, wage_cents, withheld_cents }
 import ./tally { Tally, counted }
 
@@ -36,7 +35,10 @@ pub fn Reconciliation.of(ledger: Ledger, employer: Text?) -> Reconciliation {
       rows.note(:added, last, as_first_sent)
     }
 
+    prove rows.adds_up_with(as_first_sent)  // The rows now have the statement as it began,
     rows.note(:corrected, last, as_last_sent.minus(as_first_sent))
+    prove rows.adds_up_with(as_last_sent)  // and now as it ended.
+
     if last.standing == :withdrawn {
       rows.note(:withdrawn, last, Totals {}.minus(as_last_sent))
     } else {
@@ -47,11 +49,17 @@ pub fn Reconciliation.of(ledger: Ledger, employer: Text?) -> Reconciliation {
   rows
 }
 
-spec fn Reconciliation.adds_up(self) -> Bool {
-  @total.statements == @source.statements + @changes.sum(change => change.totals.statements)
-    and @total.wages == @source.wages + @changes.sum(change => change.totals.wages)
-    and @total.withheld == @source.withheld + @changes.sum(change => change.totals.withheld)
-    and @total.details == @source.details + @changes.sum(change => change.totals.details)
+spec fn Reconciliation.adds_up(self) -> Bool { @adds_up_with(Totals {}) }
+
+// The source and the changes come to the total, once `pending` has been added to that.
+spec fn Reconciliation.adds_up_with(self, pending: Totals) -> Bool {
+  @source.statements + @changes.sum(change => change.totals.statements)
+      == @total.statements + pending.statements
+    and @source.wages + @changes.sum(change => change.totals.wages) == @total.wages + pending.wages
+    and @source.withheld + @changes.sum(change => change.totals.withheld)
+      == @total.withheld + pending.withheld
+    and @source.details + @changes.sum(change => change.totals.details)
+      == @total.details + pending.details
 }
 
 fn Reconciliation.note(edit self, kind: Kind, last: Sending, totals: Totals) {
@@ -99,22 +107,17 @@ pub proof fn employers_add_up(
     and whole.withheld == totals.sum(each => each.withheld)
     and whole.details == totals.sum(each => each.details)
 
-  counted_once(ledger.parts, sendings, ids)
   sum_by_employer(all, ids, _ => 1, totals, each => each.statements)
   sum_by_employer(all, ids, wage_cents, totals, each => each.wages)
   sum_by_employer(all, ids, withheld_cents, totals, each => each.withheld)
   sum_by_employer(all, ids, detail_cents, totals, each => each.details)
 }
 
-proof fn counted_once(parts: [Part], sendings: [Sending], ids: [Text]) {
-  require every part in parts { has_each_employer_once(ids, part.statements) }
-  claim has_each_employer_once(ids, counted(parts, sendings))
-}
-
 spec fn has_each_employer_once(ids: [Text], statements: [Statement]) -> Bool {
   every statement in statements { ids.count(id => id == statement.employer.id) == 1 }
 }
 
+// In a grid of employers by statements, each statement's figure is in just one cell.
 proof fn sum_by_employer(
   statements: [Statement],
   ids: [Text],
@@ -125,14 +128,6 @@ proof fn sum_by_employer(
   require has_each_employer_once(ids, statements) and totals.size == ids.size
   require every index, id in ids { column(totals[index]) == under(id, statements).sum(figure) }
   claim totals.sum(column) == statements.sum(figure)
-
-  same_sums(totals, column, ids, id => under(id, statements).sum(figure))
-  prove every id in ids {
-    under(id, statements).sum(figure)
-      == statements.sum(one => if one.employer.id == id { figure(one) } else { 0 })
-  } by {
-    filter_sum(statements, one => one.employer.id == id, figure)
-  }
 
   prove every one in statements {
     figure(one) == ids.sum(id => if one.employer.id == id { figure(one) } else { 0 })
@@ -147,16 +142,6 @@ proof fn sum_by_employer(
     id => under(id, statements).sum(figure),
     figure,
   )
-}
-
-proof fn same_sums(
-  totals: [Totals],
-  column: fn(Totals) -> Int,
-  ids: [Text],
-  amount: fn(Text) -> Int,
-) {
-  require totals.size == ids.size and every index, id in ids { column(totals[index]) == amount(id) }
-  claim totals.sum(column) == ids.sum(amount)
 }
 
 proof fn sum_of_matches(ids: [Text], wanted: Text, amount: Int) {
