@@ -42,7 +42,8 @@ pub type Step =
   | add(Addition)
   | withdraw(Withdrawal)
 
-pub type Steps = List<Step> where it.size <= 12
+// Everything is checked after each step, so a long history tests the shorter ones too.
+pub type Steps = List<Step> where 12 <= it.size <= 24
 
 // Main has to be running as a scenario.
 pub fn check(people: People, limit: FirstLimit, steps: [Step]) {
@@ -53,7 +54,7 @@ pub fn check(people: People, limit: FirstLimit, steps: [Step]) {
   var model = Model { submission, limit, people }
   report = model.receive_batch(model.divide(statements, limit))
   expect result == CommandResult { stdout: report }
-  model.check_status()
+  model.check_reports(statements)
 
   for step in steps {
     match step {
@@ -63,10 +64,8 @@ pub fn check(people: People, limit: FirstLimit, steps: [Step]) {
       :withdraw(withdrawal) => model.withdraw(withdrawal)
     }
 
-    model.check_status()
+    model.check_reports(statements)
   }
-
-  for employer in ["", "1", "2"] { model.check_reconcile(statements, employer) }
 }
 
 // The last time that somebody's statement was sent.
@@ -499,6 +498,11 @@ table why_kept(standing: Str) -> Str {
 fn Model.withdrawn(self, references: [Int]) -> Text {
   lines = references.map(at => "  {person(@sent[at].statement.lines)}: {@reasons[at]}\n")
   section("Withdrawn", lines.join(""))
+}
+
+fn Model.check_reports(self, source: [List<Text>]) {
+  @check_status()
+  for employer in ["", "1", "2"] { @check_reconcile(source, employer) }
 }
 
 fn Model.check_status(self) {
