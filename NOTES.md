@@ -64,10 +64,8 @@
 - It's refused too if its file shows a name leaving a rejected reference for one that isn't rejected,
   or the other way round. If that's a coincidence, leave out the statement that isn't rejected.
 - `add` never sends a known reference, and lists it as left out if it differs from what was last sent.
-- `add` refuses the whole file if a new statement has the employer id, period and tax id of one in the
-  folder, as last sent, that isn't withdrawn. New statements in one file may share all three.
-- It also refuses the file if a new statement has the name that a known reference had when last sent,
-  even a withdrawn one, and the file gives that reference another name.
+- `add` compares a new statement with the others as they were last sent. A name that leaves a
+  withdrawn reference for a new one refuses the file too.
 - An added statement is then like any other, as if the filing had held it as it was added.
 - A `follow-up` or an `add` with nothing to send makes no batch, keeps the old limit and exits with 0.
 - `status` totals each statement as it was last sent, so corrected amounts replace the source's. A

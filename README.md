@@ -18,7 +18,10 @@ Build it with `stet build`, which writes tmp/main. Then:
 | `split FOLDER FILING --limit BYTES` | Writes the parts to FOLDER/batch-1/, and starts FOLDER/ledger. |
 | `ack FOLDER FILE...` | Records acknowledgments, and names the people who were rejected. |
 | `follow-up FOLDER CORRECTIONS` | Writes the rejected statements that have changed to the next batch. `--unchanged` adds those that haven't, as when a whole part was rejected. `--limit` sets a new limit. |
-| `status FOLDER` | Lists what's rejected or unacknowledged, with totals for each standing. |
+| `add FOLDER FILE` | Writes the statements whose references are new to the next batch. `--limit` sets a new limit. |
+| `withdraw FOLDER REFERENCE... --reason TEXT` | Gives up on rejected statements, for good. |
+| `status FOLDER` | Lists what's rejected, unacknowledged or withdrawn, with totals for all but the withdrawn. |
+| `reconcile FOLDER` | Explains the way from the source's totals to today's. `--employer ID` counts only what was sent under that id. |
 
 The second command above prints, among other lines:
 
@@ -29,22 +32,47 @@ The second command above prints, among other lines:
 You may move parts away once they're sent, but keep the ledger, and use one folder for each filing.
 The exit code is 1 if the input was refused, which records nothing, and 2 for a wrong command line or
 trouble with a file, such as a ledger that's damaged or has no checksum. `status` exits with 3 until
-every statement is accepted.
+every statement is accepted or withdrawn.
+
+## Closing a filing
+Withdraw a rejected statement that should never have been filed. It's never sent again, it no longer
+blocks another's correction as a duplicate or a copy, and it leaves the totals.
+
+Add somebody who was left out. The file may be a whole export, since a known reference is never sent.
+A new statement is refused, with its whole file, if it seems to be somebody who has gone already:
+
+- It has the employer id, period and tax id of a statement in the folder that isn't withdrawn. So **a
+  late statement can't share even a placeholder tax id with an earlier one in its employer and
+  period**, though new statements in one file may.
+- It has the name that a known reference was last sent with, and the file gives that reference another.
+
+Between "source" and "total", `reconcile` has up to three rows for a reference. "added" is the
+statement as it was added, "corrected" is as last sent less as first sent, and "withdrawn" is minus the
+statement as last sent. With `--employer`, one that was corrected to another employer is -1 for the
+first and 1 for the second.
+
+    change                     statements      wages  withheld   details
+    source                              6  195172.33  34161.00  10250.15
+    withdrawn Ben Okafor (S6)          -1   -4020.88  -6900.25   -100.00
+    corrected Di Moreau (S4)            0       0.00      0.00  -2970.00
+    added Flo Adeyemi (S7)              1    9200.00    610.50    410.25
+    total                               6  200351.45  27871.25   7590.40
 
 ## Restoring a backup
 If the folder has a batch that's later than its ledger's last, or a batch and no ledger, every command
 names the earliest such batch, changes nothing and exits with 2. Only names like `batch-2` count, and
 not `batch-2.zip` or `batch-2-sent`.
 
-Beyond that, a restored folder can't know what was sent since the backup, and a follow-up from it may
-hold statements that the receiver already has. To recover:
+Beyond that, a restored folder can't know what was sent or withdrawn since the backup, and a batch from
+it may hold statements that the receiver already has, or that were withdrawn. To recover:
 
 1. Move any later batches out of the folder, and keep them as a record of what has gone.
-2. Repeat the lost commands in their order, with the same files and options. Each follow-up gives the
-   same bytes as before, and takes the answers that you already have.
+2. Repeat the lost commands in their order, with the same files and options. That includes `withdraw`.
+   Each `follow-up` or `add` gives the same bytes as before, and takes the answers that you already
+   have.
 3. Don't send again a remade part that had already gone.
 
-A follow-up that comes out differently gets another submission, so `ack` refuses the old answers to
+A batch that comes out differently gets another submission, so `ack` refuses the old answers to
 its part numbers. If a lost follow-up was made by an earlier build, and so carried the first batch's
 submission, repeat the commands up to that one with that build.
 
@@ -52,7 +80,8 @@ submission, repeat the commands up to that one with that build.
 Files are UTF-8, with one record on each line and `|` between fields. Amounts are written as
 `1250.00`, and dates as `2026-12-31`.
 
-A **filing** looks like this, and so do **corrections**, which may hold a few statements or all:
+A **filing** looks like this, and so do **corrections** and a file for `add`, which may hold a few
+statements or all:
 
     FILING|id|tax year
     EMPLOYER|id|name
@@ -68,7 +97,7 @@ corrected. TOTAL comes last, and has to match.
 
 A **part** is the same, but begins with `PART|submission|part|tax year`. Each batch has its own
 submission, which is the filing's id, a hyphen and a stamp. The first batch's stamp differs for
-another draft of the filing or another limit. A follow-up's is the first eight hex digits of the
+another draft of the filing or another limit. A later batch's is the first eight hex digits of the
 SHA-256 of its parts, joined in order, as they would read under the first batch's submission.
 `status` shows the first batch's.
 
@@ -103,25 +132,40 @@ Proved of the answers:
 - A statement counts as accepted exactly when its part has an acknowledgment that isn't REJECTED and
   has no error that affects it. Every record of a part affects somebody, and one person's records
   never affect another.
-- `status` exits with 0 only if every statement has been accepted, as it was or as corrected, and with
-  3 only if a part is unacknowledged or a statement is still rejected.
-- The totals that are worked out for `status` count each reference once, under its standing.
+- `status` exits with 0 only if every statement that isn't withdrawn has been accepted, as it was or as
+  corrected, and with 3 only if a part is unacknowledged, or a statement is rejected and not withdrawn.
+- The totals that are worked out for `status` count each reference once, under its standing, and a
+  withdrawn one not at all.
 
 Proved of a follow-up:
 - The statements chosen for it are exactly the corrections that differ from the rejected statement
   that was last sent, or with `--unchanged`, all whose statement stands rejected.
-- It has no reference that was ever accepted, or that's in an unacknowledged part.
+- It has no reference that was ever accepted, is withdrawn or is in an unacknowledged part.
 - No correction in it changes a statement's employer, period and tax id to another statement's, unless
-  the two shared those in the filing and it keeps its name. None changes a statement into a copy of
-  one that's accepted or unacknowledged.
+  that one is withdrawn, or the two shared those as first sent and it keeps its name. None changes a
+  statement into a copy of one that's accepted or unacknowledged.
 - It's refused if its file shows a name moving between a rejected reference and one that isn't.
 - Corrections are refused as duplicated or renumbered only in those cases. A statement that was both
   renumbered and changed can still get through, if its file shows no name moving, so an export must
   keep its references.
 
+Proved of `add`:
+- The statements chosen are exactly those whose references no part has, in their order.
+- They're refused as duplicated or renumbered in exactly the two cases under "Closing a filing".
+
+Proved of a withdrawal:
+- The ledger takes it exactly when every reference stands rejected or is withdrawn already. It then
+  records the reason for just those that are newly withdrawn, and otherwise records nothing.
+- The receiver has rejected a withdrawn statement every time that it was sent, and no later batch,
+  answer or withdrawal changes that. So it's never sent again, or counted as accepted.
+
+Proved of the figures that are worked out for `reconcile`:
+- The source and the changes add up to the total, in all four columns, for one employer or for all.
+- The total is that of `status`, and the sum of every employer's.
+
 Proved of the ledger:
-- No command saves a ledger that changes or drops a statement, a submission or an acknowledgment of
-  the one that it loaded.
+- No command saves a ledger that changes or drops a statement, a submission, an acknowledgment or a
+  withdrawal of the one that it loaded.
 - A ledger's bytes read back as the same ledger, and are refused if any one of them has changed.
 - A ledger is loaded only from a file that has a valid checksum.
 - No ledger is loaded, and no interrupted run is finished, if the folder's listing has a batch later
@@ -137,6 +181,9 @@ Only tested:
 - Reading the three kinds of input, including that no field of a filing can end a record.
 - Spelling each record, writing each part to its file, and everything that's printed, including which
   error is listed under which person.
+- That `reconcile`'s source is the first batch's totals, how the rest is divided among its rows, their
+  order, and which employer ids it refuses.
+- Which reasons are refused, and that withdrawals keep their order.
 - That each command joins the proved steps up: it passes its options on, sends what was chosen, keeps
   a new limit and refuses a damaged ledger, and `ack` records all of its answers or none.
 - Working out the stamps, and so that an answer from before a restore is taken only for a part with
@@ -146,7 +193,9 @@ Only tested:
 
 Generated histories are compared with a separate model, for the exact text of every part and each
 line that a command prints. They have repeated and contradictory answers, answers under another
-batch's submission, new limits, partial corrections, shared tax ids and renumbered references.
+batch's submission, new limits, partial corrections, shared tax ids, renumbered references, additions
+and withdrawals.
 
-The whole filing is held in memory. With a million statements, the slowest command took about 3
-seconds and 1.2 GB, or 6 seconds and 2.1 GB to correct the employer of every one.
+The whole filing is held in memory. With a million statements, the slowest command took about 4
+seconds and 1.2 GB, or 6 to 8 seconds and 2 GB to correct the employer of every one. Adding a million
+more took 7 seconds and 1.8 GB, and reconciling those 3 seconds and 1.3 GB.
