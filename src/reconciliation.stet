@@ -26,6 +26,12 @@ pub fn Reconciliation.of(ledger: Ledger, employer: Text?) -> Reconciliation {
     invariant rows.total.are_of(under(employer, counted(ledger.parts, last_sendings[..index])))
 
     statement = ledger.statement(last)
+
+    // The total gains just this statement's share, unless it's withdrawn.
+    spec gained = if last.standing == :withdrawn { [] } else { under(employer, [statement]) }
+    prove under(employer, counted(ledger.parts, last_sendings[..index + 1]))
+      == under(employer, counted(ledger.parts, last_sendings[..index])) + gained
+
     first = first_sendings[statement.employee.reference]
     as_first_sent = share(ledger.statement(first), employer)
     as_last_sent = share(statement, employer)
@@ -68,6 +74,8 @@ fn Reconciliation.note(edit self, kind: Kind, last: Sending, totals: Totals) {
 
 // What this statement adds to the employer's totals, or to everybody's.
 fn share(statement: Statement, employer: Text?) -> Totals {
+  claim result.are_of(under(employer, [statement]))
+
   if employer is none or employer == statement.employer.id {
     Totals {}.plus(statement)
   } else {
