@@ -1,9 +1,7 @@
 # Notes
 
 ## Open questions
-- Should `add` refuse a withdrawn statement that comes back, unchanged, under a new reference? Here
-  it's new and is sent, since a withdrawn statement blocks nothing, and that's the only way to undo a
-  withdrawal that was a mistake. So rule 11 goes by the reference.
+None.
 
 ## Rules that must always hold
 1. An employee's statement is never split, and it's always sent under its own employer and period.
@@ -18,14 +16,21 @@
 8. No command acts on a ledger that has no valid checksum.
 9. An answer counts only for the very part that it answered.
 10. No command acts on a ledger that the folder shows to be out of date.
-11. A withdrawn statement is never sent again, or counted as accepted. In a restored folder, that
+11. A withdrawn reference is never sent again, or counted as accepted. In a restored folder, that
     relies on lost withdrawals being repeated.
 12. Nothing that's accepted or unacknowledged is withdrawn or sent again.
 13. The rows of `reconcile` add up to its total, to the cent. That's the total of `status`, and the sum
     of every employer's.
+14. Every record of a batch ends in the way that was chosen for that batch.
+15. A part that has been written never changes.
+16. Where `crlf` is never chosen, no part or report differs by a byte from what it was before there
+    was a choice.
 
 ## Other rules
-- The limit counts every byte of a part, whose lines end with LF. A part may be exactly that large.
+- The limit counts every byte of a part, including each CR and LF. A part may be exactly that large.
+- `--line-ends` is `lf` or `crlf`, in lower case. A folder starts with `lf` unless `split` is told
+  otherwise, and keeps the choice of its last batch. A change of line ends changes no statement.
+- The first batch's stamp differs between `lf` and `crlf`, since they may divide differently (rule 9).
 - Statements keep the order of their file, and a new part starts only when the next one doesn't fit.
 - If a statement can't fit in a part by itself, the whole batch is refused.
 - Part numbers run on from one batch to the next.
@@ -49,6 +54,7 @@
 - A reason is kept as it was typed. One that's only white space, of any script, is blank. Withdrawing
   again keeps the first reason and place.
 - A withdrawn reference in a file for `follow-up` or `add` is always listed as left out.
+- A withdrawn statement that comes back under a new reference is new, and `add` sends it.
 - A withdrawn statement blocks no correction as a duplicate or a copy. For the rule about names moving,
   it counts as not rejected.
 - `ack` reports what the receiver said, so it still lists a withdrawn statement as rejected.
@@ -67,7 +73,8 @@
 - `add` compares a new statement with the others as they were last sent. A name that leaves a
   withdrawn reference for a new one refuses the file too.
 - An added statement is then like any other, as if the filing had held it as it was added.
-- A `follow-up` or an `add` with nothing to send makes no batch, keeps the old limit and exits with 0.
+- A `follow-up` or an `add` with nothing to send makes no batch, keeps the old limit and line ends,
+  and exits with 0.
 - `status` totals each statement as it was last sent, so corrected amounts replace the source's. A
   withdrawn statement is in no row, and is listed in the order withdrawn.
 - `reconcile` lists references in the order first sent, under the name last sent, and omits a
