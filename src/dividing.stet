@@ -1,5 +1,5 @@
 // Divides statements into parts that fit a limit.
-import ./layout { Heading }
+import ./layout { Heading, LineEnds }
 import ./statements { Statement, Totals, detail_cents, wage_cents, withheld_cents }
 
 // A finished part. Only this module can make one.
@@ -14,10 +14,23 @@ pub type Transmission {
 pub data TooLarge { statement: Statement, size: Int, limit: Int }
 
 // The size of a part that holds just this statement.
-spec fn size_alone(statement: Statement, heading: Heading, number: Int) -> Int {
-  layout.header_line(heading, number).size
-    + layout.bytes_of(layout.records_of([statement])).size
-    + layout.total_line(Totals {}.plus(statement)).size
+spec fn size_alone(
+  statement: Statement,
+  heading: Heading,
+  number: Int,
+  line_ends: LineEnds,
+) -> Int {
+  layout.line(layout.header_text(heading, number), line_ends).size
+    + layout.bytes_of(layout.records_of([statement]), line_ends).size
+    + layout.line(layout.total_text(Totals {}.plus(statement)), line_ends).size
+}
+
+// Its text is its header, its statements' records and its totals, and each has these line ends.
+spec fn Transmission.is_written_with(self, heading: Heading, line_ends: LineEnds) -> Bool {
+  @text.bytes
+    == layout.line(layout.header_text(heading, @number), line_ends)
+      + layout.bytes_of(layout.records_of(@statements), line_ends)
+      + layout.line(layout.total_text(@totals), line_ends)
 }
 
 // Keeps the statements in order, and starts a new part only when the next one doesn't fit. The
@@ -27,6 +40,7 @@ pub fn divide(
   heading: Heading,
   first_number: Int,
   limit: Int,
+  line_ends: LineEnds,
 ) -> List<Transmission> {
   // Each statement is in one part, whole, and in its order.
   claim if succeeds { result.flat_map(part => part.statements) == statements }
@@ -39,11 +53,7 @@ pub fn divide(
   // Each part's text is its header, its statements' records and the totals of those statements.
   claim if succeeds {
     every part in result {
-      part.totals.are_of(part.statements)
-        and part.text.bytes
-          == layout.header_line(heading, part.number).bytes
-            + layout.bytes_of(layout.records_of(part.statements))
-            + layout.total_line(part.totals).bytes
+      part.totals.are_of(part.statements) and part.is_written_with(heading, line_ends)
     }
   }
 
@@ -59,7 +69,7 @@ pub fn divide(
   claim if fails TooLarge(large) {
     statements.has(large.statement) and any number: Int {
       first_number <= number < first_number + statements.size
-        and size_alone(large.statement, heading, number) > limit
+        and size_alone(large.statement, heading, number, line_ends) > limit
     }
   }
 
@@ -68,7 +78,7 @@ pub fn divide(
     invariant 0 <= start <= statements.size
     invariant parts.flat_map(part => part.statements) == statements[..start]
 
-    part = fill_part(statements[start..], heading, first_number + parts.size, limit)
+    part = fill_part(statements[start..], heading, first_number + parts.size, limit, line_ends)
     start += part.statements.size
     parts.push(part)
   }
@@ -77,7 +87,13 @@ pub fn divide(
 }
 
 // Makes a part from as many of the first statements as fit.
-fn fill_part(waiting: [Statement], heading: Heading, number: Int, limit: Int) -> Transmission {
+fn fill_part(
+  waiting: [Statement],
+  heading: Heading,
+  number: Int,
+  limit: Int,
+  line_ends: LineEnds,
+) -> Transmission {
   require waiting.size > 0
   claim if succeeds {
     0 < result.statements.size <= waiting.size
@@ -85,30 +101,29 @@ fn fill_part(waiting: [Statement], heading: Heading, number: Int, limit: Int) ->
       and result.totals.are_of(result.statements)
       and result.number == number
       and result.text.size <= limit
-      and result.text.bytes
-        == layout.header_line(heading, number).bytes
-          + layout.bytes_of(layout.records_of(result.statements))
-          + layout.total_line(result.totals).bytes
+      and result.is_written_with(heading, line_ends)
   }
 
   claim if fails TooLarge(large) {
-    large.statement == waiting[0] and size_alone(large.statement, heading, number) > limit
+    large.statement == waiting[0]
+      and size_alone(large.statement, heading, number, line_ends) > limit
   }
 
-  var text = layout.header_line(heading, number), totals = Totals {}, count = 0
+  var text = layout.header_text(heading, number) + line_ends.text, totals = Totals {}, count = 0
   while count < waiting.size {
     invariant totals.are_of(waiting[..count])
     invariant text.bytes
-      == layout.header_line(heading, number).bytes
-        + layout.bytes_of(layout.records_of(waiting[..count]))
-    invariant count == 0 or text.size + layout.total_line(totals).size <= limit
+      == layout.line(layout.header_text(heading, number), line_ends)
+        + layout.bytes_of(layout.records_of(waiting[..count]), line_ends)
+    invariant count == 0
+      or text.size + layout.total_text(totals).size + line_ends.text.size <= limit
 
     statement = waiting[count]
-    lines = layout.lines_of(layout.records_for(waiting[..count], statement))
+    lines = layout.lines_of(layout.records_for(waiting[..count], statement), line_ends)
 
     // The TOTAL record gets longer as its amounts do, so it's measured again each time.
     new_totals = totals.plus(statement)
-    size = text.size + lines.size + layout.total_line(new_totals).size
+    size = text.size + lines.size + layout.total_text(new_totals).size + line_ends.text.size
     if size > limit {
       if count == 0 { fail TooLarge { statement, size, limit } }
       break
@@ -119,6 +134,6 @@ fn fill_part(waiting: [Statement], heading: Heading, number: Int, limit: Int) ->
     count += 1
   }
 
-  text.add(layout.total_line(totals))
+  text.add(layout.total_text(totals) + line_ends.text)
   Transmission { number, statements: copy waiting[..count], totals, text }
 }

@@ -4,6 +4,12 @@ import ./statements { Detail, Employee, Employer, Period, Statement, Totals }
 // What the first record of every part says, apart from the part's number.
 pub data Heading { submission: Text, year: Size }
 
+// What follows each record of a part.
+pub table LineEnds | text: Str {
+  lf               | "\n"
+  crlf             | "\r\n"
+}
+
 // The records between a part's header and its totals.
 pub type Record = employer(Employer) | period(Period) | employee(Employee) | detail(Detail)
 
@@ -51,29 +57,40 @@ fn starts_period(earlier: [Statement], statement: Statement) -> Bool {
   previous.employer != statement.employer or previous.period != statement.period
 }
 
-pub fn header_line(heading: Heading, number: Int) -> Text {
-  "PART|{heading.submission}|{number}|{heading.year}\n"
+pub fn header_text(heading: Heading, number: Int) -> Text {
+  "PART|{heading.submission}|{number}|{heading.year}"
 }
 
-pub fn total_line(totals: Totals) -> Text { "TOTAL|{totals.fields().join("|")}\n" }
+pub fn total_text(totals: Totals) -> Text { "TOTAL|{totals.fields().join("|")}" }
 
-pub spec fn bytes_of(records: [Record]) -> [u8] { records.flat_map(record => record.line().bytes) }
+// A record's text, as it's sent. This doesn't use the table, so that the table is checked too.
+pub spec fn line(text: Str, line_ends: LineEnds) -> [u8] {
+  text.bytes + if line_ends == :crlf { "\r\n".bytes } else { "\n".bytes }
+}
 
-pub fn lines_of(records: [Record]) -> Text {
-  claim result.bytes == bytes_of(records)
+pub spec fn bytes_of(records: [Record], line_ends: LineEnds) -> [u8] {
+  records.flat_map(record => line(record.text(), line_ends))
+}
+
+pub fn lines_of(records: [Record], line_ends: LineEnds) -> Text {
+  claim result.bytes == bytes_of(records, line_ends)
 
   var text = ""
-  for record in records { text.add(record.line()) }
+  for record in records {
+    text.add(record.text())
+    text.add(line_ends.text)
+  }
+
   text
 }
 
-fn Record.line(self) -> Text {
+fn Record.text(self) -> Text {
   match self {
-    :employer(employer) => "EMPLOYER|{employer.id}|{employer.name}\n"
-    :period(period) => "PERIOD|{period.start}|{period.end}\n"
+    :employer(employer) => "EMPLOYER|{employer.id}|{employer.name}"
+    :period(period) => "PERIOD|{period.start}|{period.end}"
     :employee(Employee { reference, tax_id, name, wages, withheld }) =>
-      "EMPLOYEE|{reference}|{tax_id}|{name}|{wages}|{withheld}\n"
-    :detail(detail) => "DETAIL|{detail.code}|{detail.amount}\n"
+      "EMPLOYEE|{reference}|{tax_id}|{name}|{wages}|{withheld}"
+    :detail(detail) => "DETAIL|{detail.code}|{detail.amount}"
   }
 }
 

@@ -77,7 +77,10 @@ fn first_submission(filing_id: Str, source: [u8], limit: Limit) -> Text {
 // way.
 fn Ledger.next_submission(self, statements: [Statement], limit: Limit) -> Text {
   var hash = sha256.Sha256.new()
-  for part in dividing.divide(statements, @heading, @parts.size + 1, limit) { hash.add(part.text) }
+  for part in dividing.divide(statements, @heading, @parts.size + 1, limit, :lf) {
+    hash.add(part.text)
+  }
+
   stamped(@filing_id, hash)
 }
 
@@ -108,7 +111,7 @@ spec fn Ledger.heading_of(self, part: Part) -> Heading {
 
 spec fn carries(sent: Transmission, heading: Heading) -> Bool {
   opaque
-  sent.text.bytes.starts_with(layout.header_line(heading, sent.number))
+  sent.text.bytes.starts_with(layout.line(layout.header_text(heading, sent.number), :lf))
 }
 
 // Each time that a statement with this reference was sent, the receiver rejected it. That's also
@@ -156,7 +159,7 @@ fn Ledger.add_batch(
   limit: Limit,
 ) -> List<Transmission> {
   heading = Heading { ..@heading, submission: submission else @heading.submission }
-  transmissions = dividing.divide(statements, heading, @parts.size + 1, limit)
+  transmissions = dividing.divide(statements, heading, @parts.size + 1, limit, :lf)
   batch = @last_batch() + 1
   for transmission in transmissions {
     @parts.push(Part { batch, statements: transmission.statements, submission })
