@@ -45,7 +45,7 @@ test "a new statement may have the subject of a withdrawn one, or two thirds of 
 
 test "it's the subject that was last sent that counts" {
   var ledger = closing_ledger()
-  _ = ledger.send([sample("Ben", bolt())], ledger.limit)
+  _ = ledger.send([sample("Ben", bolt())], ledger.limit, :lf)
   new = [with_reference(sample("Ben"), "late")]
   expect select(ledger, new).to_send == new
   expect select(ledger, [with_reference(sample("Ben", bolt()), "late")]) fails Duplicate { .. }

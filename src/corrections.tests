@@ -149,7 +149,7 @@ test "a mistake can be put right for everybody, together or in waves" (
   is_answered: Bool,
 ) {
   statements = filed_for(filers)
-  var ledger = Ledger.start(Filing { id: "F1", year: 2026, statements }, "", 9999).0
+  var ledger = Ledger.start(Filing { id: "F1", year: 2026, statements }, "", 9999, :lf).0
   ledger.answer_last_part(:rejected)
 
   for wave in 0..=2 {
@@ -161,7 +161,7 @@ test "a mistake can be put right for everybody, together or in waves" (
     expect select(ledger, corrections, false).to_send == corrections
     if corrections.is_empty() { continue }
 
-    _ = ledger.send(corrections, ledger.limit)
+    _ = ledger.send(corrections, ledger.limit, :lf)
     if is_answered { ledger.answer_last_part(:accepted) }
   }
 }
@@ -192,7 +192,7 @@ test "however an export is renumbered and changed, only rejected people are sent
     statements.push(with_reference(sample("P{index}"), "{statements.size}"))
   }
 
-  var ledger = Ledger.start(Filing { id: "F1", year: 2026, statements }, "", 9999).0
+  var ledger = Ledger.start(Filing { id: "F1", year: 2026, statements }, "", 9999, :lf).0
   ledger.answer_last_part(if faults.is_empty() { :accepted } else { :partial }, faults)
   has_newcomer = export.any(person => person.role == :newcomer)
   is_renumbered = has_newcomer or not export.map(person => person.rank).is_sorted()

@@ -6,7 +6,7 @@ import sha256
 import ./acknowledgments { Acknowledgment }
 import ./dividing { Transmission }
 import ./filing { Filing }
-import ./layout { Heading }
+import ./layout { Heading, LineEnds }
 import ./part { Part, Standing }
 import ./statements { Statement, have_distinct_references }
 
@@ -19,6 +19,7 @@ pub type Ledger {
   pub readonly parts: List<Part>,  // Parts are numbered from 1, across all the batches.
   // Reasons by reference, in the order withdrawn.
   pub readonly withdrawals: Map<Text, Text> = Map(),
+  pub readonly line_ends: LineEnds = :lf,  // These are the last batch's.
 }
   claim every method { keeps_history(old self, self) }
   claim every method except [add_batch] {
@@ -48,7 +49,12 @@ pub spec fn keeps_history(before: Ledger, after: Ledger) -> Bool {
 pub Ledger is Bytes { is_saved = true }
 
 // Divides a whole filing, as the first batch. `source` is the file that it was read from.
-pub fn Ledger.start(filing: Filing, source: [u8], limit: Limit) -> (Ledger, List<Transmission>) {
+pub fn Ledger.start(
+  filing: Filing,
+  source: [u8],
+  limit: Limit,
+  line_ends: LineEnds,
+) -> (Ledger, List<Transmission>) {
   proved require have_distinct_references(filing.statements)
   claim if succeeds {
     result.1.flat_map(part => part.statements) == filing.statements
@@ -57,17 +63,19 @@ pub fn Ledger.start(filing: Filing, source: [u8], limit: Limit) -> (Ledger, List
       and every part in result.1 { part.text.size <= limit }
   }
 
-  heading = Heading { submission: first_submission(filing.id, source, limit), year: filing.year }
-  var ledger = Ledger { filing_id: filing.id, heading, limit, parts: [] }
-  batch = ledger.add_batch(filing.statements, none, limit)
+  submission = first_submission(filing.id, source, limit, line_ends)
+  heading = Heading { submission, year: filing.year }
+  var ledger = Ledger { filing_id: filing.id, heading, limit, parts: [], line_ends }
+  batch = ledger.add_batch(filing.statements, none, limit, line_ends)
   (ledger, batch)
 }
 
 // A position only means something in the division that it came from. With this stamp, an
-// acknowledgment can't be applied to another draft of the filing, or to one with another limit.
-fn first_submission(filing_id: Str, source: [u8], limit: Limit) -> Text {
+// acknowledgment can't be applied to another draft of the filing, or to one with another limit or
+// other line ends.
+fn first_submission(filing_id: Str, source: [u8], limit: Limit, line_ends: LineEnds) -> Text {
   var hash = sha256.Sha256.new()
-  hash.add("{limit}\n")
+  hash.add("{limit}{line_ends.text}")
   hash.add(source)
   stamped(filing_id, hash)
 }
@@ -75,9 +83,14 @@ fn first_submission(filing_id: Str, source: [u8], limit: Limit) -> Text {
 // A ledger that's restored from a backup uses its part numbers again, so a follow-up is stamped
 // with what its parts say. Every stamp is as long as the first, and so the parts divide in the same
 // way.
-fn Ledger.next_submission(self, statements: [Statement], limit: Limit) -> Text {
+fn Ledger.next_submission(
+  self,
+  statements: [Statement],
+  limit: Limit,
+  line_ends: LineEnds,
+) -> Text {
   var hash = sha256.Sha256.new()
-  for part in dividing.divide(statements, @heading, @parts.size + 1, limit, :lf) {
+  for part in dividing.divide(statements, @heading, @parts.size + 1, limit, line_ends) {
     hash.add(part.text)
   }
 
@@ -95,11 +108,11 @@ pub fn Ledger.submission_of(self, part: Part) -> Str { part.submission else @hea
 pub fn Ledger.last_batch(self) -> Int { @parts.last()?.batch else 0 }
 
 // The parts after the first `earlier` are these, under the numbers and the submission that their
-// PART records give, and none is acknowledged.
+// PART records give, with the ledger's line ends, and none is acknowledged.
 pub spec fn Ledger.ends_with(self, earlier: Int, batch: [Transmission]) -> Bool {
   earlier >= 0 and @parts.size == earlier + batch.size and every index, sent in batch {
     sent.number == earlier + index + 1
-      and carries(sent, @heading_of(@parts[earlier + index]))
+      and carries(sent, @heading_of(@parts[earlier + index]), @line_ends)
       and @parts[earlier + index].statements == sent.statements
       and @parts[earlier + index].acknowledgment is none
   }
@@ -109,9 +122,9 @@ spec fn Ledger.heading_of(self, part: Part) -> Heading {
   Heading { ..@heading, submission: @submission_of(part) }
 }
 
-spec fn carries(sent: Transmission, heading: Heading) -> Bool {
+spec fn carries(sent: Transmission, heading: Heading, line_ends: LineEnds) -> Bool {
   opaque
-  sent.text.bytes.starts_with(layout.line(layout.header_text(heading, sent.number), :lf))
+  sent.text.bytes.starts_with(layout.line(layout.header_text(heading, sent.number), line_ends))
 }
 
 // Each time that a statement with this reference was sent, the receiver rejected it. That's also
@@ -133,8 +146,14 @@ pub spec fn was_accepted(parts: [Part], reference: Str) -> Bool {
   }
 }
 
-// Divides corrected or added statements, as a new batch. Its limit is kept for later ones.
-pub fn Ledger.send(edit self, statements: [Statement], limit: Limit) -> List<Transmission> {
+// Divides corrected or added statements, as a new batch. Its limit and its line ends are kept for
+// later ones.
+pub fn Ledger.send(
+  edit self,
+  statements: [Statement],
+  limit: Limit,
+  line_ends: LineEnds,
+) -> List<Transmission> {
   proved require have_distinct_references(statements)
   proved require every statement in statements {
     was_always_rejected(@parts, statement.employee.reference)
@@ -147,8 +166,9 @@ pub fn Ledger.send(edit self, statements: [Statement], limit: Limit) -> List<Tra
       and every part in result { part.text.size <= limit }
   }
 
-  batch = @add_batch(statements, @next_submission(statements, limit), limit)
+  batch = @add_batch(statements, @next_submission(statements, limit, line_ends), limit, line_ends)
   @limit = limit
+  @line_ends = line_ends
   batch
 }
 
@@ -157,9 +177,10 @@ fn Ledger.add_batch(
   statements: [Statement],
   submission: Text?,
   limit: Limit,
+  line_ends: LineEnds,
 ) -> List<Transmission> {
   heading = Heading { ..@heading, submission: submission else @heading.submission }
-  transmissions = dividing.divide(statements, heading, @parts.size + 1, limit, :lf)
+  transmissions = dividing.divide(statements, heading, @parts.size + 1, limit, line_ends)
   batch = @last_batch() + 1
   for transmission in transmissions {
     @parts.push(Part { batch, statements: transmission.statements, submission })

@@ -8,6 +8,7 @@ import ./corrections { Duplicate, Renumbered, Repeat, Selection }
 import ./dividing { TooLarge }
 import ./filing { Filing }
 import ./folder { Folder, FolderProblem }
+import ./layout { LineEnds }
 import ./ledger { Ledger, Limit, Mismatch, NotRejected, keeps_history, was_always_rejected }
 import ./lines { Malformed }
 import ./reconciliation { Reconciliation }
@@ -51,16 +52,19 @@ type Reason = Text
     "can't be blank or have a control character"
 
 data Split {
-  limit: Limit,  // the most bytes that a part may have
+  limit: Limit,               // the most bytes that a part may have
+  line_ends: LineEnds = :lf,  // how each record of a part ends
 }
 
 data FollowUp {
-  limit: Limit?,    // a new limit, for this batch and later ones
-  unchanged: Bool,  // also send rejected statements that haven't changed
+  limit: Limit?,         // a new limit, for this batch and later ones
+  line_ends: LineEnds?,  // new line ends, for this batch and later ones
+  unchanged: Bool,       // also send rejected statements that haven't changed
 }
 
 data Add {
-  limit: Limit?,  // a new limit, for this batch and later ones
+  limit: Limit?,         // a new limit, for this batch and later ones
+  line_ends: LineEnds?,  // new line ends, for this batch and later ones
 }
 
 data Withdraw {
@@ -72,9 +76,9 @@ data Reconcile {
 }
 
 Command is cli.Cli
-Split is cli.Cli { limit as "--limit BYTES" }
-FollowUp is cli.Cli { limit as "--limit BYTES" }
-Add is cli.Cli { limit as "--limit BYTES" }
+Split is cli.Cli { limit as "--limit BYTES", line_ends as "--line-ends" }
+FollowUp is cli.Cli { limit as "--limit BYTES", line_ends as "--line-ends" }
+Add is cli.Cli { limit as "--limit BYTES", line_ends as "--line-ends" }
 Withdraw is cli.Cli { reason as "--reason TEXT" }
 Reconcile is cli.Cli { employer as "--employer ID" }
 
@@ -87,14 +91,14 @@ const exit_refused: u8 = 1
 const exit_file_error: u8 = 2
 const exit_incomplete: u8 = 3
 
-fn split(path: cli.File, source_file: cli.File, limit: Limit) -> Outcome {
+fn split(path: cli.File, source_file: cli.File, options: Split) -> Outcome {
   source = io.read(source_file.path())
   original = filing.parse(source) catch e { fail malformed(source_file, e) }
   if original.statements.is_empty() {
     fail Refusal { message: "{source_file.text()} has no statements" }
   }
 
-  (ledger, parts) = Ledger.start(original, source, limit)
+  (ledger, parts) = Ledger.start(original, source, options.limit, options.line_ends)
   folder = Folder.open_or_create(path.path())
   if folder.load() is some(earlier) {
     fail Refusal {
@@ -136,16 +140,16 @@ fn follow_up(path: cli.File, file: cli.File, options: FollowUp) -> Outcome {
   var ledger = load_ledger(folder, path)
   refuse_other_filing(ledger, file, corrected)
   selection = corrections.select(ledger, corrected.statements, options.unchanged)
-  send_selection(folder, edit ledger, selection, options.limit)
+  send_selection(folder, edit ledger, selection, options.limit, options.line_ends)
 }
 
-fn add(path: cli.File, file: cli.File, limit: Limit?) -> Outcome {
+fn add(path: cli.File, file: cli.File, options: Add) -> Outcome {
   offered = read_filing(file)
   folder = Folder.open(path.path())
   var ledger = load_ledger(folder, path)
   refuse_other_filing(ledger, file, offered)
   selection = additions.select(ledger, offered.statements)
-  send_selection(folder, edit ledger, selection, limit)
+  send_selection(folder, edit ledger, selection, options.limit, options.line_ends)
 }
 
 fn read_filing(file: cli.File) -> Filing {
@@ -167,6 +171,7 @@ fn send_selection(
   edit ledger: Ledger,
   selection: Selection,
   limit: Limit?,
+  line_ends: LineEnds?,
 ) -> Outcome {
   proved require have_distinct_references(selection.to_send)
   proved require every statement in selection.to_send {
@@ -178,7 +183,7 @@ fn send_selection(
     return Outcome { output: report.no_batch(ledger) + report.left_out(ledger, selection.omitted) }
   }
 
-  parts = ledger.send(selection.to_send, limit else ledger.limit)
+  parts = ledger.send(selection.to_send, limit else ledger.limit, line_ends else ledger.line_ends)
   folder.save_with_batch(ledger, parts)
   Outcome { output: report.new_batch(ledger, parts) + report.left_out(ledger, selection.omitted) }
 }
@@ -248,10 +253,10 @@ fn run(command: Command) -> u8 {
   }
 
   outcome = match command {
-    :split(path, source, options) => split(path, source, options.limit)
+    :split(path, source, options) => split(path, source, options)
     :ack(path, files) => acknowledge(path, files)
     :follow_up(path, file, options) => follow_up(path, file, options)
-    :add(path, file, options) => add(path, file, options.limit)
+    :add(path, file, options) => add(path, file, options)
     :withdraw(path, references, options) => withdraw(path, references, options.reason)
     :status(path) => status(path)
     :reconcile(path, options) => reconcile(path, options.employer)

@@ -35,7 +35,7 @@ pub fn originals() -> List<Statement> { ["Ann", "Ben", "Cyd", "Dee"].map(name =>
 
 // Ann is accepted, Ben and Cyd are rejected, and Dee's part is unacknowledged.
 pub fn answered_ledger(take statements: List<Statement> = originals()) -> Ledger {
-  var ledger = Ledger.start(Filing { id: "F1", year: 2026, statements }, "", 220).0
+  var ledger = Ledger.start(Filing { id: "F1", year: 2026, statements }, "", 220, :lf).0
   expect ledger.parts.map(part => part.statements.size) == [3, 1]
 
   faults = [Size(5), 6].map(position => Fault { position, code: "E1", message: "" })
