@@ -9,6 +9,12 @@ pub type People = List<Person> where 1 <= it.size <= 12
 pub type FirstLimit = Int where 260 <= it <= 700  // Any Person fits in the smallest.
 pub type NewLimit = Int where 130 <= it <= 500    // Most don't fit in the smallest.
 
+// A value of --line-ends.
+pub table Ending | spelled: Str {
+  lf             | "\n"
+  crlf           | "\r\n"
+}
+
 // Each u8 chooses among the parts, records or people that there are at the time.
 pub type Reply =
   | first(part: u8, positions: List<u8>, rejects_all: Bool)  // to a part that's still open
@@ -25,10 +31,23 @@ pub type Edit =
   | renumber(who: u8, other: u8)  // The two exchange references.
 
 // The file holds everybody, or `only` these people in this order, of whom one may be a stranger.
-pub data FollowUp { edits: List<Edit>, only: List<u8>?, limit: NewLimit?, sends_unchanged: Bool }
+pub data FollowUp {
+  edits: List<Edit>,
+  only: List<u8>?,
+  options: BatchOptions,
+  sends_unchanged: Bool,
+}
+
+pub data BatchOptions { limit: NewLimit?, ending: Ending? }
 
 // The file is as for a follow-up, once the newcomers have joined the provider's records.
-pub data Addition { newcomers: Newcomers, edits: List<Edit>, only: List<u8>?, limit: NewLimit? }
+pub data Addition {
+  newcomers: Newcomers,
+  edits: List<Edit>,
+  only: List<u8>?,
+  options: BatchOptions,
+}
+
 pub type Newcomers = List<Person> where it.size <= 3
 
 // Each u8 chooses among the rejected and withdrawn people. `anybody` may be accepted, or a
@@ -46,13 +65,13 @@ pub type Step =
 pub type Steps = List<Step> where 12 <= it.size <= 24
 
 // Main has to be running as a scenario.
-pub fn check(people: People, limit: FirstLimit, steps: [Step]) {
+pub fn check(people: People, limit: FirstLimit, ending: Ending?, steps: [Step]) {
   statements = numbers_below(people.size).map(reference => people[reference].lines(reference))
   write_file("export", receiver.export(statements))
-  result = run_unaligned("split out export --limit {limit}")
+  result = run_unaligned("split out export --limit {limit}{ending_option(ending)}")
   submission = result.stdout.first_bytes("Submission F-12345678".size).trim_prefix("Submission ")
-  var model = Model { submission, limit, people }
-  report = model.receive_batch(model.divide(statements, limit))
+  var model = Model { submission, limit, ending: ending else :lf, people }
+  report = model.receive_batch(model.divide(statements, limit, model.ending))
   expect result == CommandResult { stdout: report }
   model.check_reports(statements)
 
@@ -65,6 +84,7 @@ pub fn check(people: People, limit: FirstLimit, steps: [Step]) {
     }
 
     model.check_reports(statements)
+    model.check_parts_unchanged()
   }
 }
 
@@ -76,11 +96,13 @@ data Sent { part: Int, statement: Received }
 type Model {
   submission: Text,  // This is the first batch's.
   limit: Int,
+  ending: Ending,
   people: List<Person>,
   filed: Map<Int, List<Text>> = Map(),  // Each statement as it was first sent.
   sent: Map<Int, Sent> = Map(),
   parts: List<ReceivedPart> = [],
   files: List<Text> = [],
+  texts: List<Text> = [],  // What each of those files was written with.
   answers: Map<Int, Answer> = Map(),
   batches: Int = 0,
   reasons: Map<Int, Text> = Map(),
@@ -102,16 +124,18 @@ fn Model.is_with_receiver(self, reference: Int) -> Bool {
 data Refusal { messages: List<Text> }
 
 // The texts of the next batch's parts. Each takes statements until the next one doesn't fit.
-fn Model.divide(self, statements: [List<Text>], limit: Int) -> List<Text> {
+fn Model.divide(self, statements: [List<Text>], limit: Int, ending: Ending) -> List<Text> {
   var texts = List<Text>(), start = 0
   for index, statement in statements {
     grown = receiver.part_text(@submission, @parts.size + texts.size, statements[start..index + 1])
+      .replace("\n", ending.spelled)
     if index > 0 and grown.size <= limit {
       texts[texts.size - 1] = grown
       continue
     }
 
     alone = receiver.part_text(@submission, @parts.size + texts.size + 1, [statement])
+      .replace("\n", ending.spelled)
     if alone.size > limit {
       needs = "needs a part of {alone.size} bytes, and the limit is {limit}"
       fail Refusal { messages: ["the statement of {person(statement)} {needs}"] }
@@ -144,6 +168,7 @@ fn Model.receive_batch(edit self, texts: [Text]) -> Text {
     rows.add("{@next_file()} {text.size} {receiver.totals(part.lines).join(" ")}\n")
     all_lines.extend(part.lines)
     @files.push(@next_file())
+    @texts.push(text)
     @parts.push(part)
   }
 
@@ -166,6 +191,10 @@ fn Model.check_not_resent(self, statement: [Text]) {
   for reference, sent in @sent {
     if @is_with_receiver(reference) { expect content(sent.statement.lines) != content(statement) }
   }
+}
+
+fn Model.check_parts_unchanged(self) {
+  for index, file in @files { expect read_file("out/{file}") == @texts[index] }
 }
 
 fn Model.next_file(self) -> Text {
@@ -284,12 +313,12 @@ fn Model.correct(edit self, follow_up: FollowUp) {
     @refuse_duplicates(to_send)
     @refuse_renumbering(statements)
   } catch refusal {
-    @expect_refusal(run_with_limit(command, follow_up.limit), refusal)
+    @expect_refusal(run_with_options(command, follow_up.options), refusal)
     return
   }
 
   for statement in to_send { expect @standing(reference_of(statement)) == "rejected" }
-  if @send(command, follow_up.limit, to_send, left_out) { @people = people }
+  if @send(command, follow_up.options, to_send, left_out) { @people = people }
 }
 
 fn Model.add(edit self, addition: Addition) {
@@ -309,8 +338,8 @@ fn Model.add(edit self, addition: Addition) {
 
   messages = new.flat_map(statement => @objections_to_adding(statement, statements))
   if not messages.is_empty() {
-    @expect_refusal(run_with_limit("add out export", addition.limit), Refusal { messages })
-  } else if @send("add out export", addition.limit, new, left_out) {
+    @expect_refusal(run_with_options("add out export", addition.options), Refusal { messages })
+  } else if @send("add out export", addition.options, new, left_out) {
     @people = people
   }
 }
@@ -345,13 +374,14 @@ fn write_export(people: [Person], only: List<u8>?) -> List<List<Text>> {
 fn Model.send(
   edit self,
   command: Str,
-  new_limit: NewLimit?,
+  options: BatchOptions,
   to_send: [List<Text>],
   left_out: Str,
 ) -> Bool {
-  result = run_with_limit(command, new_limit)
-  limit = new_limit else @limit
-  texts = @restamped(@divide(to_send, limit)) catch refusal {
+  result = run_with_options(command, options)
+  limit = options.limit else @limit
+  ending = options.ending else @ending
+  texts = @restamped(@divide(to_send, limit, ending)) catch refusal {
     @expect_refusal(result, refusal)
     return false
   }
@@ -359,12 +389,21 @@ fn Model.send(
   for statement in to_send { @check_not_resent(statement) }
   report = @receive_batch(texts) + section("Left out", left_out)
   expect result == CommandResult { stdout: report + @still_rejected() }
-  if not texts.is_empty() { @limit = limit }
+  if not texts.is_empty() {
+    @limit = limit
+    @ending = ending
+  }
+
   true
 }
 
-fn run_with_limit(command: Str, limit: NewLimit?) -> CommandResult {
-  run_unaligned(if limit is some(bytes) { "{command} --limit {bytes}" } else { "{command}" })
+fn run_with_options(command: Str, options: BatchOptions) -> CommandResult {
+  limit = options.limit.map(bytes => " --limit {bytes}") else ""
+  run_unaligned("{command}{limit}{ending_option(options.ending)}")
+}
+
+fn ending_option(ending: Ending?) -> Text {
+  ending.map(given => " --line-ends {given.name}") else ""
 }
 
 fn Model.expect_refusal(self, result: CommandResult, refusal: Refusal) {

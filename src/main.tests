@@ -1,6 +1,6 @@
 // These tests run the real main on a simulated machine.
 import server/scenarios { CommandResult, read_file, run_command, write_file }
-import ./history { FirstLimit, People, Steps }
+import ./history { Ending, FirstLimit, People, Steps }
 
 const example: Str = embed "../example/filing.txt"
 const example_acks: Str = embed "../example/acks.txt"
@@ -519,7 +519,7 @@ test "an earlier build's follow-up is answered under the submission that it carr
 }
 
 // A follow-up of the example, with a draft of Ben's and of Di's tax id. Draft 0 is the filing's.
-data Attempt { ben: Draft, di: Draft, is_one_per_part: Bool }
+data Attempt { ben: Draft, di: Draft, is_one_per_part: Bool, line_ends: LineEnds? = none }
 type Draft = Int where 0 <= it <= 2
 type Attempts = List<Attempt> where it.size <= 3
 
@@ -527,9 +527,11 @@ type Attempts = List<Attempt> where it.size <= 3
 // go.
 fn send_attempts(attempts: [Attempt]) -> List<Text> {
   var parts = List<Text>()
-  for Attempt { ben, di, is_one_per_part } in attempts {
+  for Attempt { ben, di, is_one_per_part, line_ends } in attempts {
     write_file("draft", example.replace("0O02", "0O{ben}2").replace("0004", "00{di}4"))
-    result = run_command("follow-up out draft --limit {if is_one_per_part { 250 } else { 400 }}")
+    limit = if is_one_per_part { 250 } else { 400 }
+    option = line_ends.map(given => " --line-ends {given.name}") else ""
+    result = run_command("follow-up out draft --limit {limit}{option}")
     expect result.exit_code == 0
     for file in result.stdout.words().filter(word => word.starts_with("batch-")) {
       parts.push(part_in(file))
@@ -1269,6 +1271,7 @@ table Concurrent | arguments: Str {
   follow_up      | "follow-up out fixed"
   resend         | "follow-up out filing --unchanged"
   add            | "add out late"
+  add_crlf       | "add out late --line-ends crlf"
   withdraw       | withdraw_ben
   status         | "status out"
 }
@@ -1319,6 +1322,12 @@ test "an interrupted add makes one batch" with scenarios {
   ]))
 }
 
+test "an interrupted follow-up with new line ends makes one batch" with scenarios {
+  after([split_example, "ack out acks"], () => {
+    scenarios.check_all_or_nothing("follow-up out fixed --line-ends crlf", reads: ["status out"])
+  })
+}
+
 test "a batch that was saved but not yet renamed is finished and listed" with scenarios {
   after([split_example, "ack out acks", "follow-up out fixed"], () => {
     part = read_file("out/batch-2/part-0004.txt") else panic("the follow-up made it")
@@ -1352,8 +1361,12 @@ test "what an interrupted follow-up left unsaved is never handed out" with scena
   })
 }
 
-test "any history of commands matches a model" (people: People, limit: FirstLimit, steps: Steps)
-    with scenarios {
+test "any history of commands matches a model" (
+  people: People,
+  limit: FirstLimit,
+  ending: Ending?,
+  steps: Steps,
+) with scenarios {
   set_time_limit(120s)
-  scenarios.run(main, autostart: false, () => history.check(people, limit, steps))
+  scenarios.run(main, autostart: false, () => history.check(people, limit, ending, steps))
 }

@@ -1,10 +1,12 @@
 #!/bin/sh
 # Takes a large filing through each command of the built program, $PROGRAM, and checks the parts
 # with awk. Every tenth statement is rejected and then corrected. Then as many again are added,
-# and every tenth of those is rejected and withdrawn.
+# and every tenth of those is rejected and withdrawn. Only the first batch has LF, unless
+# LINE_ENDS gives it CR LF too.
 set -eu
 count=${STATEMENTS:-200000}
 limit=${LIMIT:-65536}
+line_ends=${LINE_ENDS:-lf}
 
 # Writes a version of the filing, with this many statements. Each version has other names.
 export_filing() {
@@ -23,7 +25,14 @@ export_filing() {
     }'
 }
 
-read_parts() { find "filed/batch-$1" -type f | sort -t- -k3n | xargs cat; }
+read_raw_parts() { find "filed/batch-$1" -type f | sort -t- -k3n | xargs cat; }
+read_parts() { read_raw_parts "$1" | tr -d '\r'; }
+
+# Checks that a batch's parts are within the limit, and that every record has these line ends.
+check_batch() {
+  [ -z "$(find "filed/batch-$1" -type f -size +"$limit"c)" ]
+  [ "$(read_raw_parts "$1" | awk '{ print /\r$/ ? "crlf" : "lf" }' | sort -u)" = "$2" ]
+}
 
 add_totals() {
   awk -F'|' '
@@ -45,8 +54,8 @@ answer() {
 }
 
 export_filing 1 "$count" > filing
-"$PROGRAM" split filed filing --limit "$limit" > out
-[ -z "$(find filed/batch-1 -type f -size +"$limit"c)" ]
+"$PROGRAM" split filed filing --limit "$limit" --line-ends "$line_ends" > out
+check_batch 1 "$line_ends"
 [ "$(read_parts 1 | add_totals)" = "$(add_totals < filing)" ]
 [ "$(read_parts 1 | grep -E '^(EMPLOYEE|DETAIL)' | cksum)" \
   = "$(grep -E '^(EMPLOYEE|DETAIL)' filing | cksum)" ]
@@ -57,7 +66,8 @@ rejected=$(awk -v count="$count" 'BEGIN { for (i = 0; i < count; i += 10) print 
 [ "$(awk '$1 == "Person" { print $2 }' out | cksum)" = "$rejected" ]
 
 export_filing 2 "$count" > corrected
-"$PROGRAM" follow-up filed corrected > out
+"$PROGRAM" follow-up filed corrected --line-ends crlf > out
+check_batch 2 crlf
 [ "$(read_parts 2 | grep '^EMPLOYEE' | cut -d'|' -f2 | cksum)" = "$rejected" ]
 
 read_parts 2 | answer > acks
@@ -67,6 +77,7 @@ grep -q "^accepted  *$count " out
 
 export_filing 1 $((2 * count)) > late
 "$PROGRAM" add filed late > out
+check_batch 3 crlf
 [ "$(read_parts 3 | grep -c '^EMPLOYEE')" = "$count" ]
 [ "$(grep -c "isn't new" out)" = $((count / 10)) ]
 
