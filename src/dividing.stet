@@ -26,7 +26,7 @@ spec fn size_alone(
 }
 
 // Its text is its header, its statements' records and its totals, and each has these line ends.
-spec fn Transmission.is_written_with(self, heading: Heading, line_ends: LineEnds) -> Bool {
+pub spec fn Transmission.is_written_with(self, heading: Heading, line_ends: LineEnds) -> Bool {
   @text.bytes
     == layout.line(layout.header_text(heading, @number), line_ends)
       + layout.bytes_of(layout.records_of(@statements), line_ends)

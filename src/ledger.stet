@@ -22,6 +22,7 @@ pub type Ledger {
   pub readonly line_ends: LineEnds = :lf,  // These are the last batch's.
 }
   claim every method { keeps_history(old self, self) }
+  claim every method except [send] { @line_ends == old @line_ends }
   claim every method except [add_batch] {
     if (old self).withdrew_only_rejected() { @withdrew_only_rejected() }
   }
@@ -59,6 +60,7 @@ pub fn Ledger.start(
   claim if succeeds {
     result.1.flat_map(part => part.statements) == filing.statements
       and result.0.withdrawals.is_empty()
+      and result.0.line_ends == line_ends
       and result.0.ends_with(0, result.1)
       and every part in result.1 { part.text.size <= limit }
   }
@@ -124,7 +126,7 @@ spec fn Ledger.heading_of(self, part: Part) -> Heading {
 
 spec fn carries(sent: Transmission, heading: Heading, line_ends: LineEnds) -> Bool {
   opaque
-  sent.text.bytes.starts_with(layout.line(layout.header_text(heading, sent.number), line_ends))
+  sent.is_written_with(heading, line_ends)
 }
 
 // Each time that a statement with this reference was sent, the receiver rejected it. That's also
@@ -162,9 +164,12 @@ pub fn Ledger.send(
 
   claim if succeeds {
     result.flat_map(part => part.statements) == statements
+      and @line_ends == line_ends
       and @ends_with((old @parts).size, result)
       and every part in result { part.text.size <= limit }
   }
+
+  claim if fails { @line_ends == old @line_ends }
 
   batch = @add_batch(statements, @next_submission(statements, limit, line_ends), limit, line_ends)
   @limit = limit
