@@ -35,8 +35,11 @@ trouble with a file, such as a ledger that's damaged or has no checksum. `status
 every statement is accepted or withdrawn.
 
 ## Closing a filing
-Withdraw a rejected statement that should never have been filed. It's never sent again, it no longer
-blocks another's correction as a duplicate or a copy, and it leaves the totals.
+Withdraw a rejected statement that should never have been filed. Its reference is never sent again, it
+no longer blocks another's correction as a duplicate or a copy, and it leaves the totals.
+
+To undo a withdrawal that was a mistake, give the statement a new reference and `add` it. It's then a
+new statement, under the rules below, and the old reference stays withdrawn.
 
 Add somebody who was left out. The file may be a whole export, since a known reference is never sent.
 A new statement is refused, with its whole file, if it seems to be somebody who has gone already:
@@ -157,7 +160,7 @@ Proved of a withdrawal:
 - The ledger takes it exactly when every reference stands rejected or is withdrawn already. It then
   records the reason for just those that are newly withdrawn, and otherwise records nothing.
 - The receiver has rejected a withdrawn statement every time that it was sent, and no later batch,
-  answer or withdrawal changes that. So it's never sent again, or counted as accepted.
+  answer or withdrawal changes that. So its reference is never sent again, or counted as accepted.
 
 Proved of the figures that are worked out for `reconcile`:
 - The source and the changes add up to the total, in all four columns, for one employer or for all.

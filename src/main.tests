@@ -725,6 +725,16 @@ test "statements that were added with one tax id can be corrected together" with
   })
 }
 
+test "a withdrawal is undone by adding the statement under a new reference" with scenarios {
+  after([split_example, "ack out acks", withdraw_ben], () => {
+    again = ben_alone.replace("S2|900-01-0002", "S8|900-01-0O02")  // As it was first sent.
+    write_file("again", again)
+    expect run_command("add out again").exit_code == 0
+    expect part_in("batch-2/part-0004.txt").cut('\n').1 == again.cut('\n').1
+    expect run_command("status out").stdout.contains("Withdrawn:\n  Ben Okafor (S2): not ours\n")
+  })
+}
+
 const closing_filing = """
   FILING|PAY26|2026
   EMPLOYER|11-111|Acme Tools
