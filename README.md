@@ -15,10 +15,10 @@ Build it with `stet build`, which writes tmp/main. Then:
 
 | Command | What it does |
 |-|-|
-| `split FOLDER FILING --limit BYTES` | Writes the parts to FOLDER/batch-1/, and starts FOLDER/ledger. |
+| `split FOLDER FILING --limit BYTES` | Writes the parts to FOLDER/batch-1/, and starts FOLDER/ledger. `--line-ends` is `lf`, the default, or `crlf`. |
 | `ack FOLDER FILE...` | Records acknowledgments, and names the people who were rejected. |
-| `follow-up FOLDER CORRECTIONS` | Writes the rejected statements that have changed to the next batch. `--unchanged` adds those that haven't, as when a whole part was rejected. `--limit` sets a new limit. |
-| `add FOLDER FILE` | Writes the statements whose references are new to the next batch. `--limit` sets a new limit. |
+| `follow-up FOLDER CORRECTIONS` | Writes the rejected statements that have changed to the next batch. `--unchanged` adds those that haven't, as when a whole part was rejected. `--limit` sets a new limit, and `--line-ends` new line ends. |
+| `add FOLDER FILE` | Writes the statements whose references are new to the next batch. `--limit` sets a new limit, and `--line-ends` new line ends. |
 | `withdraw FOLDER REFERENCE... --reason TEXT` | Gives up on rejected statements, for good. |
 | `status FOLDER` | Lists what's rejected, unacknowledged or withdrawn, with totals for all but the withdrawn. |
 | `reconcile FOLDER` | Explains the way from the source's totals to today's. `--employer ID` counts only what was sent under that id. |
@@ -33,6 +33,19 @@ You may move parts away once they're sent, but keep the ledger, and use one fold
 The exit code is 1 if the input was refused, which records nothing, and 2 for a wrong command line or
 trouble with a file, such as a ledger that's damaged or has no checksum. `status` exits with 3 until
 every statement is accepted or withdrawn.
+
+## Line ends
+If the gateway wants CR LF, give `split`, `follow-up` or `add` the option `--line-ends crlf`. Every
+record of the new batch then ends that way, including PART and TOTAL. Each CR counts toward the limit
+and in the table's "bytes". Reports always have LF, and input may have either.
+
+The folder keeps the choice until a `follow-up` or an `add` makes a batch with another. A command that's
+refused, or has nothing to send, keeps the old one. A folder that an earlier build made has `lf`.
+
+A part that has been written never changes, and other line ends don't make a statement a changed one.
+So if parts were rejected for their line ends, record the answers and then run:
+
+    tmp/main follow-up FOLDER FILING --unchanged --line-ends crlf
 
 ## Closing a filing
 Withdraw a rejected statement that should never have been filed. Its reference is never sent again, it
@@ -100,9 +113,9 @@ corrected. TOTAL comes last, and has to match.
 
 A **part** is the same, but begins with `PART|submission|part|tax year`. Each batch has its own
 submission, which is the filing's id, a hyphen and a stamp. The first batch's stamp differs for
-another draft of the filing or another limit. A later batch's is the first eight hex digits of the
-SHA-256 of its parts, joined in order, as they would read under the first batch's submission.
-`status` shows the first batch's.
+another draft of the filing, another limit or other line ends. A later batch's is the first eight hex
+digits of the SHA-256 of its parts, joined in order, as they would read under the first batch's
+submission, with their own line ends. `status` shows the first batch's.
 
 An **acknowledgment** answers one part, and has to give the submission in that part's PART record. A
 file may have several, for any batches:
@@ -125,6 +138,8 @@ Proved of the parts:
   PERIOD before it are its own. No batch has a reference twice.
 - No part's text is longer than the limit that its batch was given, and a batch is refused for size
   only if a statement doesn't fit in a part by itself.
+- Every record of a batch, including PART and TOTAL, is followed by the line ends that the batch was
+  given. The ledger keeps those, and its choice changes only when it takes a new batch.
 - Each part's totals are those of its statements, and the parts' totals add up to the batch's, to
   the cent.
 
@@ -187,8 +202,10 @@ Only tested:
 - That `reconcile`'s source is the first batch's totals, how the rest is divided among its rows, their
   order, and which employer ids it refuses.
 - Which reasons are refused, and that withdrawals keep their order.
-- That each command joins the proved steps up: it passes its options on, sends what was chosen, keeps
-  a new limit and refuses a damaged ledger, and `ack` records all of its answers or none.
+- That each command joins the proved steps up: it passes its options on, uses the folder's line ends if
+  it's given none, sends what was chosen, keeps a new limit and refuses a damaged ledger, and `ack`
+  records all of its answers or none.
+- That a part's file never changes once it's written.
 - Working out the stamps, and so that an answer from before a restore is taken only for a part with
   the same bytes. Two different batches get one stamp about once in four billion times.
 - Which batch is named when a ledger is out of date, and that no other name stops a command.
@@ -196,8 +213,8 @@ Only tested:
 
 Generated histories are compared with a separate model, for the exact text of every part and each
 line that a command prints. They have repeated and contradictory answers, answers under another
-batch's submission, new limits, partial corrections, shared tax ids, renumbered references, additions
-and withdrawals.
+batch's submission, new limits and line ends, partial corrections, shared tax ids, renumbered
+references, additions and withdrawals.
 
 The whole filing is held in memory. With a million statements, the slowest command took about 4
 seconds and 1.2 GB, or 6 to 8 seconds and 2 GB to correct the employer of every one. Adding a million
