@@ -131,15 +131,18 @@ one in PART or TOTAL affects the whole part.
 
 ## What's proved, and what's tested
 The proofs begin once a file has been read into statements or answers, and end before anything is
-spelled out for the terminal. They cover the commands that don't panic or run out of memory.
+printed or written to a part's file. They cover the commands that don't panic or run out of memory.
+
+They go by what the ledger records, so they know nothing of what a restored backup has lost. They also
+compare ids and names exactly, so two that differ by an invisible character count as different.
 
 Proved of the parts:
 - Each statement of a batch goes into exactly one part, whole and in order, and the last EMPLOYER and
   PERIOD before it are its own. No batch has a reference twice.
 - No part's text is longer than the limit that its batch was given, and a batch is refused for size
   only if a statement doesn't fit in a part by itself.
-- Every record of a batch, including PART and TOTAL, is followed by the line ends that the batch was
-  given. The ledger keeps those, and its choice changes only when it takes a new batch.
+- Every record of a batch, including PART and TOTAL, has the line ends that the batch was given, and
+  the ledger keeps that choice. Recording an answer or a withdrawal doesn't change it.
 - Each part's totals are those of its statements, and the parts' totals add up to the batch's, to
   the cent.
 
@@ -159,9 +162,10 @@ Proved of a follow-up:
 - The statements chosen for it are exactly the corrections that differ from the rejected statement
   that was last sent, or with `--unchanged`, all whose statement stands rejected.
 - It has no reference that was ever accepted, is withdrawn or is in an unacknowledged part.
-- No correction in it changes a statement's employer, period and tax id to another statement's, unless
-  that one is withdrawn, or the two shared those as first sent and it keeps its name. None changes a
-  statement into a copy of one that's accepted or unacknowledged.
+- No correction in it makes two statements newly share an employer id, period and tax id, unless the
+  other is withdrawn, or the two shared all three as first sent and the corrected one keeps its name.
+- No correction in it changes a statement into a copy of one that's accepted or unacknowledged. One
+  that was a copy already can still go with `--unchanged`.
 - It's refused if its file shows a name moving between a rejected reference and one that isn't.
 - Corrections are refused as duplicated or renumbered only in those cases. A statement that was both
   renumbered and changed can still get through, if its file shows no name moving, so an export must
@@ -172,8 +176,8 @@ Proved of `add`:
 - They're refused as duplicated or renumbered in exactly the two cases under "Closing a filing".
 
 Proved of a withdrawal:
-- The ledger takes it exactly when every reference stands rejected or is withdrawn already. It then
-  records the reason for just those that are newly withdrawn, and otherwise records nothing.
+- The ledger takes it exactly when every reference stands rejected or is withdrawn already, and records
+  the reason for just those that are newly withdrawn. A withdrawal that's refused records nothing.
 - The receiver has rejected a withdrawn statement every time that it was sent, and no later batch,
   answer or withdrawal changes that. So its reference is never sent again, or counted as accepted.
 
@@ -182,13 +186,15 @@ Proved of the figures that are worked out for `reconcile`:
 - The total is that of `status`, and the sum of every employer's.
 
 Proved of the ledger:
-- No command saves a ledger that changes or drops a statement, a submission, an acknowledgment or a
-  withdrawal of the one that it loaded.
+- Between loading the ledger and saving it, no command changes or drops a statement, a submission, an
+  acknowledgment or a withdrawal that it already had.
 - A ledger's bytes read back as the same ledger, and are refused if any one of them has changed.
 - A ledger is loaded only from a file that has a valid checksum.
-- No ledger is loaded, and no interrupted run is finished, if the folder's listing has a batch later
-  than the ledger's last. Nor does a folder with a batch and no ledger pass for a new one.
-- A new batch gets its folder's name only after its folder is synced and the ledger is saved.
+- No ledger is loaded, and no interrupted run is finished, if the folder has a batch later than the
+  ledger's last. Nor does a folder with a batch and no ledger pass for a new one.
+- A new batch appears as `batch-N` only after its files are synced and the ledger is saved. But when a
+  command finishes an interrupted run, nothing checks that the files are the ledger's parts, and if the
+  ledger was replaced in between, they may not be (see REVIEWS.md).
 - No command reads an input file once it has locked the folder.
 
 Checked on every run:
@@ -202,9 +208,11 @@ Only tested:
 - That `reconcile`'s source is the first batch's totals, how the rest is divided among its rows, their
   order, and which employer ids it refuses.
 - Which reasons are refused, and that withdrawals keep their order.
-- That each command joins the proved steps up: it passes its options on, uses the folder's line ends if
-  it's given none, sends what was chosen, keeps a new limit and refuses a damaged ledger, and `ack`
-  records all of its answers or none.
+- That each command joins the proved steps up: it passes its options on, sends what was chosen, keeps a
+  new limit and refuses a damaged ledger, and `ack` records all of its answers or none.
+- That what a command records reaches the ledger's file, and is what the next command loads.
+- That a command uses the folder's line ends if it's given none, and that one that's refused, or has
+  nothing to send, keeps the old choice.
 - That a part's file never changes once it's written.
 - Working out the stamps, and so that an answer from before a restore is taken only for a part with
   the same bytes. Two different batches get one stamp about once in four billion times.
