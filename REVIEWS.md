@@ -69,3 +69,66 @@ Each was seen. None is counted as a bug.
    their references.
 6. **A restored folder forgets.** It sent a statement that had been withdrawn since the backup, and
    one that had been accepted since, once the later batch was removed. README.md warns of both.
+
+## 2027-01-07, a second review, of commit a771eea
+One more bug. The code is as it was for the first review, so bugs 1 and 2 are still open, and the
+numbers below run on from that review's.
+
+### What was tried
+All of it was on the built program.
+- 2,880 runs of the five commands that save, with an error or a signal at each file operation in turn.
+  Each left all of its change or none, and running it again gave the right files.
+- 300 random histories against a new model, for every row of `reconcile`, with and without
+  `--employer`, and for which error `status` lists under whom. Each was also restored from a random
+  point and recovered as README.md says, which gave the same reports and the same folder.
+- Folders from three earlier builds, carried on by this one and then given back to those builds.
+- Backups that are copied over an older one or taken during a run, a ledger that's a link, and closed
+  or full output.
+- References that look like options, odd limits, paths and names, and errors that imitate records.
+- 300,000 statements with one name and tax id, 80,000 withdrawals at once, and 120,000 parts. None of
+  these took over 8 seconds.
+
+### Bug 3: an up-to-date backup stops every command, and then hands out an accepted part again
+The backup is kept by copying the folder over the last copy. No older ledger is ever restored:
+
+    tmp/main split d example/filing.txt --limit 300
+    tmp/main ack d example/acks.txt
+    sh -c 'ulimit -f 1; tmp/main follow-up d example/corrections.txt'  # can't save
+    cp -a d/. backup
+    tmp/main follow-up d example/corrections.txt
+    printf 'ACK|PAY26-3014d2a2|4|ACCEPTED\nEND|0\n' > answer; tmp/main ack d answer
+    cp -a d/. backup
+    rm -r d; cp -a backup d
+    tmp/main status d
+    mv d/batch-2 sent; tmp/main status d
+
+**Right answer:** the first `status` reports as usual and exits with 3, since the folder has the latest
+ledger and both of its batches, whole. After that, batch-2 stays away. README.md lets parts be moved
+once they're sent, and by NOTES.md a crash never hands one out twice (rule 7).
+
+**What it did:** `status`, `reconcile`, `ack`, `follow-up`, `add` and `withdraw` all exited with 2 and
+"d/batch-2: it already exists". Once that was moved, `status` made d/batch-2/ appear again with no
+warning. It held Ben's and Di's accepted statements, though `status` didn't list it as unacknowledged.
+
+No run has to fail. A first copy that was taken during a healthy `split` ended the same way, with a
+new batch-1 that had 176 files for 3,967 parts. This is like bug 1, but in the commands above the part
+that comes back is the ledger's own, byte for byte.
+
+### Gaps for the owner to decide
+Each was seen. None is counted as a bug.
+
+7. **Somebody whose tax id was accepted on another's statement can't be filed with it.** Ann was
+   accepted with Ben's tax id by mistake, in the same employer and period, and Ben was rejected.
+   `follow-up` refuses his right tax id, even from an export that corrects Ann's too. So does `add`,
+   once he's withdrawn.
+8. **A batch is never compared with the ledger.** Batch 2 had Ben alone. After a restore it was made
+   again with Ben and Di, and then the newer ledger was put back. With Di's correction in d/batch-2/,
+   `status` listed her as rejected, and `follow-up` wrote her to batch-3 too, with no warning.
+9. **A rejected duplicate can go again without `--unchanged`** (compare gap 2). Ann was filed twice,
+   and one was rejected. In a later export the employer's name had changed, so `follow-up` left out the
+   accepted Ann and sent the other. Withdrawing the duplicate first prevents that.
+10. **Many errors on one header make a huge report,** since each is listed under every person. With
+    5,000 errors on the EMPLOYER of 5,000 statements, an answer of 289 KB made `ack` and `status` each
+    print 2 GB and use 4 GB of memory. Could the receiver answer like that?
+11. **An error's message can't "hold anything",** as NOTES.md puts it. One Latin-1 `é` in a message
+    refuses the whole `ack`. README.md does say that files are UTF-8.
