@@ -378,6 +378,122 @@ test "follow-up refuses an accepted statement under another reference" with scen
   })
 }
 
+// Ann is in it twice.
+const twice_filing = """
+  FILING|PAY26|2026
+  EMPLOYER|11-111|Acme Tools
+  PERIOD|2026-01-01|2026-12-31
+  EMPLOYEE|S1|900-01-0001|Ann Archer|52000.00|7800.00
+  DETAIL|PENSION|2600.00
+  EMPLOYEE|S2|900-01-0O02|Ben Okafor|48250.50|6900.25
+  EMPLOYEE|S6|900-01-0001|Ann Archer|52000.00|7800.00
+  DETAIL|PENSION|2600.00
+  EMPLOYER|22-222|Bolt Café
+  PERIOD|2026-01-01|2026-06-30
+  EMPLOYEE|S4|900-01-0004|Di Moreau|14100.00|1210.40
+  DETAIL|TIPS|3300.15
+  TOTAL|4|166350.50|23710.65|8500.15
+
+  """
+
+const twice_acks = """
+  ACK|PAY26-55412347|1|PARTIAL
+  ERROR|6|E12|tax id is not valid
+  ERROR|7|E20|duplicate statement
+  END|2
+
+  """
+
+fn ann_alone(reference: Str, tax_id: Str = "900-01-0001") -> Text {
+  """
+    FILING|PAY26|2026
+    EMPLOYER|11-111|Acme Tools
+    PERIOD|2026-01-01|2026-12-31
+    EMPLOYEE|{reference}|{tax_id}|Ann Archer|52000.00|7800.00
+    DETAIL|PENSION|2600.00
+    TOTAL|1|52000.00|7800.00|2600.00
+
+    """
+}
+
+// Ben and Ann's second statement are rejected. The export corrects Ben, and renames their employer.
+fn after_filing_twice(scene: fn()) {
+  with_example(() => {
+    write_file("twice", twice_filing)
+    write_file("export", twice_filing.replace("Tools", "Tools Ltd").replace("0O02", "0002"))
+    expect run_command("split out twice --limit 1000") == CommandResult {
+      stdout: """
+        Submission PAY26-55412347: 1 part to send
+        part                   bytes  statements      wages  withheld  details
+        batch-1/part-0001.txt    447           4  166350.50  23710.65  8500.15
+        total                                  4  166350.50  23710.65  8500.15
+
+        """,
+    }
+
+    expect run_ack(twice_acks) == CommandResult {
+      stdout: """
+        Part 1: 2 accepted, 2 rejected
+          Ben Okafor (S2), Acme Tools, 2026-01-01 to 2026-12-31
+            part 1, record 6 (EMPLOYEE): E12 tax id is not valid
+          Ann Archer (S6), Acme Tools, 2026-01-01 to 2026-12-31
+            part 1, record 7 (EMPLOYEE): E20 duplicate statement
+
+        """,
+    }
+
+    scene()
+  })
+}
+
+test "a rejected duplicate is left out, with or without --unchanged" with scenarios {
+  after_filing_twice(() => {
+    write_file("twin", ann_alone("S6"))
+    expect run_command("follow-up out twin{each(" --unchanged", "")}") == CommandResult {
+      stdout: """
+        No new parts
+        Left out:
+          Ann Archer (S6): it's a copy of statement S1
+        Still rejected: 2 statements
+
+        """,
+    }
+  })
+}
+
+test "a rejected duplicate is left out of an export that changes both" with scenarios {
+  after_filing_twice(() => {
+    expect run_command("follow-up out export") == CommandResult {
+      stdout: """
+        Submission PAY26-598bd0b6: 1 part to send
+        part                   bytes  statements     wages  withheld  details
+        batch-2/part-0002.txt    169           1  48250.50   6900.25     0.00
+        total                                  1  48250.50   6900.25     0.00
+        Left out:
+          Ann Archer (S1): it has changed, but was already accepted
+          Ann Archer (S6): it's a copy of statement S1
+        Still rejected: 1 statement
+
+        """,
+    }
+
+    write_file("twin", ann_alone("S6"))
+    expect run_command("follow-up out twin --unchanged") == CommandResult {
+      stdout: """
+        No new parts
+        Unacknowledged:
+          batch-2/part-0002.txt: 1 statement
+        Left out:
+          Ann Archer (S6): it's a copy of statement S1
+        Still rejected: 1 statement
+
+        """,
+    }
+
+    expect run_command("withdraw out S6 --reason twice").stdout.ends_with(": 0 statements\n")
+  })
+}
+
 fn renumbered(person: Str, old_reference: Str) -> CommandResult {
   why = "so the references seem to have been renumbered"
   refused("{person} has the name that statement {old_reference} had, {why}")
