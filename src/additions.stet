@@ -39,6 +39,10 @@ pub fn select(ledger: Ledger, offered: [Statement]) -> Selection {
 
   // Nobody goes again under another reference.
   claim if succeeds {
+    every statement in result.to_send { not ledger.has_filed(statement) }
+  }
+
+  claim if succeeds {
     every statement in result.to_send {
       (every other, _ in ledger.current() {
         not duplicates(ledger, ledger.current(), statement, other)

@@ -1,7 +1,7 @@
 // Chooses what goes into a follow-up. A file of corrections may hold anything from one statement to
 // the whole filing.
 import ./ledger { Ledger, Sending, was_always_rejected }
-import ./statements { Employee, Period, Statement, have_distinct_references }
+import ./statements { Employee, Period, Statement, have_distinct_references, is_copy_of }
 
 // Why a statement that the user may have meant to send is left out.
 pub table Omission | message: Str {
@@ -53,14 +53,6 @@ pub spec fn has_subject_of(statement: Statement?, other: Statement) -> Bool {
 spec fn subject_on_file(ledger: Ledger, sendings: Map<Text, Sending>, reference: Str) -> Subject? {
   statement = on_file(ledger, sendings, reference) else return none
   subject_of(statement)
-}
-
-spec fn is_copy_of(statement: Statement?, other: Statement) -> Bool {
-  statement is some(one)
-    and one.employer == other.employer
-    and one.period == other.period
-    and one.details == other.details
-    and Employee { ..one.employee, reference: other.employee.reference } == other.employee
 }
 
 // Statements that were first sent with one subject share its mistakes, so a correction may keep
@@ -143,6 +135,10 @@ pub fn select(ledger: Ledger, corrections: [Statement], sends_unchanged: Bool) -
   }
 
   // Nobody goes again under another reference.
+  claim if succeeds {
+    every statement in result.to_send { not ledger.has_filed(statement) }
+  }
+
   claim if succeeds {
     every correction in result.to_send {
       every other, _ in ledger.current() {

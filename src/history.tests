@@ -6,8 +6,9 @@ import server/scenarios { CommandResult, read_file, run_command, write_file }
 import ./receiver { Amount, Answer, Person, Received, ReceivedPart }
 
 pub type People = List<Person> where 1 <= it.size <= 12
+pub type Twins = List<u8> where it.size <= 3  // Each chooses somebody whom the filing has again.
 pub type FirstLimit = Int where 260 <= it <= 700  // Any Person fits in the smallest.
-pub type NewLimit = Int where 130 <= it <= 500    // Most don't fit in the smallest.
+pub type NewLimit = Int where 130 <= it <= 500  // Most don't fit in the smallest.
 
 // A value of --line-ends.
 pub table Ending | spelled: Str {
@@ -27,6 +28,7 @@ pub type Replies = List<Reply> where 1 <= it.size <= 4
 // A change to the provider's records.
 pub type Edit =
   | wages(who: u8, cents: i32)
+  | withheld_for_all(cents: i32)
   | everything(who: u8, Person)
   | renumber(who: u8, other: u8)  // The two exchange references.
 
@@ -65,7 +67,8 @@ pub type Step =
 pub type Steps = List<Step> where 12 <= it.size <= 24
 
 // Main has to be running as a scenario.
-pub fn check(people: People, limit: FirstLimit, ending: Ending?, steps: [Step]) {
+pub fn check(drawn: People, twins: Twins, limit: FirstLimit, ending: Ending?, steps: [Step]) {
+  people = drawn + twins.map(choice => drawn[Int(choice) % drawn.size])
   statements = numbers_below(people.size).map(reference => people[reference].lines(reference))
   write_file("export", receiver.export(statements))
   result = run_unaligned("split out export --limit {limit}{ending_option(ending)}")
@@ -182,12 +185,9 @@ fn Model.receive_batch(edit self, texts: [Text]) -> Text {
 }
 
 // The harm that must never happen, whatever the rules for a follow-up say: the receiver gets a
-// statement that it has accepted or may yet accept, under its old reference or another. The filing
-// itself may have had one twice.
+// statement that it has accepted or may yet accept, under its old reference or another.
 fn Model.check_not_resent(self, statement: [Text]) {
   expect @standing(reference_of(statement)) is "rejected" | "unknown"
-  if @sent.get(reference_of(statement))?.statement.lines == statement { return }
-
   for reference, sent in @sent {
     if @is_with_receiver(reference) { expect content(sent.statement.lines) != content(statement) }
   }
@@ -317,7 +317,13 @@ fn Model.correct(edit self, follow_up: FollowUp) {
     return
   }
 
-  for statement in to_send { expect @standing(reference_of(statement)) == "rejected" }
+  // Nor may the file itself show that what goes is somebody whom the receiver has.
+  filed = statements.filter(lines => @is_with_receiver(reference_of(lines)))
+  for statement in to_send {
+    expect @standing(reference_of(statement)) == "rejected"
+    expect not filed.any(lines => content(lines) == content(statement))
+  }
+
   if @send(command, follow_up.options, to_send, left_out) { @people = people }
 }
 
@@ -421,6 +427,7 @@ fn edited(take people: List<Person>, edits: [Edit]) -> List<Person> {
   for change in edits {
     match change {
       :wages(who, cents) => people[Int(who) % size].wages = cents
+      :withheld_for_all(cents) => for edit person in people { person.withheld = cents }
       :everything(who, replacement) => people[Int(who) % size] = replacement
       :renumber(who, other) => people.swap(Int(who) % size, Int(other) % size)
     }

@@ -8,7 +8,7 @@ import ./dividing { Transmission }
 import ./filing { Filing }
 import ./layout { Heading, LineEnds }
 import ./part { Part, Standing }
-import ./statements { Statement, have_distinct_references }
+import ./statements { Statement, have_distinct_references, is_copy_of }
 
 pub type Limit = Int where it >= 1
 
@@ -148,6 +148,14 @@ pub spec fn was_accepted(parts: [Part], reference: Str) -> Bool {
   }
 }
 
+// Under some reference, the receiver has accepted this statement or may yet accept it.
+pub spec fn Ledger.has_filed(self, statement: Statement) -> Bool {
+  any _, sending in @current() {
+    (sending.standing is :accepted | :unacknowledged)
+      and is_copy_of(@parts.get(sending.part)?.statements.get(sending.index), statement)
+  }
+}
+
 // Divides corrected or added statements, as a new batch. Its limit and its line ends are kept for
 // later ones.
 pub fn Ledger.send(
@@ -160,6 +168,7 @@ pub fn Ledger.send(
   proved require every statement in statements {
     was_always_rejected(@parts, statement.employee.reference)
       and not @withdrawals.has(statement.employee.reference)
+      and not @has_filed(statement)
   }
 
   claim if succeeds {

@@ -177,6 +177,7 @@ fn send_selection(
   proved require every statement in selection.to_send {
     was_always_rejected(ledger.parts, statement.employee.reference)
       and not ledger.withdrawals.has(statement.employee.reference)
+      and not ledger.has_filed(statement)
   }
 
   if selection.to_send.is_empty() {

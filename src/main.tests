@@ -1,6 +1,6 @@
 // These tests run the real main on a simulated machine.
 import server/scenarios { CommandResult, read_file, run_command, write_file }
-import ./history { Ending, FirstLimit, People, Steps }
+import ./history { Ending, FirstLimit, People, Steps, Twins }
 
 const example: Str = embed "../example/filing.txt"
 const example_acks: Str = embed "../example/acks.txt"
@@ -1489,10 +1489,11 @@ test "what an interrupted follow-up left unsaved is never handed out" with scena
 
 test "any history of commands matches a model" (
   people: People,
+  twins: Twins,
   limit: FirstLimit,
   ending: Ending?,
   steps: Steps,
 ) with scenarios {
   set_time_limit(120s)
-  scenarios.run(main, autostart: false, () => history.check(people, limit, ending, steps))
+  scenarios.run(main, autostart: false, () => history.check(people, twins, limit, ending, steps))
 }

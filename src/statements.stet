@@ -22,6 +22,15 @@ pub spec fn have_distinct_references(statements: [Statement]) -> Bool {
   }
 }
 
+// The two are the same, but for their references.
+pub spec fn is_copy_of(statement: Statement?, other: Statement) -> Bool {
+  statement is some(one)
+    and one.employer == other.employer
+    and one.period == other.period
+    and one.details == other.details
+    and Employee { ..one.employee, reference: other.employee.reference } == other.employee
+}
+
 // The amounts are in cents, and wide enough that no filing can overflow them.
 pub data Totals { statements: Int = 0, wages: i128 = 0, withheld: i128 = 0, details: i128 = 0 }
 
