@@ -1,7 +1,8 @@
 # Notes
 
 ## Open questions
-None.
+- Should a follow-up send only one of two identical statements that both stand rejected? It sends
+  both, since neither is accepted or unacknowledged.
 
 ## Rules that must always hold
 1. An employee's statement is never split, and it's always sent under its own employer and period.
@@ -23,8 +24,8 @@ None.
     of every employer's.
 14. Every record of a batch ends in the way that was chosen for that batch.
 15. A part that has been written never changes.
-16. Where `crlf` is never chosen, no part or report differs by a byte from what it was before there
-    was a choice.
+16. Where `crlf` is never chosen, having that choice changes no part or report by a byte.
+17. No follow-up sends a copy of a statement that's accepted or unacknowledged.
 
 ## Other rules
 - The limit counts every byte of a part, including each CR and LF. A part may be exactly that large.
@@ -66,9 +67,13 @@ None.
   three are another statement's, since that suggests that the references were renumbered. It's
   allowed if the two shared all three as they were first sent, and the correction keeps its name.
 - It's also refused if a correction changes a statement into a copy, but for the reference, of one
-  that's accepted or unacknowledged.
+  that's accepted or unacknowledged, as that was last sent.
 - It's refused too if its file shows a name leaving a rejected reference for one that isn't rejected,
   or the other way round. If that's a coincidence, leave out the statement that isn't rejected.
+- Those three refusals count a correction that would be left out as a copy. Such a copy also keeps its
+  old employer, period and tax id, so no other correction may take them until it's withdrawn. It needn't
+  fit the limit.
+- If a copy is of several statements, the one whose reference was first sent is named.
 - `add` never sends a known reference, and lists it as left out if it differs from what was last sent.
 - `add` compares a new statement with the others as they were last sent. A name that leaves a
   withdrawn reference for a new one refuses the file too.

@@ -47,6 +47,23 @@ So if parts were rejected for their line ends, record the answers and then run:
 
     tmp/main follow-up FOLDER FILING --unchanged --line-ends crlf
 
+## Duplicates
+`follow-up` leaves out a rejected statement that's the same, but for its reference, as an accepted or
+unacknowledged one, either as that one was last sent or as the file gives it. `--unchanged` makes no
+difference. It's listed as "a copy of statement S1", and stays rejected, so **withdraw it**:
+
+    tmp/main withdraw FOLDER S6 --reason 'duplicate of S1'
+
+If the other is unacknowledged, wait for its answer first. Don't rely on this rule in place of
+withdrawing, since it finds only an exact copy, with the same employer, period, tax id, name, amounts
+and details, in the same order. These still go:
+
+- A duplicate that differs in anything. That includes one that has changed, as when its employer is
+  renamed, in a file that doesn't have the other with the same change.
+- Two copies that both stand rejected, as when their part was rejected whole, if one file has both.
+
+`add` has its own rules, below. It compares a new statement with the others only as they were last sent.
+
 ## Closing a filing
 Withdraw a rejected statement that should never have been filed. Its reference is never sent again, it
 no longer blocks another's correction as a duplicate or a copy, and it leaves the totals.
@@ -160,12 +177,13 @@ Proved of the answers:
 
 Proved of a follow-up:
 - The statements chosen for it are exactly the corrections that differ from the rejected statement
-  that was last sent, or with `--unchanged`, all whose statement stands rejected.
+  that was last sent, or with `--unchanged`, all whose statement stands rejected, less the copies
+  under "Duplicates".
 - It has no reference that was ever accepted, is withdrawn or is in an unacknowledged part.
 - No correction in it makes two statements newly share an employer id, period and tax id, unless the
   other is withdrawn, or the two shared all three as first sent and the corrected one keeps its name.
-- No correction in it changes a statement into a copy of one that's accepted or unacknowledged. One
-  that was a copy already can still go with `--unchanged`.
+- It has no copy of a statement that's accepted or unacknowledged, and nor has any other later batch.
+  It's refused if a correction changes a statement into a copy of one as that was last sent.
 - It's refused if its file shows a name moving between a rejected reference and one that isn't.
 - Corrections are refused as duplicated or renumbered only in those cases. A statement that was both
   renumbered and changed can still get through, if its file shows no name moving, so an export must
@@ -204,7 +222,7 @@ Checked on every run:
 Only tested:
 - Reading the three kinds of input, including that no field of a filing can end a record.
 - Spelling each record, writing each part to its file, and everything that's printed, including which
-  error is listed under which person.
+  error is listed under which person, and which statement is named for a copy.
 - That `reconcile`'s source is the first batch's totals, how the rest is divided among its rows, their
   order, and which employer ids it refuses.
 - Which reasons are refused, and that withdrawals keep their order.
@@ -221,8 +239,8 @@ Only tested:
 
 Generated histories are compared with a separate model, for the exact text of every part and each
 line that a command prints. They have repeated and contradictory answers, answers under another
-batch's submission, new limits and line ends, partial corrections, shared tax ids, renumbered
-references, additions and withdrawals.
+batch's submission, new limits and line ends, partial corrections, shared tax ids, duplicates,
+renumbered references, additions and withdrawals.
 
 The whole filing is held in memory. With a million statements, the slowest command took about 4
 seconds and 1.2 GB, or 6 to 8 seconds and 2 GB to correct the employer of every one. Adding a million

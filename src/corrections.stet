@@ -4,13 +4,25 @@ import ./ledger { Ledger, Sending, was_always_rejected }
 import ./statements { Employee, Period, Statement, have_distinct_references, is_copy_of }
 
 // Why a statement that the user may have meant to send is left out.
-pub table Omission | message: Str {
-  unchanged        | "it's the same as the one that was rejected (--unchanged sends it anyway)"
-  accepted         | "it has changed, but was already accepted"
-  unacknowledged   | "it has changed, but its part hasn't been acknowledged"
-  unknown          | "the filing has no statement with this reference"
-  withdrawn        | "it was withdrawn"
-  not_new          | "it has changed, but isn't new"
+pub type Omission =
+  | unchanged
+  | copy_of(original: Text)
+  | accepted
+  | unacknowledged
+  | unknown
+  | withdrawn
+  | not_new
+
+pub fn Omission.message(self) -> Text {
+  match self {
+    :unchanged => "it's the same as the one that was rejected (--unchanged sends it anyway)"
+    :copy_of(original) => "it's a copy of statement {original}"
+    :accepted => "it has changed, but was already accepted"
+    :unacknowledged => "it has changed, but its part hasn't been acknowledged"
+    :unknown => "the filing has no statement with this reference"
+    :withdrawn => "it was withdrawn"
+    :not_new => "it has changed, but isn't new"
+  }
 }
 
 pub data Selection { to_send: List<Statement>, omitted: List<(Statement, Omission)> }
@@ -101,6 +113,37 @@ spec fn repeats(
     and is_copy_of(on_file(ledger, current, other), correction)
 }
 
+// The correction is a copy of `other`, which is accepted or may yet be, as that was last sent or as
+// `file` gives it.
+spec fn copies(
+  ledger: Ledger,
+  current: Map<Text, Sending>,
+  file: [Statement],
+  correction: Statement,
+  other: Str,
+) -> Bool {
+  (current.get(other)?.standing is some(:accepted | :unacknowledged))
+    and (is_copy_of(on_file(ledger, current, other), correction) or any given in file {
+      given.employee.reference == other and is_copy_of(given, correction)
+    })
+}
+
+spec fn is_copy(
+  ledger: Ledger,
+  current: Map<Text, Sending>,
+  file: [Statement],
+  correction: Statement,
+) -> Bool {
+  any other, _ in current { copies(ledger, current, file, correction, other) }
+}
+
+proof fn filed_are_copies(ledger: Ledger, current: Map<Text, Sending>, file: [Statement]) {
+  require identical(current, ledger.current())
+  claim every statement in file {
+    is_copy(ledger, current, file, statement) or not ledger.has_filed(statement)
+  }
+}
+
 // The name that was under the reference of `from` has left it, and is new under that of `to`. Just
 // one of the two references stands rejected, so a follow-up would send the wrong person.
 spec fn is_renumbering(
@@ -127,22 +170,33 @@ pub fn select(ledger: Ledger, corrections: [Statement], sends_unchanged: Bool) -
     }
   }
 
-  // Every correction that's due is sent, in its order, and nothing else is.
-  claim if succeeds {
-    result.to_send == corrections.filter(
-      correction => is_due(ledger, ledger.current(), correction, sends_unchanged)
-    )
-  }
+  // Every correction that's due and isn't a copy is sent, in its order, and nothing else is.
+  spec due =
+    corrections.filter(correction => is_due(ledger, ledger.current(), correction, sends_unchanged))
+  spec sent =
+    due.filter(correction => not is_copy(ledger, ledger.current(), corrections, correction))
+  claim if succeeds { result.to_send == sent }
 
   // Nobody goes again under another reference.
   claim if succeeds {
     every statement in result.to_send { not ledger.has_filed(statement) }
+  } by {
+    filed_are_copies(ledger, ledger.current(), corrections)
   }
 
   claim if succeeds {
     every correction in result.to_send {
       every other, _ in ledger.current() {
         not duplicates(ledger, ledger.current(), result.to_send, correction, other)
+      }
+    }
+  }
+
+  // A file that looks renumbered is refused, even if what shows that would be left out as a copy.
+  claim if succeeds {
+    every correction in due {
+      every other, _ in ledger.current() {
+        not duplicates(ledger, ledger.current(), due, correction, other)
           and not repeats(ledger, ledger.current(), correction, other)
       }
     }
@@ -155,11 +209,11 @@ pub fn select(ledger: Ledger, corrections: [Statement], sends_unchanged: Bool) -
   }
 
   // Nothing else is refused.
-  spec due =
-    corrections.filter(correction => is_due(ledger, ledger.current(), correction, sends_unchanged))
   claim if fails Duplicate(found) {
-    due.has(found.correction)
-      and duplicates(ledger, ledger.current(), due, found.correction, found.other_reference)
+    (due.has(found.correction)
+        and duplicates(ledger, ledger.current(), due, found.correction, found.other_reference))
+      or (sent.has(found.correction)
+        and duplicates(ledger, ledger.current(), sent, found.correction, found.other_reference))
   }
 
   claim if fails Repeat(found) {
@@ -175,6 +229,48 @@ pub fn select(ledger: Ledger, corrections: [Statement], sends_unchanged: Bool) -
   }
 
   current = ledger.current()
+  originals = find_originals(ledger, current, corrections)
+  Selection { to_send, omitted } =
+    take sort_out(ledger, current, corrections, originals, sends_unchanged)
+
+  // The copies are taken out only after these checks, since one may be the sign of a renumbering.
+  refuse_duplicates(ledger, current, to_send)
+  refuse_repeats(ledger, current, to_send)
+  refuse_renumbering(ledger, current, corrections)
+  if originals.is_empty() {
+    prove every statement in to_send { not is_copy(ledger, current, corrections, statement) }
+    prove sent == due
+    return Selection { to_send, omitted }
+  }
+
+  var rest = to_send
+  rest.retain(correction => not originals.has(correction.employee.reference))
+  prove rest == sent by {
+    filter_same(
+      due,
+      correction => not originals.has(correction.employee.reference),
+      correction => not is_copy(ledger, current, corrections, correction),
+    )
+  }
+
+  // A copy that's left out keeps its old subject, which another correction may be taking.
+  refuse_duplicates(ledger, current, rest)
+  Selection { to_send: rest, omitted }
+}
+
+// Says why each correction is left out, if it is. Those that are due still include the copies.
+fn sort_out(
+  ledger: Ledger,
+  current: Map<Text, Sending>,
+  corrections: [Statement],
+  originals: Map<Text, Text>,
+  sends_unchanged: Bool,
+) -> Selection {
+  proved require have_distinct_references(corrections)
+  claim have_distinct_references(result.to_send)
+  claim result.to_send
+    == corrections.filter(correction => is_due(ledger, current, correction, sends_unchanged))
+
   var to_send = List<Statement>(), omitted = List<(Statement, Omission)>()
   for correction in corrections {
     sending = current.get(correction.employee.reference) else {
@@ -184,18 +280,120 @@ pub fn select(ledger: Ledger, corrections: [Statement], sends_unchanged: Bool) -
 
     is_changed = correction != ledger.statement(sending)
     match sending.standing {
-      :rejected if is_changed or sends_unchanged => to_send.push(correction)
-      :rejected => omitted.push((correction, :unchanged))
+      :rejected => {
+        if is_changed or sends_unchanged { to_send.push(correction) }
+        if originals.get(correction.employee.reference) is some(original) {
+          omitted.push((correction, :copy_of(original)))
+        } else if not is_changed and not sends_unchanged {
+          omitted.push((correction, :unchanged))
+        }
+      }
       :accepted => if is_changed { omitted.push((correction, :accepted)) }
       :unacknowledged => if is_changed { omitted.push((correction, :unacknowledged)) }
       :withdrawn => omitted.push((correction, :withdrawn))
     }
   }
 
-  refuse_duplicates(ledger, current, to_send)
-  refuse_repeats(ledger, current, to_send)
-  refuse_renumbering(ledger, current, corrections)
   Selection { to_send, omitted }
+}
+
+// For each rejected reference that `file` gives as a copy, the first sent of those that it copies.
+fn find_originals(
+  ledger: Ledger,
+  current: Map<Text, Sending>,
+  file: [Statement],
+) -> Map<Text, Text> {
+  proved require have_distinct_references(file)
+  claim every statement in file {
+    result.has(statement.employee.reference)
+      == (is_rejected(current, statement) and is_copy(ledger, current, file, statement))
+  }
+
+  var tax_ids = Set<Text>()
+  for statement in file {
+    if is_rejected(current, statement) { tax_ids.add(statement.employee.tax_id) }
+  }
+
+  prove every statement in file {
+    tax_ids.has(statement.employee.tax_id) or not is_rejected(current, statement)
+  }
+
+  filed = filed_contents(ledger, current, file, tax_ids)
+  var originals = Map<Text, Text>()
+  if filed.is_empty() { return originals }
+
+  for index, statement in file {
+    invariant every at, other in file {
+      originals.has(other.employee.reference)
+        == (at < index and is_rejected(current, other) and filed.has(content_of(other)))
+    }
+
+    if is_rejected(current, statement) and filed.get(content_of(statement)) is some(original) {
+      originals[statement.employee.reference] = original
+    }
+  }
+
+  originals
+}
+
+fn is_rejected(current: Map<Text, Sending>, statement: Statement) -> Bool {
+  current.get(statement.employee.reference)?.standing == :rejected
+}
+
+// What the accepted and unacknowledged statements say, as last sent and as `file` gives them, with
+// the first sent that says each. Keeping to these tax ids saves copying nearly every statement.
+fn filed_contents(
+  ledger: Ledger,
+  current: Map<Text, Sending>,
+  file: [Statement],
+  tax_ids: Set<Text>,
+) -> Map<Statement, Text> {
+  proved require have_distinct_references(file)
+  claim every statement in file {
+    if tax_ids.has(statement.employee.tax_id) {
+      result.has(content_of(statement)) == is_copy(ledger, current, file, statement)
+    }
+  }
+
+  var given = Map<Text, Int>()
+  for index, statement in file {
+    invariant every reference, at in given {
+      0 <= at < index and file[at].employee.reference == reference
+    }
+
+    invariant every at in 0..index {
+      given.get(file[at].employee.reference) == at or not tax_ids.has(file[at].employee.tax_id)
+    }
+
+    if tax_ids.has(statement.employee.tax_id) { given[statement.employee.reference] = index }
+  }
+
+  var filed = Map<Statement, Text>()
+  for reference, sending in current {
+    invariant every content, original in filed {
+      current.has(original) and copies(ledger, current, file, content, original)
+    }
+
+    invariant every done, _ in current {
+      _rest.has(done) or every statement in file {
+        filed.has(content_of(statement))
+          or not tax_ids.has(statement.employee.tax_id)
+          or not copies(ledger, current, file, statement, done)
+      }
+    }
+
+    if sending.standing is :rejected | :withdrawn { continue }
+
+    sent = ledger.statement(sending)
+    prove on_file(ledger, current, reference) == sent
+
+    if tax_ids.has(sent.employee.tax_id) { _ = filed.get_or_insert(content_of(sent), reference) }
+    if given.get(reference) is some(index) {
+      _ = filed.get_or_insert(content_of(file[index]), reference)
+    }
+  }
+
+  filed
 }
 
 // Who and what a statement is about, as the receiver sees it.

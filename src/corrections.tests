@@ -85,10 +85,41 @@ test "a statement can't take the tax id of one that it wasn't filed with" {
   expect select(answered_ledger(), [ben], false) fails Duplicate { .. }
 }
 
-test "a statement that the filing had twice can be sent again unchanged" {
-  twins =
-    ["rAnn", "rBen", "rCyd", "rDee"].map(reference => with_reference(sample("Ann"), reference))
+// The ledger's four references, on these people's statements.
+fn under_references(names: [Str]) -> List<Statement> {
+  List.filled_by(4, at => with_reference(sample(names[at]), originals()[at].employee.reference))
+}
+
+test "a copy is left out, and the first sent of those that it copies is named" {
+  (first, original) = each(("Ann", "rAnn"), ("Eve", "rDee"))
+  twins = under_references([first, "Ann", "Ann", "Ann"])
+  expect select(answered_ledger(twins), twins.reversed(), each(false, true)) == Selection {
+    to_send: [],
+    omitted: [(twins[2], :copy_of(original)), (twins[1], :copy_of(original))],
+  }
+}
+
+test "the first sent is named even if only the file shows that it's copied" {
+  ledger = answered_ledger(under_references(["Eve", "Ann", "Cyd", "Ann"]))
+  file = under_references(["Ann", "Ann", "Cyd", "Ann"])[..2].reversed()
+  expect select(ledger, file, true).omitted == [(file[0], :copy_of("rAnn")), (file[1], :accepted)]
+}
+
+test "a statement that the filing had twice can be sent again if both were rejected" {
+  twins = under_references(["Ann", "Ben", "Ben", "Dee"])
   expect select(answered_ledger(twins), twins, true).to_send == twins[1..3]
+}
+
+test "a copy can be corrected into a statement of its own" {
+  ledger = answered_ledger(under_references(["Ann", "Ann", "Cyd", "Dee"]))
+  expect select(ledger, originals(), false).to_send == [sample("Ben")]
+}
+
+test "a copy that's left out doesn't give up its subject to another correction" {
+  var file = under_references(["Ann", "Ann", "Ben", "Dee"])
+  for edit statement in file[..2] { statement.employer = bolt() }
+  ledger = answered_ledger()
+  expect select(ledger, file, false) fails Duplicate { other_reference: "rBen", .. }
 }
 
 test "a name may be corrected to one that somebody else has too" {

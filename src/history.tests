@@ -308,10 +308,12 @@ fn Model.correct(edit self, follow_up: FollowUp) {
   people = edited(@people, follow_up.edits)
   statements = write_export(people, follow_up.only)
   command = "follow-up out export{if follow_up.sends_unchanged { " --unchanged" } else { "" }}"
-  (to_send, left_out) = @select(statements, follow_up.sends_unchanged)
+  (due, left_out) = @select(statements, follow_up.sends_unchanged)
+  to_send = due.filter(statement => @original_of(statement, statements) is none)
   {
-    @refuse_duplicates(to_send)
+    @refuse_duplicates(due)
     @refuse_renumbering(statements)
+    @refuse_duplicates(to_send)
   } catch refusal {
     @expect_refusal(run_with_options(command, follow_up.options), refusal)
     return
@@ -436,21 +438,39 @@ fn edited(take people: List<Person>, edits: [Edit]) -> List<Person> {
   people
 }
 
-// The statements that should be sent, and the lines that list those which are left out.
+// The statements that should be sent unless they're copies, and the lines that list those which are
+// left out.
 fn Model.select(self, statements: [List<Text>], sends_unchanged: Bool) -> (List<List<Text>>, Text) {
-  var to_send = List<List<Text>>(), left_out = ""
+  var due = List<List<Text>>(), left_out = ""
   for statement in statements {
     reference = reference_of(statement)
     standing = @standing(reference)
     is_changed = @sent.get(reference)?.statement.lines != statement
-    if standing == "rejected" and (is_changed or sends_unchanged) {
-      to_send.push(statement)
-    } else if (standing is "rejected" | "withdrawn") or is_changed {
+    is_due = standing == "rejected" and (is_changed or sends_unchanged)
+    if is_due { due.push(statement) }
+    if standing == "rejected" and @original_of(statement, statements) is some(original) {
+      left_out.add("  {person(statement)}: it's a copy of statement {original}\n")
+    } else if not is_due and ((standing is "rejected" | "withdrawn") or is_changed) {
       left_out.add("  {person(statement)}: {why_left_out(standing)}\n")
     }
   }
 
-  (to_send, left_out)
+  (due, left_out)
+}
+
+// The first sent that the receiver has, and that's the same as it was last sent or as it's in
+// `file`.
+fn Model.original_of(self, statement: [Text], file: [List<Text>]) -> Int? {
+  for reference, _ in @filed {
+    versions =
+      file.filter(lines => reference_of(lines) == reference) + [@sent[reference].statement.lines]
+    if @is_with_receiver(reference)
+        and versions.any(lines => content(lines) == content(statement)) {
+      return reference
+    }
+  }
+
+  none
 }
 
 table why_left_out(standing: Str) -> Str {

@@ -33,7 +33,7 @@ pub fn no_batch(ledger: Ledger) -> Text { "No new parts\n" + unacknowledged_part
 
 // Says what a batch has left out, and how much still needs a follow-up.
 pub fn left_out(ledger: Ledger, omitted: [(Statement, Omission)]) -> Text {
-  lines = omitted.map(((statement, why)) => "  {person(statement)}: {why.message}\n")
+  lines = omitted.map(((statement, why)) => "  {person(statement)}: {why.message()}\n")
   section("Left out", lines.join("")) + still_rejected(ledger.current())
 }
 
