@@ -824,6 +824,16 @@ test "add changes nothing if it can't use its file" with scenarios {
   })
 }
 
+test "an invisible space doesn't make a new person" with scenarios {
+  after_filing_twice(() => {
+    write_file("padded", ann_alone("S1\u{a0}", "900-01-0001\u{a0}"))
+    before = all_files()
+    expect run_command("add out padded")
+      == refused("padded:4: the reference begins or ends with a space")
+    expect all_files() == before
+  })
+}
+
 test "statements that were added with one tax id can be corrected together" with scenarios {
   after([split_example, "ack out acks"], () => {
     both = late_statement("11-112", "unknown")
