@@ -46,6 +46,8 @@ test "a verdict has to agree with the errors" {
 }
 
 test "a field that's wrong is refused" {
+  expect problem_in(partial.replace("F1", each(" F1", "\u{200b}F1", "F1\u{a0}")))
+    == "1: the submission begins or ends with a space"
   expect problem_in(partial.replace("PARTIAL", "RECEIVED"))
     == "1: the verdict must be ACCEPTED, PARTIAL or REJECTED"
   expect problem_in(

@@ -100,6 +100,34 @@ test "no field may be blank, and no id may be padded" {
   expect field.problem_with(each(" a", "a ")) == if field.is_id { padded } else { "no problem" }
 }
 
+// White space of any script that isn't a control character, and the characters with no width.
+const spaces = " \u{a0}\u{1680}\u{2000}\u{2001}\u{2002}\u{2003}\u{2004}\u{2005}\u{2006}\u{2007}"
+  + "\u{2008}\u{2009}\u{200a}\u{202f}\u{205f}\u{3000}\u{200b}\u{200c}\u{200d}\u{2060}\u{feff}"
+
+test "no id begins or ends with any kind of space, though it may have one inside" {
+  field = each(Field.all)
+  padded = "{field.line}: the {field.called} begins or ends with a space"
+  for space in spaces.chars {
+    expect field.problem_with("a{space}b") == "no problem"
+    for text in ["{space}é", "é{space}"] {
+      expect field.problem_with(text) == if field.is_id { padded } else { "no problem" }
+    }
+  }
+}
+
+fn is_id(text: Str) -> Bool {
+  _ = id_field(text, "id") catch _ { return false }
+  true
+}
+
+test "an id may begin or end with any other character that can be printed" {
+  for code in 0..=0xffff {
+    c = Char.of(u32(code)) else continue
+    is_allowed = not c.is_unsafe_to_print() and not spaces.contains("{c}")
+    expect is_id("{c}a") == is_allowed and is_id("a{c}") == is_allowed
+  }
+}
+
 test "a period may be one day long" { expect problem_with("12-31", "07-01") == "no problem" }
 
 test "an amount has exactly two places" {
