@@ -3,6 +3,8 @@
 ## Open questions
 - Should a follow-up send only one of two identical statements that both stand rejected? It sends
   both, since neither is accepted or unacknowledged.
+- Should a folder whose own filing id has an invisible space at one end still take files? It opens, but
+  every file that gives such an id is refused, so README.md says to finish it with the earlier build.
 
 ## Rules that must always hold
 1. An employee's statement is never split, and it's always sent under its own employer and period.
@@ -39,8 +41,8 @@
 - A filing may have two statements with one employer, period and tax id.
 - A header with no statements under it isn't sent, and nor is one that repeats the header in force.
 - Input may have blank lines, CR LF and a byte-order mark.
-- A filing's fields can't be blank or hold `|` or a control character, and an id can't begin or end
-  with a space. An error's message may hold anything.
+- A filing's fields can't be blank or hold `|` or a control character. An error's code and message may
+  hold anything, and `withdraw` and `--employer` take an id as it's typed.
 - Amounts may be negative. Whether a tax id, an amount or a period makes sense is the receiver's
   question, except that a period can't end before it starts.
 - `ack` records all of its files or none. It refuses an answer that's incomplete, that gives another

@@ -128,6 +128,15 @@ each EMPLOYER needs a PERIOD of its own. The reference is unique in the filing, 
 correction finds its statement, so it has to stay the same in every export, and anything else can be
 corrected. TOTAL comes last, and has to match.
 
+No id, reference or DETAIL code may begin or end with white space of any script, U+200B to U+200D,
+U+2060 or U+FEFF. A folder in which an earlier build took one still opens:
+
+- If a statement with such a reference is rejected, withdraw it by that exact reference, and `add` it
+  under a clean one.
+- If it's accepted or unacknowledged, **keep it out of any file for `add`**. With its reference and its
+  tax id or employer id cleaned, it would pass for a new person.
+- If it's the filing's own id, files that give it are refused, so finish with the earlier build.
+
 A **part** is the same, but begins with `PART|submission|part|tax year`. Each batch has its own
 submission, which is the filing's id, a hyphen and a stamp. The first batch's stamp differs for
 another draft of the filing, another limit or other line ends. A later batch's is the first eight hex

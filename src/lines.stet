@@ -36,15 +36,18 @@ pub fn text_field(field: Str, what: Str) -> Text {
   field
 }
 
-// Ids are compared exactly, so a stray space would make two of one.
+// Ids are compared exactly, so a stray space would make two of one. `is_blank` knows the spaces of
+// every script, and those with no width.
 pub fn id_field(field: Str, what: Str) -> Text {
   id = text_field(field, what)
-  if id.trim() != id {
+  if id.first_chars(1).is_blank() or last_char(id).is_blank() {
     fail BadRecord { problem: "the {what} begins or ends with a space" }
   }
 
   id
 }
+
+fn last_char(text: Str) -> Str { text[text.first_bytes(text.size - 1).size..] }
 
 pub fn number_field(field: Str, what: Str) -> Size {
   problem = "the {what} must be a whole number"

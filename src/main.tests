@@ -7,6 +7,7 @@ const example_acks: Str = embed "../example/acks.txt"
 const example_corrections: Str = embed "../example/corrections.txt"
 const unchecked_ledger: [u8] = embed "golden/unchecked.ledger"
 const one_submission_ledger: [u8] = embed "golden/one_submission.ledger"
+const padded_ledger: [u8] = embed "golden/padded.ledger"
 const submission = "PAY26-29115c56"
 const follow_up_submission = "PAY26-3014d2a2"  // This is for the example's corrections in one part.
 const split_example = "split out filing --limit 300"
@@ -831,6 +832,20 @@ test "an invisible space doesn't make a new person" with scenarios {
     expect run_command("add out padded")
       == refused("padded:4: the reference begins or ends with a space")
     expect all_files() == before
+  })
+}
+
+test "padded ids that an earlier build took can be withdrawn or corrected" with scenarios {
+  with_example(() => {
+    // It has README.md's split and ack, with Ben's reference and Di's tax id padded.
+    write_file("out/ledger", padded_ledger)
+    expect run_command("status out").exit_code == 3
+    expect run_command("withdraw out 'S2\u{a0}' --reason padded") == CommandResult {
+      stdout: "Withdrawn:\n  Ben Okafor (S2\u{a0}): padded\nStill rejected: 1 statement\n",
+    }
+
+    expect run_command("follow-up out fixed").stdout.ends_with("Still rejected: 0 statements\n")
+    expect run_command("add out fixed").stdout.contains("batch-3/part-0005.txt")
   })
 }
 
