@@ -1479,13 +1479,17 @@ test "an interrupted follow-up with new line ends makes one batch" with scenario
   })
 }
 
+// Leaves a batch as its run would have, if that had been killed just after it saved the ledger.
+fn unpublish(batch: Int) {
+  scenarios.main_host().run_function(() => {
+    io.rename("out/batch-{batch}", "out/.unfinished-{batch}") catch e { panic("{e}") }
+  })
+}
+
 test "a batch that was saved but not yet renamed is finished and listed" with scenarios {
   after([split_example, "ack out acks", "follow-up out fixed"], () => {
     part = read_file("out/batch-2/part-0004.txt") else panic("the follow-up made it")
-    scenarios.main_host().run_function(() => {
-      io.rename("out/batch-2", "out/.unfinished-2") catch _ { panic("the batch is there") }
-    })
-
+    unpublish(2)
     expect run_command("follow-up out fixed").stdout.contains("batch-2/part-0004.txt: 2 statements")
     expect read_file("out/batch-2/part-0004.txt") == part
   })
@@ -1509,6 +1513,48 @@ test "what an interrupted follow-up left unsaved is never handed out" with scena
     expect run_command("status out").exit_code == 3
     expect run_command("follow-up out fixed").exit_code == 0
     expect read_file("out/batch-2/part-0009.txt") is none
+  })
+}
+
+// The files in one of out's folders, by name.
+type Contents = Map<Text, List<u8>>
+
+fn files_in(name: Str) -> Contents {
+  var files = Contents()
+  for path, contents in all_files() {
+    if path.strip_prefix("out/{name}/") is some(file) { files[file] = contents }
+  }
+
+  files
+}
+
+// Copies these over whatever the folder has, as restoring a backup does.
+fn copy_into(name: Str, files: Contents) {
+  for file, contents in files { write_file("out/{name}/{file}", contents) }
+}
+
+// Leaves batch 2 as this command would, if it couldn't save the ledger.
+fn fail_to_save(command: Str) {
+  before = saved_ledger()
+  expect run_command(command).exit_code == 0
+  unpublish(2)
+  write_file("out/ledger", before)
+}
+
+test "a backup that once caught a failed run works, and its batch stays away" with scenarios {
+  after([split_example, "ack out acks"], () => {
+    fail_to_save("follow-up out fixed")
+    backup = files_in(".unfinished-2")
+    expect backup.keys() == ["part-0004.txt"]
+    expect run_command("follow-up out fixed").exit_code == 0
+    expect run_ack(ack_text(4, "ACCEPTED", under: follow_up_submission)).exit_code == 0
+    usual = run_command("status out")
+
+    copy_into(".unfinished-2", backup)
+    if each(true, false) { expect run_command("status out") == usual }
+    move_away("batch-2")
+    expect run_command("status out") == usual
+    expect files_in("batch-2").is_empty()
   })
 }
 
