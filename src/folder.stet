@@ -59,6 +59,12 @@ pub fn Folder.load(self) -> Ledger? {
       and has_no_batch_after(names, result?.last_batch() else 0)
   }
 
+  // A batch with an answered part has gone already, so it never appears again.
+  claim before Folder.publish(_, batch) {
+    last ledger_file.decode returned some(loaded)
+      and every part in loaded.parts { part.batch != batch or part.acknowledgment is none }
+  }
+
   saved = @files.read(ledger_name) catch io.Error { reason: :missing, .. } {
     @refuse_batches_after(0)
     return none

@@ -1558,6 +1558,68 @@ test "a backup that once caught a failed run works, and its batch stays away" wi
   })
 }
 
+// Each makes a batch of several parts, but for `add`.
+table Maker | arguments: Str                    | batch: Int {
+  split     | split_example                     | 1
+  follow_up | "follow-up out fixed --limit 250" | 2
+  add       | "add out late"                    | 2
+}
+
+// Makes the folder's last batch, and returns its files.
+fn Maker.make(self, line_ends: LineEnds) -> Contents {
+  if @batch > 1 {
+    for command in [split_example, "ack out acks"] { expect run_command(command).exit_code == 0 }
+  }
+
+  expect run_command("{@arguments} --line-ends {line_ends.name}").exit_code == 0
+  files_in("batch-{@batch}")
+}
+
+// The command has to do what it does in a folder that has nothing but the ledger.
+fn expect_as_usual(command: Str) {
+  write_file("usual/ledger", saved_ledger())
+  usual = run_command(command.replace(" out", " usual"))
+  expect run_command(command)
+    == CommandResult { ..usual, stderr: usual.stderr.replace("usual", "out") }
+}
+
+type Whereabouts = in_place | emptied | moved
+data Answered { part: u8, is_accepted: Bool }
+
+test "a hidden batch appears only if nothing shows that it has gone, and then just once" (
+  maker: Maker,
+  line_ends: LineEnds,
+  answered: Answered?,
+  whereabouts: Whereabouts,
+  command: u8,
+) with scenarios {
+  set_time_limit(120s)
+  with_example(() => {
+    own = maker.make(line_ends)
+    batch = "batch-{maker.batch}"
+    if answered is some(Answered { part, is_accepted }) {
+      text = part_in("{batch}/{own.keys()[Int(part) % own.size]}")
+      expect run_ack(answer_to(text, if is_accepted { "ACCEPTED" } else { "REJECTED" })).exit_code
+        == 0
+    }
+
+    match whereabouts {
+      :in_place => {}
+      :emptied => for file, _ in own { move_away("{batch}/{file}") }
+      :moved => move_away(batch)
+    }
+
+    copy_into(".unfinished-{maker.batch}", own)
+    expect_as_usual(every_command[Int(command) % every_command.size])
+    appears = whereabouts == :moved and answered is none
+    expect files_in(batch) == if appears or whereabouts == :in_place { own } else { Contents() }
+
+    move_away(batch)
+    expect run_command("reconcile out").exit_code == 0
+    expect files_in(batch).is_empty()
+  })
+}
+
 test "any history of commands matches a model" (
   people: People,
   twins: Twins,
