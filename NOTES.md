@@ -90,6 +90,7 @@
 - Anything that's named `batch-` and a number from 1 up, with no sign or leading zero, counts as a
   batch, even an empty folder or a file. A hidden `.unfinished-N` never does.
 - Any command finishes a batch that an interrupted run had saved, and a batch is never written twice.
+  If the last batch is in the folder or has an answered part, any command removes its hidden copy.
 - A command reads all of its input before it locks the folder, so a slow pipe holds up no other run.
   Input that's wrong in itself is therefore reported before a ledger that's damaged or out of date.
 - Only their owner can read the ledger and the parts.

@@ -109,6 +109,16 @@ A batch that comes out differently gets another submission, so `ack` refuses the
 its part numbers. If a lost follow-up was made by an earlier build, and so carried the first batch's
 submission, repeat the commands up to that one with that build.
 
+### Hidden batches
+A batch is written as `.unfinished-N`, and renamed once the ledger is saved. After a crash in between,
+the next command renames it. A backup can keep such a folder too, but it never appears if `batch-N` is
+there or any of its parts has been answered. The first command removes it instead.
+
+**A restored folder can't show that a batch has gone if it was moved away and has no recorded answer.**
+Its hidden copy then appears again. So after a restore, run `status` before you move anything, and don't
+send a part that you've sent already. A backup that replaces the last one, and isn't copied over it, is
+much less likely to have a hidden batch.
+
 ## Formats
 Files are UTF-8, with one record on each line and `|` between fields. Amounts are written as
 `1250.00`, and dates as `2026-12-31`.

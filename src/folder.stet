@@ -75,8 +75,20 @@ pub fn Folder.load(self) -> Ledger? {
 
   // That run may not have synced it, and nothing may rely on a ledger that could still be lost.
   @files.sync()
-  if @files.exists(hidden_name(ledger.last_batch())) { @publish(ledger.last_batch()) }
+  if @files.exists(hidden_name(ledger.last_batch())) { @settle_hidden(ledger) }
   ledger
+}
+
+// A hidden copy of the ledger's last batch may be an interrupted run's, or come from a backup. If
+// the batch has appeared already, the copy has to go, or it would appear once that was moved away.
+fn Folder.settle_hidden(self, ledger: Ledger) {
+  batch = ledger.last_batch()
+  is_answered = ledger.parts.any(part => part.batch == batch and part.acknowledgment is not none)
+  if is_answered or @files.exists(batch_name(batch)) {
+    @files.remove_tree(hidden_name(batch))
+  } else {
+    @publish(batch)
+  }
 }
 
 spec fn has_no_batch_after(names: [Text], last: Int) -> Bool {

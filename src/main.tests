@@ -1379,16 +1379,15 @@ test "a command goes on exactly when the ledger knows of every batch in the fold
 ) with scenarios {
   set_time_limit(120s)
   with_example(() => {
-    if known > 0 {
-      expect run_command(split_example).exit_code == 0
-      expect run_command("ack out acks").exit_code == 0
-      _ = send_attempts(List.filled_by(known - 1, draft => Attempt {
-        ben: draft + 1,
-        di: 0,
-        is_one_per_part: false,
-      }))
+    if known > 0 { expect run_command(split_example).exit_code == 0 }
+    if known > 1 { expect run_command("ack out acks").exit_code == 0 }
+    if known > 2 {
+      _ = send_attempts([Attempt { ben: 1, di: 0, is_one_per_part: false }])
     }
 
+    if known > 1 { expect run_command("add out late").exit_code == 0 }
+
+    last_batch = files_in("batch-{known}")  // It has no answers.
     for batch in 1..=known { move_away("batch-{batch}") }
     var later = List<Int>()
     for Entry { number, misspelling } in entries {
@@ -1400,9 +1399,8 @@ test "a command goes on exactly when the ledger knows of every batch in the fold
       }
     }
 
-    if is_interrupted {
-      write_file("out/.unfinished-{max(known, 1)}/part-0001.txt", "saved")
-    }
+    if is_interrupted and known == 0 { write_file("out/.unfinished-1/part-0001.txt", "unsaved") }
+    if is_interrupted { copy_into(".unfinished-{known}", last_batch) }
 
     if later.min() is some(earliest) {
       expect_out_of_date("batch-{earliest}")
@@ -1410,7 +1408,7 @@ test "a command goes on exactly when the ledger knows of every batch in the fold
       expect run_command(split_example).exit_code == 0
     } else {
       expect every_command.map(command => run_command(command).exit_code) == [3, 0, 0, 0, 0, 0, 1]
-      expect (read_file("out/batch-{known}/part-0001.txt") == "saved") == is_interrupted
+      expect (files_in("batch-{known}") == last_batch) == is_interrupted
     }
   })
 }
@@ -1558,6 +1556,14 @@ test "a backup that once caught a failed run works, and its batch stays away" wi
   })
 }
 
+test "a command that's interrupted as it clears a backup's hidden batch can be run again"
+    with scenarios {
+  after([split_example], () => {
+    copy_into(".unfinished-1", files_in("batch-1"))
+    scenarios.check_all_or_nothing("ack out acks", reads: ["status out"])
+  })
+}
+
 // Each makes a batch of several parts, but for `add`.
 table Maker | arguments: Str                    | batch: Int {
   split     | split_example                     | 1
@@ -1605,7 +1611,7 @@ test "a hidden batch appears only if nothing shows that it has gone, and then ju
 
     match whereabouts {
       :in_place => {}
-      :emptied => for file, _ in own { move_away("{batch}/{file}") }
+      :emptied => for file, _ in own { scenarios.remove_file("out/{batch}/{file}") }
       :moved => move_away(batch)
     }
 
