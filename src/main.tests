@@ -1556,6 +1556,22 @@ test "a backup that once caught a failed run works, and its batch stays away" wi
   })
 }
 
+test "a failed run's parts don't appear as a batch that has gone" with scenarios {
+  after([split_example, "ack out acks"], () => {
+    older = saved_ledger()
+    expect run_command("follow-up out fixed --line-ends crlf").exit_code == 0
+    newer = saved_ledger()
+    move_away("batch-2")
+    usual = run_command("status out")
+
+    write_file("out/ledger", older)
+    fail_to_save("follow-up out fixed --limit 400")
+    write_file("out/ledger", newer)
+    expect run_command("status out") == usual
+    expect files_in("batch-2").is_empty()
+  })
+}
+
 test "a command that's interrupted as it clears a backup's hidden batch can be run again"
     with scenarios {
   after([split_example], () => {
