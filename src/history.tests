@@ -1,6 +1,7 @@
 // Takes the program through a generated history, and compares what it writes and prints with a
 // model. Like the receiver's, this model uses nothing of the program's.
 import codec
+import io
 import sha256
 import server/scenarios { CommandResult, read_file, run_command, write_file }
 import ./receiver { Amount, Answer, Person, Received, ReceivedPart }
@@ -40,7 +41,9 @@ pub data FollowUp {
   sends_unchanged: Bool,
 }
 
-pub data BatchOptions { limit: NewLimit?, ending: Ending? }
+// A run that's interrupted has saved the ledger, and leaves its batch for the next command to
+// finish.
+pub data BatchOptions { limit: NewLimit?, ending: Ending?, is_interrupted: Bool }
 
 // The file is as for a follow-up, once the newcomers have joined the provider's records.
 pub data Addition {
@@ -400,9 +403,17 @@ fn Model.send(
   if not texts.is_empty() {
     @limit = limit
     @ending = ending
+    if options.is_interrupted { unpublish(@batches) }
   }
 
   true
+}
+
+// Leaves a batch as its run would have, if that had been killed just after it saved the ledger.
+pub fn unpublish(batch: Int) {
+  scenarios.main_host().run_function(() => {
+    io.rename("out/batch-{batch}", "out/.unfinished-{batch}") catch e { panic("{e}") }
+  })
 }
 
 fn run_with_options(command: Str, options: BatchOptions) -> CommandResult {

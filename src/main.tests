@@ -1,6 +1,6 @@
 // These tests run the real main on a simulated machine.
 import server/scenarios { CommandResult, read_file, run_command, write_file }
-import ./history { Ending, FirstLimit, People, Steps, Twins }
+import ./history { Ending, FirstLimit, People, Steps, Twins, unpublish }
 
 const example: Str = embed "../example/filing.txt"
 const example_acks: Str = embed "../example/acks.txt"
@@ -1477,13 +1477,6 @@ test "an interrupted follow-up with new line ends makes one batch" with scenario
   })
 }
 
-// Leaves a batch as its run would have, if that had been killed just after it saved the ledger.
-fn unpublish(batch: Int) {
-  scenarios.main_host().run_function(() => {
-    io.rename("out/batch-{batch}", "out/.unfinished-{batch}") catch e { panic("{e}") }
-  })
-}
-
 test "a batch that was saved but not yet renamed is finished and listed" with scenarios {
   after([split_example, "ack out acks", "follow-up out fixed"], () => {
     part = read_file("out/batch-2/part-0004.txt") else panic("the follow-up made it")
@@ -1639,6 +1632,91 @@ test "a hidden batch appears only if nothing shows that it has gone, and then ju
     move_away(batch)
     expect run_command("reconcile out").exit_code == 0
     expect files_in(batch).is_empty()
+  })
+}
+
+// How a hidden batch may differ from the ledger's. Each number chooses a part, or a byte of one.
+type Flaw =
+  | missing(part: u8)
+  | cut_short(part: u8, at: u16)
+  | changed(part: u8, at: u16)
+  | longer(part: u8)
+  | other_line_ends(part: u8)
+  | renamed(part: u8)
+  | folder_for(part: u8)
+  | extra_part
+  | extra_file
+
+fn with_flaw(take files: Contents, flaw: Flaw) -> Contents {
+  names = files.keys()
+  choice = match flaw {
+    :missing(part) | :longer(part) | :other_line_ends(part) | :renamed(part) | :folder_for(part) =>
+      part
+    :cut_short(part, _) | :changed(part, _) => part
+    :extra_part | :extra_file => 0
+  }
+
+  name = names[Int(choice) % names.size]
+  var part = files.swap_remove(name) else panic("it's one of them")
+  match flaw {
+    :missing(_) => {}
+    :cut_short(_, at) => files[name] = copy part[..Int(at) % part.size]
+    :changed(_, at) => {
+      part[Int(at) % part.size] ^= 1
+      files[name] = part
+    }
+    :longer(_) => files[name] = concat([part, "\n"])
+    :other_line_ends(_) => files[name] = if part.contains("\r") {
+      part.replace("\r", "")
+    } else {
+      part.replace("\n", "\r\n")
+    }
+    :renamed(_) => files["part-0009.txt"] = part
+    :folder_for(_) => files["{name}/{name}"] = part
+    :extra_part | :extra_file => {
+      files[if flaw is :extra_part { "part-0009.txt" } else { "notes" }] = part
+      files[name] = part
+    }
+  }
+
+  files
+}
+
+test "a hidden batch appears only if it's the ledger's own, whole and byte for byte" (
+  maker: Maker,
+  line_ends: LineEnds,
+  flaw: Flaw,
+  command: u8,
+) with scenarios {
+  set_time_limit(120s)
+  with_example(() => {
+    flawed = with_flaw(maker.make(line_ends), flaw)
+    move_away("batch-{maker.batch}")
+    copy_into(".unfinished-{maker.batch}", flawed)
+    expect_as_usual(every_command[Int(command) % every_command.size])
+    expect files_in("batch-{maker.batch}").is_empty()
+
+    // It may be all that's left of another ledger's batch.
+    expect files_in(".unfinished-{maker.batch}") == flawed
+  })
+}
+
+test "a file with a hidden batch's name doesn't appear as that batch" with scenarios {
+  after([split_example], () => {
+    move_away("batch-1")
+    write_file("out/.unfinished-1", "")
+    expect_as_usual("status out")
+    expect read_file("out/batch-1") is none
+  })
+}
+
+test "an earlier build's interrupted follow-up is finished" with scenarios {
+  with_example(() => {
+    write_file("out/ledger", one_submission_ledger)
+    part = example_corrections.replace("FILING|PAY26|", "PART|{submission}|4|")
+    write_file("out/.unfinished-2/part-0004.txt", part)
+    expect run_command("status out").exit_code == 3
+    expect part_in("batch-2/part-0004.txt") == part
   })
 }
 
