@@ -28,6 +28,7 @@
 15. A part that has been written never changes.
 16. Where `crlf` is never chosen, having that choice changes no part or report by a byte.
 17. No follow-up sends a copy of a statement that's accepted or unacknowledged.
+18. A batch that appears is exactly the ledger's, and one with an answered part never appears again.
 
 ## Other rules
 - The limit counts every byte of a part, including each CR and LF. A part may be exactly that large.

@@ -114,6 +114,10 @@ A batch is written as `.unfinished-N`, and renamed once the ledger is saved. Aft
 the next command renames it. A backup can keep such a folder too, but it never appears if `batch-N` is
 there or any of its parts has been answered. The first command removes it instead.
 
+Nor does it appear unless it holds the ledger's last batch, whole and byte for byte, and no other file.
+Otherwise it's left alone, and commands work as usual. Don't send anything from it. If `status` lists a
+batch that you know never appeared, restore the ledger from before that batch, and make it again.
+
 **A restored folder can't show that a batch has gone if it was moved away and has no recorded answer.**
 Its hidden copy then appears again. So after a restore, run `status` before you move anything, and don't
 send a part that you've sent already. A backup that replaces the last one, and isn't copied over it, is
@@ -229,9 +233,9 @@ Proved of the ledger:
 - A ledger is loaded only from a file that has a valid checksum.
 - No ledger is loaded, and no interrupted run is finished, if the folder has a batch later than the
   ledger's last. Nor does a folder with a batch and no ledger pass for a new one.
-- A new batch appears as `batch-N` only after its files are synced and the ledger is saved. But when a
-  command finishes an interrupted run, nothing checks that the files are the ledger's parts, and if the
-  ledger was replaced in between, they may not be (see REVIEWS.md).
+- A new batch appears as `batch-N` only after its files are synced and the ledger is saved.
+- A hidden batch that a command finds appears only if none of its parts has been answered, each has just
+  been read and has the bytes that the ledger gives it, and its folder has no more files than that.
 - No command reads an input file once it has locked the folder.
 
 Checked on every run:
@@ -254,12 +258,14 @@ Only tested:
 - Working out the stamps, and so that an answer from before a restore is taken only for a part with
   the same bytes. Two different batches get one stamp about once in four billion times.
 - Which batch is named when a ledger is out of date, and that no other name stops a command.
-- Recovery from a kill, a power loss or a failing disk, and two runs at the same time.
+- Recovery from a kill, a power loss or a failing disk, including that the interrupted batch does
+  appear, and two runs at the same time.
+- That a hidden copy of a batch that has appeared is removed.
 
 Generated histories are compared with a separate model, for the exact text of every part and each
 line that a command prints. They have repeated and contradictory answers, answers under another
 batch's submission, new limits and line ends, partial corrections, shared tax ids, duplicates,
-renumbered references, additions and withdrawals.
+renumbered references, additions, withdrawals and interrupted batches.
 
 The whole filing is held in memory. With a million statements, the slowest command took about 4
 seconds and 1.2 GB, or 6 to 8 seconds and 2 GB to correct the employer of every one. Adding a million

@@ -27,10 +27,7 @@ spec fn size_alone(
 
 // Its text is its header, its statements' records and its totals, and each has these line ends.
 pub spec fn Transmission.is_written_with(self, heading: Heading, line_ends: LineEnds) -> Bool {
-  @text.bytes
-    == layout.line(layout.header_text(heading, @number), line_ends)
-      + layout.bytes_of(layout.records_of(@statements), line_ends)
-      + layout.line(layout.total_text(@totals), line_ends)
+  @text.bytes == layout.part_bytes(heading, @number, @statements, @totals, line_ends)
 }
 
 // Keeps the statements in order, and starts a new part only when the next one doesn't fit. The

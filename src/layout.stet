@@ -84,6 +84,41 @@ pub fn lines_of(records: [Record], line_ends: LineEnds) -> Text {
   text
 }
 
+// A part's bytes are its header, its statements' records and its totals, each with these line ends.
+pub spec fn part_bytes(
+  heading: Heading,
+  number: Int,
+  statements: [Statement],
+  totals: Totals,
+  line_ends: LineEnds,
+) -> [u8] {
+  line(header_text(heading, number), line_ends)
+    + bytes_of(records_of(statements), line_ends)
+    + line(total_text(totals), line_ends)
+}
+
+// Spells out a part whose statements are already settled.
+pub fn part_text(
+  heading: Heading,
+  number: Int,
+  statements: [Statement],
+  line_ends: LineEnds,
+) -> Text {
+  claim result.bytes == part_bytes(heading, number, statements, Totals.of(statements), line_ends)
+
+  var text = header_text(heading, number) + line_ends.text
+  for index, statement in statements {
+    invariant text.bytes
+      == line(header_text(heading, number), line_ends)
+        + bytes_of(records_of(statements[..index]), line_ends)
+
+    text.add(lines_of(records_for(statements[..index], statement), line_ends))
+  }
+
+  text.add(total_text(Totals.of(statements)) + line_ends.text)
+  text
+}
+
 fn Record.text(self) -> Text {
   match self {
     :employer(employer) => "EMPLOYER|{employer.id}|{employer.name}"

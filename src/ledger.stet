@@ -8,7 +8,7 @@ import ./dividing { Transmission }
 import ./filing { Filing }
 import ./layout { Heading, LineEnds }
 import ./part { Part, Standing }
-import ./statements { Statement, have_distinct_references, is_copy_of }
+import ./statements { Statement, Totals, have_distinct_references, is_copy_of }
 
 pub type Limit = Int where it >= 1
 
@@ -120,8 +120,24 @@ pub spec fn Ledger.ends_with(self, earlier: Int, batch: [Transmission]) -> Bool 
   }
 }
 
-spec fn Ledger.heading_of(self, part: Part) -> Heading {
+fn Ledger.heading_of(self, part: Part) -> Heading {
   Heading { ..@heading, submission: @submission_of(part) }
+}
+
+// These are the bytes of the part at this index, if that's in the last batch.
+pub spec fn Ledger.has_bytes(self, index: Int, contents: [u8]) -> Bool {
+  opaque
+  part = @parts.get(index) else return false
+  totals = Totals.of(part.statements)
+  contents == layout.part_bytes(@heading_of(part), index + 1, part.statements, totals, @line_ends)
+}
+
+// The text of the part at this index. It has to be in the last batch, whose line ends are known.
+pub fn Ledger.part_text(self, index: Int) -> Text {
+  require @parts.get(index)?.batch == @last_batch()
+  claim @has_bytes(index, result.bytes)
+
+  layout.part_text(@heading_of(@parts[index]), index + 1, @parts[index].statements, @line_ends)
 }
 
 spec fn carries(sent: Transmission, heading: Heading, line_ends: LineEnds) -> Bool {
