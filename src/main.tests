@@ -1301,7 +1301,7 @@ const every_command: List<Text> = [
 fn all_files() -> Map<Text, List<u8>> { scenarios.main_host().edit_disk(disk => copy disk.files) }
 
 // Each command has to stop, name this batch and change nothing.
-fn expect_out_of_date(batch: Str) {
+fn expect_stopped_by(batch: Str) {
   before = all_files()
   for command in every_command {
     result = run_command(command)
@@ -1316,7 +1316,7 @@ test "an older ledger isn't believed beside a later batch" with scenarios {
     backup = saved_ledger()
     expect run_command("follow-up out fixed").exit_code == 0
     write_file("out/ledger", backup)
-    expect_out_of_date("batch-2")
+    expect_stopped_by("batch-2")
   })
 }
 
@@ -1330,7 +1330,7 @@ test "an older ledger doesn't hand anybody out again if the next batch is gone" 
     write_file("out/ledger", backup)
     _ = run_command("follow-up out fixed")
     expect read_file("out/batch-2/part-0004.txt") is none
-    expect_out_of_date("batch-3")
+    expect_stopped_by("batch-3")
   })
 }
 
@@ -1338,7 +1338,7 @@ test "the earliest later batch is named, however long its number is" with scenar
   after([split_example], () => {
     for batch in ["batch-100000000000000000000", "batch-10", "batch-9", "batch-4"] {
       write_file("out/{batch}/part-0006.txt", "sent\n")
-      expect_out_of_date(batch)
+      expect_stopped_by(batch)
     }
 
     expect run_command("status out").stderr
@@ -1403,7 +1403,7 @@ test "a command goes on exactly when the ledger knows of every batch in the fold
     if is_interrupted { copy_into(".unfinished-{known}", last_batch) }
 
     if later.min() is some(earliest) {
-      expect_out_of_date("batch-{earliest}")
+      expect_stopped_by("batch-{earliest}")
     } else if known == 0 {
       expect run_command(split_example).exit_code == 0
     } else {
@@ -1717,6 +1717,61 @@ test "an earlier build's interrupted follow-up is finished" with scenarios {
     write_file("out/.unfinished-2/part-0004.txt", part)
     expect run_command("status out").exit_code == 3
     expect part_in("batch-2/part-0004.txt") == part
+  })
+}
+
+// The ledger's batch 2 has Ben alone, and the folder's has Ben and Di.
+fn after_making_batch_2_twice(scene: fn()) {
+  after([split_example, "ack out acks"], () => {
+    older = saved_ledger()
+    write_file("ben", ben_alone)
+    expect run_command("follow-up out ben").exit_code == 0
+    newer = saved_ledger()
+
+    move_away("batch-2")
+    write_file("out/ledger", older)
+    expect run_command("follow-up out fixed").exit_code == 0
+    write_file("out/ledger", newer)
+    scene()
+  })
+}
+
+test "a batch that isn't the ledger's stops every command" with scenarios {
+  after_making_batch_2_twice(() => expect_stopped_by("batch-2"))
+}
+
+test "of the files that may be put in a folder, only another batch's part stops it" with scenarios {
+  after_filing_twice(() => {
+    expect run_command("follow-up out export").exit_code == 0
+    usual = CommandResult {
+      exit_code: 3,
+      stdout: """
+        Submission PAY26-55412347
+        Rejected:
+          Ann Archer (S6), Acme Tools, 2026-01-01 to 2026-12-31
+            part 1, record 7 (EMPLOYEE): E20 duplicate statement
+        Unacknowledged:
+          batch-2/part-0002.txt: 1 statement
+        standing        statements      wages  withheld  details
+        accepted                 2   66100.00   9010.40  5900.15
+        rejected                 1   52000.00   7800.00  2600.00
+        unacknowledged           1   48250.50   6900.25     0.00
+        total                    4  166350.50  23710.65  8500.15
+
+        """,
+    }
+
+    own = ben_alone.replace("FILING|PAY26|", "PART|PAY26-598bd0b6|2|").replace("Tools", "Tools Ltd")
+    write_file("out/.unfinished-2/part-0002.txt", own)
+    expect run_command("status out") == usual
+
+    other = ben_alone.replace("FILING|PAY26|", "PART|PAY26-a343ded0|2|")
+    write_file("out/batch-2/part-0002.txt", other)
+    expect_stopped_by("batch-2")
+
+    write_file("out/batch-2/part-0002.txt", own.replace("\n", "\r\n"))
+    write_file("out/batch-2/receipt.txt", "Sent on 2027-01-07\n")
+    expect run_command("status out") == usual
   })
 }
 
