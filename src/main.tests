@@ -1,4 +1,5 @@
 // These tests run the real main on a simulated machine.
+import file_details
 import server/scenarios { CommandResult, read_file, run_command, write_file }
 import ./history { Ending, FirstLimit, People, Steps, Twins, unpublish }
 
@@ -1772,6 +1773,105 @@ test "of the files that may be put in a folder, only another batch's part stops 
     write_file("out/batch-2/part-0002.txt", own.replace("\n", "\r\n"))
     write_file("out/batch-2/receipt.txt", "Sent on 2027-01-07\n")
     expect run_command("status out") == usual
+  })
+}
+
+// What has become of a part's file.
+type Fate =
+  | moved
+  | rewritten(Spelling)
+  | cut_short(at: u8)
+  | overwritten(contents: List<u8>)
+  | made_a_folder
+  | foreign_beside  // Another batch's part is there, under other names.
+  | foreign(Stamp, Spelling)
+
+table Spelling | mark: Str  | line_end: Str {
+  lf           | ""         | "\n"
+  crlf         | ""         | "\r\n"
+  cr           | ""         | "\r"
+  marked       | "\u{feff}" | "\r\n"
+}
+
+fn Spelling.of(self, part: Str) -> Text { "{@mark}{part.replace("\n", @line_end)}" }
+
+// How another submission compares with the part's own.
+type Stamp = unknown | longer | shorter | other_batch
+
+fn restamped(part: Str, stamp: Stamp) -> Text {
+  own = part.split('|').list()[1]
+  other: Text = match stamp {
+    :unknown => "PAY26-00000000"
+    :longer => "{own}0"
+    :shorter => own.first_bytes(own.size - 1)
+    :other_batch => if own == submission { follow_up_submission } else { submission }
+  }
+
+  part.replace(own, other)
+}
+
+fn Fate.befall(self, batch: Int, number: Int) {
+  path = "out/batch-{batch}/part-000{number}.txt"
+  part = read_file(path) else panic("there's no {path}")
+  match self {
+    :moved => scenarios.remove_file(path)
+    :rewritten(spelling) => write_file(path, spelling.of(part))
+    :cut_short(at) => write_file(path, part.bytes[..Int(at) % 40])
+    :overwritten(contents) => write_file(path, concat(["\0", contents]))
+    :made_a_folder => {
+      scenarios.remove_file(path)
+      write_file("{path}/part-000{number}.txt", restamped(part, :unknown))
+    }
+    :foreign_beside => for other in ["{path}.old", "out/batch-{batch}/part-0009.txt"] {
+      write_file(other, restamped(part, :unknown))
+    }
+    :foreign(stamp, spelling) => write_file(path, spelling.of(restamped(part, stamp)))
+  }
+}
+
+type PartNumber = Int where 1 <= it <= 6
+type Fates = List<(PartNumber, Fate)> where it.size <= 4
+
+test "a command goes on exactly when no part has another submission than the ledger's" (
+  fates: Fates,
+  has_hidden_batch: Bool,
+  command: u8,
+) with scenarios {
+  set_time_limit(120s)
+  after([split_example, "ack out acks", "follow-up out fixed --limit 250", "add out late"], () => {
+    if has_hidden_batch { copy_into(".unfinished-3", files_in("batch-3")) }
+
+    var foreign = List<Int>()
+    for number, fate in Map.of_pairs(fates) {
+      batch = [1, 1, 1, 2, 2, 3][number - 1]
+      fate.befall(batch, number)
+      if fate is :foreign(_, _) { foreign.push(batch) }
+    }
+
+    if foreign.min() is some(earliest) {
+      expect_stopped_by("batch-{earliest}")
+    } else {
+      expect_as_usual(every_command[Int(command) % every_command.size])
+    }
+  })
+}
+
+test "a file or a link in the place of a batch or a part stops nothing" with scenarios {
+  after([split_example, "ack out acks", "follow-up out fixed", "add out late"], () => {
+    move_away("batch-1")
+    write_file("out/batch-1", "sent")
+    scenarios.main_host().run_function(() => {
+      {
+        io.rename("out/batch-2", "out/sent")
+        file_details.make_symlink("sent", "out/batch-2")
+        io.rename("out/batch-3/part-0005.txt", "out/batch-3/sent")
+        file_details.make_symlink("sent", "out/batch-3/part-0005.txt")
+      } catch e {
+        panic("{e}")
+      }
+    })
+
+    expect_as_usual("status out")
   })
 }
 
