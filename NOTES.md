@@ -29,6 +29,8 @@
 16. Where `crlf` is never chosen, having that choice changes no part or report by a byte.
 17. No follow-up sends a copy of a statement that's accepted or unacknowledged.
 18. A batch that appears is exactly the ledger's, and one with an answered part never appears again.
+19. No command acts on a folder that holds a part, under its own name in its batch, with another
+    submission than the ledger's.
 
 ## Other rules
 - The limit counts every byte of a part, including each CR and LF. A part may be exactly that large.
@@ -90,6 +92,9 @@
 - `reconcile --employer` takes any id that a part has, even if nothing is left under it.
 - Anything that's named `batch-` and a number from 1 up, with no sign or leading zero, counts as a
   batch, even an empty folder or a file. A hidden `.unfinished-N` never does.
+- A batch that isn't the ledger's is named before one that's later than the ledger. A byte-order mark
+  doesn't hide its PART record.
+- A part's file that's there and can't be read stops every command with 2, since it may be another's.
 - Any command finishes a batch that an interrupted run had saved, and a batch is never written twice.
   If the last batch is in the folder or has an answered part, any command removes its hidden copy.
 - A command reads all of its input before it locks the folder, so a slow pipe holds up no other run.

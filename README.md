@@ -109,6 +109,26 @@ A batch that comes out differently gets another submission, so `ack` refuses the
 its part numbers. If a lost follow-up was made by an earlier build, and so carried the first batch's
 submission, repeat the commands up to that one with that build.
 
+### A batch that isn't the ledger's
+After a restore, two ledgers may each have made a batch with one number. If a part's file, under its own
+name in its batch, begins with a PART record that gives another submission than the ledger has for that
+part, every command names the earliest such batch, changes nothing and exits with 2. Find out from the
+receiver which of the two batches has gone, and then:
+
+- **If the folder's batch was never sent,** move it out of the folder, and don't send it. If the ledger's
+  wasn't sent either and you don't have it, restore the ledger from before it, and make it again.
+- **If only the folder's was sent,** put back the ledger that made it. Failing that, restore an earlier
+  one and follow the three steps above.
+- **If both were sent,** move the folder's out and keep it. The ledger can't take its answers, so keep
+  its statements out of every file for `follow-up` and `add`, unless the receiver has rejected them.
+  Withdraw any that it accepted and that the ledger has as rejected. The totals then leave those out.
+  If it accepted somebody from both, only the receiver can put that right.
+
+Only that record is compared. Parts that were moved away or given other line ends stop nothing, and nor
+do links or other files, including a part whose number the ledger has in another batch, or not at all.
+So another ledger's batch can go unnoticed once its first parts are moved away. So can a follow-up from
+a build that gave every batch the first one's submission.
+
 ### Hidden batches
 A batch is written as `.unfinished-N`, and renamed once the ledger is saved. After a crash in between,
 the next command renames it. A backup can keep such a folder too, but it never appears if `batch-N` is
@@ -233,6 +253,8 @@ Proved of the ledger:
 - A ledger is loaded only from a file that has a valid checksum.
 - No ledger is loaded, and no interrupted run is finished, if the folder has a batch later than the
   ledger's last. Nor does a folder with a batch and no ledger pass for a new one.
+- Nor is one loaded, or a run finished, until every part's file has been looked for, and none was found to
+  give another submission than the ledger's. Reading the submission from the file is only tested.
 - A new batch appears as `batch-N` only after its files are synced and the ledger is saved.
 - A hidden batch that a command finds appears only if none of its parts has been answered, each has just
   been read and has the bytes that the ledger gives it, and its folder has no more files than that.
@@ -243,7 +265,8 @@ Checked on every run:
   can't show that a ledger was forged or is an older copy.
 
 Only tested:
-- Reading the three kinds of input, including that no field of a filing can end a record.
+- Reading the three kinds of input, including that no field of a filing can end a record, and that no id
+  has a space at either end.
 - Spelling each record, writing each part to its file, and everything that's printed, including which
   error is listed under which person, and which statement is named for a copy.
 - That `reconcile`'s source is the first batch's totals, how the rest is divided among its rows, their
@@ -257,7 +280,8 @@ Only tested:
 - That a part's file never changes once it's written.
 - Working out the stamps, and so that an answer from before a restore is taken only for a part with
   the same bytes. Two different batches get one stamp about once in four billion times.
-- Which batch is named when a ledger is out of date, and that no other name stops a command.
+- Which batch is named when it's later than the ledger or isn't the ledger's, and that no other name or
+  file stops a command.
 - Recovery from a kill, a power loss or a failing disk, including that the interrupted batch does
   appear, and two runs at the same time.
 - That a hidden copy of a batch that has appeared is removed.

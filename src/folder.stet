@@ -5,8 +5,10 @@
 // again either, so parts that have been sent and moved away don't come back.
 import io
 import ./dividing { Transmission }
+import ./layout
 import ./ledger { Ledger }
 import ./ledger_file
+import ./part { Part }
 
 const ledger_name = "ledger"
 
@@ -17,13 +19,14 @@ const folder_mode = 0o700
 // Other runs wait for as long as this exists.
 pub type Folder { files: io.Folder, lock: io.Lock }
 
-pub type FolderProblem = damaged | out_of_date(batch: Text)
+pub type FolderProblem = damaged | out_of_date(batch: Text) | other_batch(batch: Text, part: Text)
 
 pub fn FolderProblem.message(self) -> Text {
   match self {
     :damaged => "the ledger is damaged, or was saved by a newer version"
     :out_of_date(batch) =>
       "it has {batch}, which may have been sent, and no ledger that knows of it"
+    :other_batch(batch, part) => "it has {batch}, which may have been sent, and whose {part} has another submission than the ledger's"
   }
 }
 
@@ -70,12 +73,17 @@ pub fn Folder.load(self) -> Ledger? {
     last ledger_file.decode returned some(loaded) and has_read_only_own_parts(loaded, batch)
   }
 
+  // Nothing is changed or returned if a part's file gives another submission than the ledger's.
+  claim before Folder.settle_hidden(_, loaded) { has_seen_no_other_submission(loaded) }
+  claim if succeeds and result is some(loaded) { has_seen_no_other_submission(loaded) }
+
   saved = @files.read(ledger_name) catch io.Error { reason: :missing, .. } {
     @refuse_batches_after(0)
     return none
   }
 
   ledger = ledger_file.decode(saved) else fail FolderProblem.damaged
+  @refuse_other_submissions(ledger)
   @refuse_batches_after(ledger.last_batch())
 
   // That run may not have synced it, and nothing may rely on a ledger that could still be lost.
@@ -134,6 +142,46 @@ spec fn has_read_part(ledger: Ledger, index: Int) -> Bool {
   any io.Folder.read(_, path) returned contents {
     path == hidden_file(ledger.last_batch(), index + 1) and ledger.has_bytes(index, contents)
   }
+}
+
+spec fn has_seen_no_other_submission(ledger: Ledger) -> Bool {
+  every index, part in ledger.parts { has_seen_own_submission(ledger, index, part) }
+}
+
+spec fn has_seen_own_submission(ledger: Ledger, index: Int, part: Part) -> Bool {
+  any Folder.submission_in(_, file) returned found {
+    file == part_file(part.batch, index + 1)
+      and (found is none or found == ledger.submission_of(part).bytes)
+  }
+}
+
+// After a restore, two ledgers may each have made a batch with one number. The statements in the
+// other's would look unsent to this one.
+fn Folder.refuse_other_submissions(self, ledger: Ledger) {
+  claim if succeeds { has_seen_no_other_submission(ledger) }
+
+  for index, part in ledger.parts {
+    invariant every done in 0..index { has_seen_own_submission(ledger, done, ledger.parts[done]) }
+
+    found = @submission_in(part_file(part.batch, index + 1)) else continue
+    if found != ledger.submission_of(part).bytes {
+      fail FolderProblem.other_batch(batch_name(part.batch), part_name(index + 1))
+    }
+  }
+}
+
+// Returns none if there's no such file, or it doesn't begin with a PART record.
+fn Folder.submission_in(self, file: Str) -> List<u8>? {
+  opened = @files.open(file) catch io.Error {
+    reason: :missing | :not_folder | :is_folder | :not_file | :link,
+    ..,
+  } {
+    return none
+  }
+
+  var reader = opened.into_reader()
+  first_line = try reader.read_line()
+  copy try layout.submission_in(first_line)
 }
 
 spec fn has_no_batch_after(names: [Text], last: Int) -> Bool {

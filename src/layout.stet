@@ -61,6 +61,12 @@ pub fn header_text(heading: Heading, number: Int) -> Text {
   "PART|{heading.submission}|{number}|{heading.year}"
 }
 
+// The submission that a line gives, if it begins as a PART record does.
+pub fn submission_in(line: [u8]) -> [u8]? {
+  (submission, some(_)) = (try line.strip_prefix("PART|")).cut('|') else return none
+  submission
+}
+
 pub fn total_text(totals: Totals) -> Text { "TOTAL|{totals.fields().join("|")}" }
 
 // A record's text, as it's sent. This doesn't use the table, so that the table is checked too.

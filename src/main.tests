@@ -1741,6 +1741,45 @@ test "a batch that isn't the ledger's stops every command" with scenarios {
   after_making_batch_2_twice(() => expect_stopped_by("batch-2"))
 }
 
+test "a batch that isn't the ledger's is named before one that's later than the ledger"
+    with scenarios {
+  after_making_batch_2_twice(() => {
+    write_file("out/batch-3/part-0005.txt", "sent\n")
+    expect run_command("status out") == folder_problem(:other_batch("batch-2", "part-0004.txt"))
+    move_away("batch-2")
+    expect_stopped_by("batch-3")
+  })
+}
+
+test "once the other batch is moved out, somebody who went in it can be withdrawn" with scenarios {
+  after_making_batch_2_twice(() => {
+    move_away("batch-2")
+    expect run_command("withdraw out S4 --reason 'accepted in another batch'").exit_code == 0
+    expect run_command("follow-up out fixed").stdout.starts_with("No new parts")
+  })
+}
+
+test "an interrupted batch isn't lost while another has its name" with scenarios {
+  after([split_example, "ack out acks", "follow-up out fixed"], () => {
+    own = files_in("batch-2")
+    other = restamped(part_in("batch-2/part-0004.txt"), :unknown)
+    unpublish(2)
+    write_file("out/batch-2/part-0004.txt", other)
+    expect_stopped_by("batch-2")
+    move_away("batch-2")
+    expect run_command("status out").exit_code == 3
+    expect files_in("batch-2") == own
+  })
+}
+
+test "a part that can't be read isn't taken to have been moved away" with scenarios {
+  after([split_example], () => {
+    scenarios.main_host().edit_disk(disk => { disk.denied = ["out/batch-1/part-0002.txt"] })
+    result = run_command("status out")
+    expect result.exit_code == 2 and result.stderr.contains("out/batch-1/part-0002.txt")
+  })
+}
+
 test "of the files that may be put in a folder, only another batch's part stops it" with scenarios {
   after_filing_twice(() => {
     expect run_command("follow-up out export").exit_code == 0
