@@ -55,6 +55,8 @@ answer() {
 
 export_filing 1 "$count" > filing
 "$PROGRAM" split filed filing --limit "$limit" --line-ends "$line_ends" > out
+mv filed/batch-1 filed/.unfinished-1  # As if split had been killed, so the next command finishes it.
+"$PROGRAM" reconcile filed > out
 check_batch 1 "$line_ends"
 [ "$(read_parts 1 | add_totals)" = "$(add_totals < filing)" ]
 [ "$(read_parts 1 | grep -E '^(EMPLOYEE|DETAIL)' | cksum)" \
