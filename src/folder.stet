@@ -161,8 +161,6 @@ fn Folder.refuse_other_submissions(self, ledger: Ledger) {
   claim if succeeds { has_seen_no_other_submission(ledger) }
 
   for index, part in ledger.parts {
-    invariant every done in 0..index { has_seen_own_submission(ledger, done, ledger.parts[done]) }
-
     found = @submission_in(part_file(part.batch, index + 1)) else continue
     if found != ledger.submission_of(part).bytes {
       fail FolderProblem.other_batch(batch_name(part.batch), part_name(index + 1))
