@@ -115,8 +115,9 @@ name in its batch, begins with a PART record that gives another submission than 
 part, every command names the earliest such batch, changes nothing and exits with 2. Find out from the
 receiver which of the two batches has gone, and then:
 
-- **If the folder's batch was never sent,** move it out of the folder, and don't send it. If the ledger's
-  wasn't sent either and you don't have it, restore the ledger from before it, and make it again.
+- **If the folder's batch was never sent,** move it out of the folder, and don't send it. If the
+  ledger's wasn't sent either and you don't have it, restore the ledger from before it, and make it
+  again.
 - **If only the folder's was sent,** put back the ledger that made it. Failing that, restore an earlier
   one and follow the three steps above.
 - **If both were sent,** move the folder's out and keep it. The ledger can't take its answers, so keep
@@ -132,7 +133,7 @@ a build that gave every batch the first one's submission.
 ### Hidden batches
 A batch is written as `.unfinished-N`, and renamed once the ledger is saved. After a crash in between,
 the next command renames it. A backup can keep such a folder too, but it never appears if `batch-N` is
-there or any of its parts has been answered. The first command removes it instead.
+there or any of its parts has been answered. The first command removes such a copy of the last batch.
 
 Nor does it appear unless it holds the ledger's last batch, whole and byte for byte, and no other file.
 Otherwise it's left alone, and commands work as usual. Don't send anything from it. If `status` lists a
@@ -225,12 +226,12 @@ Proved of a follow-up:
 - It has no reference that was ever accepted, is withdrawn or is in an unacknowledged part.
 - No correction in it makes two statements newly share an employer id, period and tax id, unless the
   other is withdrawn, or the two shared all three as first sent and the corrected one keeps its name.
-- It has no copy of a statement that's accepted or unacknowledged, and nor has any other later batch.
-  It's refused if a correction changes a statement into a copy of one as that was last sent.
+- It has no copy of a statement that was accepted or unacknowledged before it, and nor has a batch from
+  `add`. It's refused if a correction changes a statement into a copy of one as that was last sent.
 - It's refused if its file shows a name moving between a rejected reference and one that isn't.
-- Corrections are refused as duplicated or renumbered only in those cases. A statement that was both
-  renumbered and changed can still get through, if its file shows no name moving, so an export must
-  keep its references.
+- Corrections are refused as duplicated or renumbered only in those cases, which count the copies both
+  as sent and as left out. A statement that was both renumbered and changed can still get through, if
+  its file shows no name moving, so an export must keep its references.
 
 Proved of `add`:
 - The statements chosen are exactly those whose references no part has, in their order.
@@ -253,8 +254,9 @@ Proved of the ledger:
 - A ledger is loaded only from a file that has a valid checksum.
 - No ledger is loaded, and no interrupted run is finished, if the folder has a batch later than the
   ledger's last. Nor does a folder with a batch and no ledger pass for a new one.
-- Nor is one loaded, or a run finished, until every part's file has been looked for, and none was found to
-  give another submission than the ledger's. Reading the submission from the file is only tested.
+- Nor is one loaded, or a run finished, until every part's file has been looked for, and none was found
+  to give another submission than the ledger's. Opening the file and reading that from it is only
+  tested.
 - A new batch appears as `batch-N` only after its files are synced and the ledger is saved.
 - A hidden batch that a command finds appears only if none of its parts has been answered, each has just
   been read and has the bytes that the ledger gives it, and its folder has no more files than that.
@@ -293,4 +295,5 @@ renumbered references, additions, withdrawals and interrupted batches.
 
 The whole filing is held in memory. With a million statements, the slowest command took about 4
 seconds and 1.2 GB, or 6 to 8 seconds and 2 GB to correct the employer of every one. Adding a million
-more took 7 seconds and 1.8 GB, and reconciling those 3 seconds and 1.3 GB.
+more took 7 seconds and 1.8 GB, and reconciling those 3 seconds and 1.3 GB. Every command opens
+each part that's still in the folder, which took half a second for 120,000.

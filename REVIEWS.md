@@ -1,4 +1,5 @@
 # Reviews
+Bugs 1 to 3 and gaps 2, 8 and 9 have since been fixed. README.md gives the limits that remain.
 
 ## 2027-01-07, of commit 5f19423
 Two bugs, which both need unusual circumstances. None was found in `--line-ends` itself.
