@@ -69,3 +69,18 @@ test "a new statement can't have a name that has left any known reference" {
 
   panic("{name} was sent again")
 }
+
+test "if a name has left several references, the last in the file is named" {
+  var namesakes = originals()
+  for edit statement in namesakes { statement.employee.name = "Eve" }
+  ledger = answered_ledger(namesakes)
+  expect select(ledger, [sample("Ann"), sample("Ben"), sample("Eve")]) fails Renumbered {
+    old_reference: "rBen",
+    ..,
+  }
+
+  expect select(ledger, [sample("Ben"), sample("Ann"), sample("Eve")]) fails Renumbered {
+    old_reference: "rAnn",
+    ..,
+  }
+}

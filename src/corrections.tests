@@ -122,6 +122,26 @@ test "a copy that's left out doesn't give up its subject to another correction" 
   expect select(ledger, file, false) fails Duplicate { other_reference: "rBen", .. }
 }
 
+test "of several changes into copies, the last into the first sent is named" {
+  ledger = answered_ledger(originals().map(original => with_placeholder(original)))
+  names =
+    each(["Ann", "Dee", "Ann", "Dee"], ["Ann", "Ann", "Ann", "Dee"], ["Dee", "Dee", "Ann", "Dee"])
+  file = under_references(names).map(statement => with_placeholder(statement))
+  _ = select(ledger, file, false) catch Repeat(found) {
+    expect found == Repeat { correction: file[2], other_reference: "rAnn" }
+    return
+  }
+
+  panic("the file wasn't refused")
+}
+
+test "a change into a copy is refused even if the file shows an earlier original" {
+  ledger = answered_ledger(originals().map(original => with_placeholder(original)))
+  file =
+    under_references(["Dee", "Dee", "Cyd", "Dee"]).map(statement => with_placeholder(statement))
+  expect select(ledger, file, false) fails Repeat { other_reference: "rDee", .. }
+}
+
 test "a name may be corrected to one that somebody else has too" {
   var corrections = originals()
   corrections[1].employee.name = each("Ann", "Dee")

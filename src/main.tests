@@ -538,6 +538,127 @@ test "an employer's id can be corrected for people who share a tax id" with scen
   })
 }
 
+// Ann and Ben share a placeholder tax id. Ann is accepted, Cy is unacknowledged, and the rest are
+// rejected.
+fn after_sharing_a_placeholder(scene: fn()) {
+  with_example(() => {
+    write_file("shared", placeholder_filing())
+    expect run_command("split out shared --limit 211")
+      == refused("the statement of Cy Nguyen (S3) needs a part of 212 bytes, and the limit is 211")
+    expect run_command("split out shared --limit 266") == CommandResult {
+      stdout: """
+        Submission PAY26-419810dd: 3 parts to send
+        part                   bytes  statements      wages  withheld   details
+        batch-1/part-0001.txt    245           2  100250.50  14700.25   2600.00
+        batch-1/part-0002.txt    212           1   61000.75   9950.10   4250.00
+        batch-1/part-0003.txt    266           2   29900.20   2610.40   3300.15
+        total                                  5  191151.45  27260.75  10150.15
+
+        """,
+    }
+
+    write_file("one", "ACK|PAY26-419810dd|1|PARTIAL\nERROR|6|E12|tax id is not valid\nEND|1\n")
+    write_file(
+      "three",
+      """
+        ACK|PAY26-419810dd|3|PARTIAL
+        ERROR|2|E05|employer id is not known
+        ERROR|6|E07|period is closed
+        END|2
+
+        """,
+    )
+    expect run_command("ack out one three") == CommandResult {
+      stdout: """
+        Part 1: 1 accepted, 1 rejected
+          Ben Okafor (S2), Acme Tools, 2026-01-01 to 2026-12-31
+            part 1, record 6 (EMPLOYEE): E12 tax id is not valid
+        Part 3: 0 accepted, 2 rejected
+          Di Moreau (S4), Bolt Café, 2026-01-01 to 2026-06-30
+            part 3, record 2 (EMPLOYER): E05 employer id is not known
+          Ed Silva (S5), Bolt Café, 2026-07-01 to 2026-12-31
+            part 3, record 2 (EMPLOYER): E05 employer id is not known
+            part 3, record 6 (PERIOD): E07 period is closed
+
+        """,
+    }
+
+    scene()
+  })
+}
+
+fn placeholder_filing() -> Text {
+  example.replace("900-01-0001", "000-00-0000").replace("900-01-0O02", "000-00-0000")
+}
+
+test "people who share a placeholder can't be copied, renumbered or joined by a newcomer"
+    with scenarios {
+  after_sharing_a_placeholder(() => {
+    write_file("copy", ann_alone("S2", "000-00-0000"))
+    write_file("joined", late_statement(tax_id: "000-00-0000"))
+    write_file(
+      "swapped",
+      """
+        FILING|PAY26|2026
+        EMPLOYER|11-111|Acme Tools
+        PERIOD|2026-01-01|2026-12-31
+        EMPLOYEE|S1|900-01-0002|Ben Okafor|48250.50|6900.25
+        EMPLOYEE|S2|900-01-0001|Ann Archer|52000.00|7800.00
+        DETAIL|PENSION|2600.00
+        TOTAL|2|100250.50|14700.25|2600.00
+
+        """,
+    )
+    write_file(
+      "moved",
+      """
+        FILING|PAY26|2026
+        EMPLOYER|11-111|Acme Tools
+        PERIOD|2026-01-01|2026-12-31
+        EMPLOYEE|S1|900-01-0007|Flo Adeyemi|9200.00|610.50
+        EMPLOYEE|S7|900-01-0001|Ann Archer|52000.00|7800.00
+        DETAIL|PENSION|2600.00
+        TOTAL|2|61200.00|8410.50|2600.00
+
+        """,
+    )
+
+    before = all_files()
+    expect run_command("follow-up out copy") == refused(
+      "Ann Archer (S2) would be a copy of statement S1, which has been sent and not rejected"
+    )
+    expect run_command("follow-up out swapped") == renumbered("Ben Okafor (S1)", "S2")
+    expect run_command("add out moved") == renumbered("Ann Archer (S7)", "S1")
+    expect run_command("add out joined")
+      == refused("Flo Adeyemi (S7) would have the same employer, period and tax id as statement S1")
+    expect all_files() == before
+  })
+}
+
+test "an export that still has the placeholder sends just those whose employer it corrects"
+    with scenarios {
+  after_sharing_a_placeholder(() => {
+    exported = placeholder_filing()
+      .replace("22-222", "22-223")
+      .replace("DETAIL|HEALTH|1200.00\n", "")
+      .replace("10150.15", "8950.15")
+    write_file("export", exported)
+    expect run_command("follow-up out export") == CommandResult {
+      stdout: """
+        Submission PAY26-229e0a11: 1 part to send
+        part                   bytes  statements     wages  withheld  details
+        batch-2/part-0004.txt    266           2  29900.20   2610.40  3300.15
+        total                                  2  29900.20   2610.40  3300.15
+        Left out:
+          Ben Okafor (S2): it's the same as the one that was rejected (--unchanged sends it anyway)
+          Cy Nguyen (S3): it has changed, but its part hasn't been acknowledged
+        Still rejected: 1 statement
+
+        """,
+    }
+  })
+}
+
 const ben_alone = """
   FILING|PAY26|2026
   EMPLOYER|11-111|Acme Tools
