@@ -1,12 +1,10 @@
 // Chooses what `add` sends. Its file may hold anything from one statement to a whole export.
-import ./corrections {
-  Duplicate, Omission, Renumbered, Selection, Subject, has_subject_of, on_file, subject_of,
-}
-import ./ledger { Ledger, Sending }
-import ./statements { Statement, have_distinct_references }
+import ./ledger { Ledger, Sending, on_file }
+import ./selection { Omission, Renumbered, Selection, SubjectTaken }
+import ./statements { Statement, Subject, has_subject_of, have_distinct_references, subject_of }
 
 // The statement has the subject of `other` as it was last sent, and that isn't withdrawn.
-spec fn duplicates(
+spec fn takes_subject_of(
   ledger: Ledger,
   current: Map<Text, Sending>,
   statement: Statement,
@@ -45,7 +43,7 @@ pub fn select(ledger: Ledger, offered: [Statement]) -> Selection {
   claim if succeeds {
     every statement in result.to_send {
       (every other, _ in ledger.current() {
-        not duplicates(ledger, ledger.current(), statement, other)
+        not takes_subject_of(ledger, ledger.current(), statement, other)
       })
         and every from in offered {
           not gives_up(ledger, ledger.current(), from, statement.employee.name)
@@ -54,9 +52,9 @@ pub fn select(ledger: Ledger, offered: [Statement]) -> Selection {
   }
 
   // Nothing else is refused.
-  claim if fails Duplicate(found) {
-    new.has(found.correction)
-      and duplicates(ledger, ledger.current(), found.correction, found.other_reference)
+  claim if fails SubjectTaken(found) {
+    new.has(found.statement)
+      and takes_subject_of(ledger, ledger.current(), found.statement, found.other_reference)
   }
 
   claim if fails Renumbered(found) {
@@ -81,22 +79,22 @@ pub fn select(ledger: Ledger, offered: [Statement]) -> Selection {
     }
   }
 
-  refuse_duplicates(ledger, current, to_send)
+  refuse_taken_subjects(ledger, current, to_send)
   refuse_renumbering(ledger, current, offered, to_send)
   Selection { to_send, omitted }
 }
 
 // If a new export has renumbered its references, a new one may be on somebody who has been sent.
-fn refuse_duplicates(ledger: Ledger, current: Map<Text, Sending>, new: [Statement]) {
+fn refuse_taken_subjects(ledger: Ledger, current: Map<Text, Sending>, new: [Statement]) {
   claim if succeeds {
     every statement in new {
-      every other, _ in current { not duplicates(ledger, current, statement, other) }
+      every other, _ in current { not takes_subject_of(ledger, current, statement, other) }
     }
   }
 
-  claim if fails Duplicate(found) {
-    new.has(found.correction)
-      and duplicates(ledger, current, found.correction, found.other_reference)
+  claim if fails SubjectTaken(found) {
+    new.has(found.statement)
+      and takes_subject_of(ledger, current, found.statement, found.other_reference)
   }
 
   var first_with = Map<Subject, Int>()
@@ -109,12 +107,13 @@ fn refuse_duplicates(ledger: Ledger, current: Map<Text, Sending>, new: [Statemen
 
   for other_reference, sending in current {
     invariant every done, _ in current {
-      _rest.has(done) or every statement in new { not duplicates(ledger, current, statement, done) }
+      _rest.has(done)
+        or every statement in new { not takes_subject_of(ledger, current, statement, done) }
     }
 
     if sending.standing == :withdrawn { continue }
     if first_with.get(subject_of(ledger.statement(sending))) is some(index) {
-      fail Duplicate { correction: new[index], other_reference }
+      fail SubjectTaken { statement: new[index], other_reference }
     }
   }
 }

@@ -29,8 +29,8 @@ test "a new statement can't have the subject of one that isn't withdrawn" {
   var late = sample("Eve")
   late.employee.tax_id = "t{name}"
   late.employer.name = "Acme Tools Ltd"
-  _ = select(closing_ledger(), [sample("Fay"), late]) catch Duplicate(found) {
-    expect found.other_reference == "r{name}" and found.correction == late
+  _ = select(closing_ledger(), [sample("Fay"), late]) catch SubjectTaken(found) {
+    expect found.other_reference == "r{name}" and found.statement == late
     return
   }
 
@@ -48,7 +48,7 @@ test "it's the subject that was last sent that counts" {
   _ = ledger.send([sample("Ben", bolt())], ledger.limit, :lf)
   new = [with_reference(sample("Ben"), "late")]
   expect select(ledger, new).to_send == new
-  expect select(ledger, [with_reference(sample("Ben", bolt()), "late")]) fails Duplicate { .. }
+  expect select(ledger, [with_reference(sample("Ben", bolt()), "late")]) fails SubjectTaken { .. }
 }
 
 test "new statements may share a subject" {

@@ -1,48 +1,13 @@
 // Chooses what goes into a follow-up. A file of corrections may hold anything from one statement to
 // the whole filing.
-import ./ledger { Ledger, Sending, was_always_rejected }
-import ./statements { Employee, Period, Statement, have_distinct_references, is_copy_of }
-
-// Why a statement that the user may have meant to send is left out.
-pub type Omission =
-  | unchanged
-  | copy_of(original: Text)
-  | accepted
-  | unacknowledged
-  | unknown
-  | withdrawn
-  | not_new
-
-pub fn Omission.message(self) -> Text {
-  match self {
-    :unchanged => "it's the same as the one that was rejected (--unchanged sends it anyway)"
-    :copy_of(original) => "it's a copy of statement {original}"
-    :accepted => "it has changed, but was already accepted"
-    :unacknowledged => "it has changed, but its part hasn't been acknowledged"
-    :unknown => "the filing has no statement with this reference"
-    :withdrawn => "it was withdrawn"
-    :not_new => "it has changed, but isn't new"
-  }
+import ./ledger { Ledger, Sending, on_file, was_always_rejected }
+import ./selection { Omission, Renumbered, Selection, SubjectTaken }
+import ./statements {
+  Employee, Statement, Subject, has_subject_of, have_distinct_references, is_copy_of, subject_of,
 }
-
-pub data Selection { to_send: List<Statement>, omitted: List<(Statement, Omission)> }
-
-// A correction or an addition would give one person a second statement for the same employer and
-// period.
-pub data Duplicate { correction: Statement, other_reference: Text }
 
 // A correction is, but for its reference, a statement that the receiver has accepted or may accept.
 pub data Repeat { correction: Statement, other_reference: Text }
-
-// A statement has the name that was under another reference, so the wrong person might be sent.
-pub data Renumbered { statement: Statement, old_reference: Text }
-
-// The statement that counts for this reference, if the filing has one.
-pub spec fn on_file(ledger: Ledger, current: Map<Text, Sending>, reference: Str) -> Statement? {
-  sending = current.get(reference) else return none
-  part = ledger.parts.get(sending.part) else return none
-  part.statements.get(sending.index)
-}
 
 // The statement that the correction replaces was rejected, and it differs or is to go unchanged.
 spec fn is_due(
@@ -53,13 +18,6 @@ spec fn is_due(
 ) -> Bool {
   current.get(correction.employee.reference)?.standing == :rejected
     and (sends_unchanged or on_file(ledger, current, correction.employee.reference) != correction)
-}
-
-pub spec fn has_subject_of(statement: Statement?, other: Statement) -> Bool {
-  statement is some(one)
-    and one.employer.id == other.employer.id
-    and one.period == other.period
-    and one.employee.tax_id == other.employee.tax_id
 }
 
 spec fn subject_on_file(ledger: Ledger, sendings: Map<Text, Sending>, reference: Str) -> Subject? {
@@ -83,7 +41,7 @@ spec fn may_join(
 
 // The correction changes its subject to one that `other` has once `to_send` has been sent. A
 // withdrawn statement no longer has any.
-spec fn duplicates(
+spec fn takes_subject_of(
   ledger: Ledger,
   current: Map<Text, Sending>,
   to_send: [Statement],
@@ -187,7 +145,7 @@ pub fn select(ledger: Ledger, corrections: [Statement], sends_unchanged: Bool) -
   claim if succeeds {
     every correction in result.to_send {
       every other, _ in ledger.current() {
-        not duplicates(ledger, ledger.current(), result.to_send, correction, other)
+        not takes_subject_of(ledger, ledger.current(), result.to_send, correction, other)
       }
     }
   }
@@ -196,7 +154,7 @@ pub fn select(ledger: Ledger, corrections: [Statement], sends_unchanged: Bool) -
   claim if succeeds {
     every correction in due {
       every other, _ in ledger.current() {
-        not duplicates(ledger, ledger.current(), due, correction, other)
+        not takes_subject_of(ledger, ledger.current(), due, correction, other)
           and not repeats(ledger, ledger.current(), correction, other)
       }
     }
@@ -209,11 +167,17 @@ pub fn select(ledger: Ledger, corrections: [Statement], sends_unchanged: Bool) -
   }
 
   // Nothing else is refused.
-  claim if fails Duplicate(found) {
-    (due.has(found.correction)
-        and duplicates(ledger, ledger.current(), due, found.correction, found.other_reference))
-      or (sent.has(found.correction)
-        and duplicates(ledger, ledger.current(), sent, found.correction, found.other_reference))
+  claim if fails SubjectTaken(found) {
+    (due.has(found.statement)
+        and takes_subject_of(ledger, ledger.current(), due, found.statement, found.other_reference))
+      or (sent.has(found.statement)
+        and takes_subject_of(
+          ledger,
+          ledger.current(),
+          sent,
+          found.statement,
+          found.other_reference,
+        ))
   }
 
   claim if fails Repeat(found) {
@@ -234,7 +198,7 @@ pub fn select(ledger: Ledger, corrections: [Statement], sends_unchanged: Bool) -
     take sort_out(ledger, current, corrections, originals, sends_unchanged)
 
   // The copies are taken out only after these checks, since one may be the sign of a renumbering.
-  refuse_duplicates(ledger, current, to_send)
+  refuse_taken_subjects(ledger, current, to_send)
   refuse_repeats(ledger, current, to_send)
   refuse_renumbering(ledger, current, corrections)
   if originals.is_empty() {
@@ -254,7 +218,7 @@ pub fn select(ledger: Ledger, corrections: [Statement], sends_unchanged: Bool) -
   }
 
   // A copy that's left out keeps its old subject, which another correction may be taking.
-  refuse_duplicates(ledger, current, rest)
+  refuse_taken_subjects(ledger, current, rest)
   Selection { to_send: rest, omitted }
 }
 
@@ -396,21 +360,10 @@ fn filed_contents(
   filed
 }
 
-// Who and what a statement is about, as the receiver sees it.
-pub data Subject { employer_id: Text, period: Period, tax_id: Text }
-
-pub fn subject_of(statement: Statement) -> Subject {
-  Subject {
-    employer_id: statement.employer.id,
-    period: statement.period,
-    tax_id: statement.employee.tax_id,
-  }
-}
-
 // If a new export has renumbered its references, a rejected reference may now be on somebody who
 // was accepted. So a correction may change its subject only to one that no other statement has,
 // apart from those that it may join and those that are withdrawn.
-fn refuse_duplicates(ledger: Ledger, current: Map<Text, Sending>, to_send: [Statement]) {
+fn refuse_taken_subjects(ledger: Ledger, current: Map<Text, Sending>, to_send: [Statement]) {
   proved require have_distinct_references(to_send)
   proved require every correction in to_send {
     current.get(correction.employee.reference)?.standing != :withdrawn
@@ -418,13 +371,15 @@ fn refuse_duplicates(ledger: Ledger, current: Map<Text, Sending>, to_send: [Stat
 
   claim if succeeds {
     every correction in to_send {
-      every other, _ in current { not duplicates(ledger, current, to_send, correction, other) }
+      every other, _ in current {
+        not takes_subject_of(ledger, current, to_send, correction, other)
+      }
     }
   }
 
-  claim if fails Duplicate(found) {
-    to_send.has(found.correction)
-      and duplicates(ledger, current, to_send, found.correction, found.other_reference)
+  claim if fails SubjectTaken(found) {
+    to_send.has(found.statement)
+      and takes_subject_of(ledger, current, to_send, found.statement, found.other_reference)
   }
 
   moved = with_new_subjects(ledger, current, to_send)
@@ -502,11 +457,11 @@ fn first_arrivals(
     }
   }
 
-  claim if fails Duplicate(found) {
-    moved.get(found.correction.employee.reference) == found.correction
-      and found.other_reference != found.correction.employee.reference
-      and has_subject_of(moved.get(found.other_reference), found.correction)
-      and not may_join(ledger, current, filed, found.correction, found.other_reference)
+  claim if fails SubjectTaken(found) {
+    moved.get(found.statement.employee.reference) == found.statement
+      and found.other_reference != found.statement.employee.reference
+      and has_subject_of(moved.get(found.other_reference), found.statement)
+      and not may_join(ledger, current, filed, found.statement, found.other_reference)
   }
 
   var arrivals = Map<Subject, Statement>()
@@ -537,13 +492,15 @@ fn check_may_join(
   other_reference: Str,
 ) {
   claim succeeds == may_join(ledger, current, filed, correction, other_reference)
-  claim if fails Duplicate(found) { found == Duplicate { correction, other_reference } }
+  claim if fails SubjectTaken(found) {
+    found == SubjectTaken { statement: correction, other_reference }
+  }
 
   Employee { reference, name, .. } = correction.employee
   is_renamed = name != ledger.statement(current[reference]).employee.name
   first_subject = subject_of(ledger.statement(filed[reference]))
   if is_renamed or first_subject != subject_of(ledger.statement(filed[other_reference])) {
-    fail Duplicate { correction, other_reference }
+    fail SubjectTaken { statement: correction, other_reference }
   }
 }
 

@@ -3,7 +3,7 @@ import ./filing { Filing }
 import ./samples {
   answered_ledger, bolt, first_half, originals, sample, second_half, with_reference,
 }
-import ./statements { Money }
+import ./statements { Money, Period }
 
 test "only a rejected statement that has changed is sent" {
   changed = ["Ann", "Ben", "Dee", "Eve"].map(name => sample(name, wages: 5))
@@ -31,7 +31,7 @@ test "two tax ids that were swapped can be put right together" {
 test "another person's statement can't be sent under a rejected reference" {
   name = each("Ann", "Cyd", "Dee")
   correction = with_reference(sample(name), "rBen")
-  expect select(answered_ledger(), [correction], false) fails Duplicate { .. }
+  expect select(answered_ledger(), [correction], false) fails SubjectTaken { .. }
 }
 
 test "one person may have statements for periods that overlap" {
@@ -42,7 +42,7 @@ test "one person may have statements for periods that overlap" {
 
 test "two corrections can't become the same person" {
   corrections = [with_reference(sample("Eve"), "rBen"), with_reference(sample("Eve"), "rCyd")]
-  expect select(answered_ledger(), corrections, false) fails Duplicate {
+  expect select(answered_ledger(), corrections, false) fails SubjectTaken {
     other_reference: "rBen",
     ..,
   }
@@ -76,13 +76,13 @@ test "people who shared a tax id can't come to share another under a new name" {
   var ben = sample("Ben"), stranger = with_reference(sample("Eve"), "rCyd")
   stranger.employee.tax_id = "tBen"
   corrections: List<Statement> = if each(false, true) { [ben, stranger] } else { [stranger, ben] }
-  expect select(ledger, corrections, false) fails Duplicate { other_reference: "rBen", .. }
+  expect select(ledger, corrections, false) fails SubjectTaken { other_reference: "rBen", .. }
 }
 
 test "a statement can't take the tax id of one that it wasn't filed with" {
   var ben = sample("Ben")
   ben.employee.tax_id = each("tAnn", "tCyd", "tDee")
-  expect select(answered_ledger(), [ben], false) fails Duplicate { .. }
+  expect select(answered_ledger(), [ben], false) fails SubjectTaken { .. }
 }
 
 // The ledger's four references, on these people's statements.
@@ -119,7 +119,7 @@ test "a copy that's left out doesn't give up its subject to another correction" 
   var file = under_references(["Ann", "Ann", "Ben", "Dee"])
   for edit statement in file[..2] { statement.employer = bolt() }
   ledger = answered_ledger()
-  expect select(ledger, file, false) fails Duplicate { other_reference: "rBen", .. }
+  expect select(ledger, file, false) fails SubjectTaken { other_reference: "rBen", .. }
 }
 
 test "of several changes into copies, the last into the first sent is named" {

@@ -470,6 +470,13 @@ pub fn Ledger.first_sendings(self) -> Map<Text, Sending> {
   first
 }
 
+// The statement that these sendings have for this reference, if they have one.
+pub spec fn on_file(ledger: Ledger, sendings: Map<Text, Sending>, reference: Str) -> Statement? {
+  sending = sendings.get(reference) else return none
+  part = ledger.parts.get(sending.part) else return none
+  part.statements.get(sending.index)
+}
+
 pub fn Ledger.has_employer(self, id: Str) -> Bool {
   @parts.any(part => part.statements.any(statement => statement.employer.id == id))
 }

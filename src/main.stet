@@ -4,7 +4,7 @@ import io
 import system
 import ./acknowledgments { Acknowledgment }
 import ./additions
-import ./corrections { Duplicate, Renumbered, Repeat, Selection }
+import ./corrections { Repeat }
 import ./dividing { TooLarge }
 import ./filing { Filing }
 import ./folder { Folder, FolderProblem }
@@ -13,6 +13,7 @@ import ./ledger { Ledger, Limit, Mismatch, NotRejected, keeps_history, was_alway
 import ./lines { Malformed }
 import ./reconciliation { Reconciliation }
 import ./report
+import ./selection { Renumbered, Selection, SubjectTaken }
 import ./statements { have_distinct_references }
 import ./tally { Tally }
 
@@ -284,10 +285,10 @@ fn main() -> u8 {
         "the statement of {report.person(large.statement)} needs a part of {large.size} bytes, "
           + "and the limit is {large.limit}",
       )
-      Duplicate(duplicate) => stop(
+      SubjectTaken(taken) => stop(
         exit_refused,
-        "{report.person(duplicate.correction)} would have the same employer, period and tax id as "
-          + "statement {duplicate.other_reference}",
+        "{report.person(taken.statement)} would have the same employer, period and tax id as "
+          + "statement {taken.other_reference}",
       )
       Repeat(repeat) => stop(
         exit_refused,

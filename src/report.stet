@@ -2,13 +2,13 @@
 import printf
 import unicode
 import ./acknowledgments { Fault }
-import ./corrections { Omission }
 import ./dividing { Transmission }
 import ./folder
 import ./layout { Placement }
 import ./ledger { Ledger, Sending }
 import ./part { Part }
 import ./reconciliation { Reconciliation }
+import ./selection { Omission }
 import ./statements { Statement, Totals }
 import ./tally { Rows, Tally }
 

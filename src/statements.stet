@@ -22,6 +22,24 @@ pub spec fn have_distinct_references(statements: [Statement]) -> Bool {
   }
 }
 
+// Who and what a statement is about, as the receiver sees it.
+pub data Subject { employer_id: Text, period: Period, tax_id: Text }
+
+pub fn subject_of(statement: Statement) -> Subject {
+  Subject {
+    employer_id: statement.employer.id,
+    period: statement.period,
+    tax_id: statement.employee.tax_id,
+  }
+}
+
+pub spec fn has_subject_of(statement: Statement?, other: Statement) -> Bool {
+  statement is some(one)
+    and one.employer.id == other.employer.id
+    and one.period == other.period
+    and one.employee.tax_id == other.employee.tax_id
+}
+
 // The two are the same, but for their references.
 pub spec fn is_copy_of(statement: Statement?, other: Statement) -> Bool {
   statement is some(one)
