@@ -2,6 +2,7 @@
 import ./ledger { Ledger, Sending, on_file }
 import ./selection { Omission, Renumbered, Selection, SubjectTaken }
 import ./statements { Statement, Subject, has_subject_of, have_distinct_references, subject_of }
+import ./vacated_names
 
 // The statement has the subject of `other` as it was last sent, and that isn't withdrawn.
 spec fn takes_subject_of(
@@ -139,27 +140,10 @@ fn refuse_renumbering(
     }
   }
 
-  var vacated = Map<Text, Text>()  // A reference for each name that the file replaces.
-  for index, from in offered {
-    invariant every name, reference in vacated {
-      any done in offered {
-        done.employee.reference == reference and gives_up(ledger, current, done, name)
-      }
-    }
-
-    invariant every done in offered[..index] {
-      every name: Text {
-        vacated.has(name) or not gives_up(ledger, current, done, name)
-      }
-    }
-
-    sending = current.get(from.employee.reference) else continue
-    name = ledger.statement(sending).employee.name
-    if name != from.employee.name { vacated[name] = from.employee.reference }
-  }
-
+  vacated = vacated_names.find(ledger, current, offered)
+  old_references = Map.of(vacated, left => (left.name, left.reference))
   for statement in new {
-    if vacated.get(statement.employee.name) is some(old_reference) {
+    if old_references.get(statement.employee.name) is some(old_reference) {
       fail Renumbered { statement, old_reference }
     }
   }

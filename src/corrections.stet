@@ -5,6 +5,7 @@ import ./selection { Omission, Renumbered, Selection, SubjectTaken }
 import ./statements {
   Employee, Statement, Subject, has_subject_of, have_distinct_references, is_copy_of, subject_of,
 }
+import ./vacated_names
 
 // A correction is, but for its reference, a statement that the receiver has accepted or may accept.
 pub data Repeat { correction: Statement, other_reference: Text }
@@ -577,9 +578,10 @@ fn refuse_renumbering(ledger: Ledger, current: Map<Text, Sending>, corrections: 
     }
   }
 
-  vacated = vacated_names(ledger, current, corrections)
+  vacated = vacated_names.find(ledger, current, corrections)
   if vacated.is_empty() { return }
 
+  old_references = Map.of(vacated, left => ((left.name, left.is_rejected), left.reference))
   for index, to in corrections {
     invariant every done in corrections[..index] {
       every from in corrections { not is_renumbering(ledger, current, from, done) }
@@ -590,44 +592,9 @@ fn refuse_renumbering(ledger: Ledger, current: Map<Text, Sending>, corrections: 
       continue
     }
 
-    left = Vacated { name: to.employee.name, is_rejected: sending?.standing != :rejected }
-    if vacated.get(left) is some(old_reference) { fail Renumbered { statement: to, old_reference } }
-  }
-}
-
-// A name that has left a reference, and whether that reference stands rejected.
-data Vacated { name: Text, is_rejected: Bool }
-
-spec fn vacated_by(ledger: Ledger, current: Map<Text, Sending>, from: Statement) -> Vacated? {
-  name = on_file(ledger, current, from.employee.reference)?.employee.name else return none
-  if name == from.employee.name { return none }
-  Vacated { name, is_rejected: current.get(from.employee.reference)?.standing == :rejected }
-}
-
-// Gives a reference for each name that these corrections replace.
-fn vacated_names(
-  ledger: Ledger,
-  current: Map<Text, Sending>,
-  corrections: [Statement],
-) -> Map<Vacated, Text> {
-  claim every from in corrections {
-    if vacated_by(ledger, current, from) is some(left) { result.has(left) }
-  }
-
-  claim every left, reference in result {
-    any from in corrections {
-      from.employee.reference == reference and vacated_by(ledger, current, from) == left
+    is_rejected = sending?.standing == :rejected
+    if old_references.get((to.employee.name, not is_rejected)) is some(old_reference) {
+      fail Renumbered { statement: to, old_reference }
     }
   }
-
-  var vacated = Map<Vacated, Text>()
-  for from in corrections {
-    sending = current.get(from.employee.reference) else continue
-    name = ledger.statement(sending).employee.name
-    if name == from.employee.name { continue }
-
-    vacated[Vacated { name, is_rejected: sending.standing == :rejected }] = from.employee.reference
-  }
-
-  vacated
 }
