@@ -135,22 +135,26 @@ fn read_answers(file: cli.File) -> List<Acknowledgment> {
   acknowledgments.parse(contents) catch e { fail malformed(file, e) }
 }
 
-fn follow_up(path: cli.File, file: cli.File, options: FollowUp) -> Outcome {
-  corrected = read_filing(file)
-  folder = Folder.open(path.path())
-  var ledger = load_ledger(folder, path)
-  refuse_other_filing(ledger, file, corrected)
-  selection = corrections.select(ledger, corrected.statements, options.unchanged)
-  send_selection(folder, edit ledger, selection, options.limit, options.line_ends)
-}
+// `follow-up` and `add` differ only in which of their file's statements they select.
+type Wanted = corrections(sends_unchanged: Bool) | additions
 
-fn add(path: cli.File, file: cli.File, options: Add) -> Outcome {
-  offered = read_filing(file)
+fn send_from_file(
+  path: cli.File,
+  file: cli.File,
+  wanted: Wanted,
+  limit: Limit?,
+  line_ends: LineEnds?,
+) -> Outcome {
+  given = read_filing(file)
   folder = Folder.open(path.path())
   var ledger = load_ledger(folder, path)
-  refuse_other_filing(ledger, file, offered)
-  selection = additions.select(ledger, offered.statements)
-  send_selection(folder, edit ledger, selection, options.limit, options.line_ends)
+  refuse_other_filing(ledger, file, given)
+  selection = match wanted {
+    :corrections(sends_unchanged) => corrections.select(ledger, given.statements, sends_unchanged)
+    :additions => additions.select(ledger, given.statements)
+  }
+
+  send_selection(folder, edit ledger, selection, limit, line_ends)
 }
 
 fn read_filing(file: cli.File) -> Filing {
@@ -257,8 +261,10 @@ fn run(command: Command) -> u8 {
   outcome = match command {
     :split(path, source, options) => split(path, source, options)
     :ack(path, files) => acknowledge(path, files)
-    :follow_up(path, file, options) => follow_up(path, file, options)
-    :add(path, file, options) => add(path, file, options)
+    :follow_up(path, file, options) =>
+      send_from_file(path, file, :corrections(options.unchanged), options.limit, options.line_ends)
+    :add(path, file, options) =>
+      send_from_file(path, file, :additions, options.limit, options.line_ends)
     :withdraw(path, references, options) => withdraw(path, references, options.reason)
     :status(path) => status(path)
     :reconcile(path, options) => reconcile(path, options.employer)
