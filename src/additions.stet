@@ -38,7 +38,7 @@ pub fn select(ledger: Ledger, offered: [Statement]) -> Selection {
 
   // Nobody goes again under another reference.
   claim if succeeds {
-    every statement in result.to_send { not ledger.has_filed(statement) }
+    every statement in result.to_send { not ledger.is_with_receiver(statement) }
   }
 
   claim if succeeds {

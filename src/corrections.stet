@@ -3,7 +3,8 @@
 import ./ledger { Ledger, Sending, on_file, was_always_rejected }
 import ./selection { Omission, Renumbered, Selection, SubjectTaken }
 import ./statements {
-  Employee, Statement, Subject, has_subject_of, have_distinct_references, is_copy_of, subject_of,
+  Detail, Employee, Employer, Money, Period, Statement, Subject, has_subject_of,
+  have_distinct_references, is_copy_of, subject_of,
 }
 import ./vacated_names
 
@@ -35,14 +36,14 @@ pub fn select(ledger: Ledger, corrections: [Statement], sends_unchanged: Bool) -
   spec due =
     corrections.filter(correction => is_due(ledger, ledger.current(), correction, sends_unchanged))
   spec sent =
-    due.filter(correction => not is_copy(ledger, ledger.current(), corrections, correction))
+    due.filter(correction => not has_original(ledger, ledger.current(), corrections, correction))
   claim if succeeds { result.to_send == sent }
 
   // Nobody goes again under another reference.
   claim if succeeds {
-    every statement in result.to_send { not ledger.has_filed(statement) }
+    every statement in result.to_send { not ledger.is_with_receiver(statement) }
   } by {
-    filed_are_copies(ledger, ledger.current(), corrections)
+    receiver_has_only_originals(ledger, ledger.current(), corrections)
   }
 
   claim if succeeds {
@@ -58,7 +59,7 @@ pub fn select(ledger: Ledger, corrections: [Statement], sends_unchanged: Bool) -
     every correction in due {
       every other, _ in ledger.current() {
         not takes_subject_of(ledger, ledger.current(), due, correction, other)
-          and not repeats(ledger, ledger.current(), correction, other)
+          and not changes_into_copy_of(ledger, ledger.current(), correction, other)
       }
     }
   }
@@ -83,9 +84,9 @@ pub fn select(ledger: Ledger, corrections: [Statement], sends_unchanged: Bool) -
         ))
   }
 
-  claim if fails Repeat(found) {
+  claim if fails ChangedIntoCopy(found) {
     due.has(found.correction)
-      and repeats(ledger, ledger.current(), found.correction, found.other_reference)
+      and changes_into_copy_of(ledger, ledger.current(), found.correction, found.other_reference)
   }
 
   claim if fails Renumbered(found) {
@@ -96,70 +97,125 @@ pub fn select(ledger: Ledger, corrections: [Statement], sends_unchanged: Bool) -
   }
 
   current = ledger.current()
-  originals = find_originals(ledger, current, corrections)
-  Selection { to_send, omitted } =
-    take sort_out(ledger, current, corrections, originals, sends_unchanged)
-
-  // The copies are taken out only after these checks, since one may be the sign of a renumbering.
-  refuse_taken_subjects(ledger, current, to_send)
-  refuse_repeats(ledger, current, to_send)
-  refuse_renumbering(ledger, current, corrections)
-  if originals.is_empty() {
-    prove every statement in to_send { not is_copy(ledger, current, corrections, statement) }
-    prove sent == due
-    return Selection { to_send, omitted }
+  rejected = find_rejected(current, corrections)
+  originals = Originals.find(ledger, current, corrections, rejected)
+  candidates = find_due(ledger, current, rejected, sends_unchanged)
+  prove candidates == due by {
+    only_rejected_are_due(ledger, current, corrections, rejected, sends_unchanged)
+    prove candidates
+      == corrections.filter(correction => is_due(ledger, current, correction, sends_unchanged))
   }
 
-  var rest = to_send
-  rest.retain(correction => not originals.has(correction.employee.reference))
-  prove rest == sent by {
+  // These count the copies too, since one may be the sign of a renumbering.
+  refuse_taken_subjects(ledger, current, candidates)
+  refuse_changes_into_copies(ledger, current, originals, candidates)
+  refuse_renumbering(ledger, current, corrections)
+
+  due_count = candidates.size
+  var to_send = candidates
+  to_send.retain(correction => originals.reference_for(correction) is none)
+  prove to_send == sent by {
     filter_same(
       due,
-      correction => not originals.has(correction.employee.reference),
-      correction => not is_copy(ledger, current, corrections, correction),
+      correction => originals.reference_for(correction) is none,
+      correction => not has_original(ledger, current, corrections, correction),
     )
   }
 
   // A copy that's left out keeps its old subject, which another correction may be taking.
-  refuse_taken_subjects(ledger, current, rest)
-  Selection { to_send: rest, omitted }
+  if to_send.size < due_count { refuse_taken_subjects(ledger, current, to_send) }
+
+  omitted = corrections.filter_map(correction => {
+    (correction, try why_omitted(ledger, current, originals, correction, sends_unchanged))
+  })
+
+  Selection { to_send, omitted }
 }
 
-// Says why each correction is left out, if it is. Those that are due still include the copies.
-fn sort_out(
+fn is_rejected(current: Map<Text, Sending>, statement: Statement) -> Bool {
+  current.get(statement.employee.reference)?.standing == :rejected
+}
+
+// Most of a whole export doesn't stand rejected, so the later steps start from these.
+fn find_rejected(current: Map<Text, Sending>, corrections: [Statement]) -> List<read Statement> {
+  proved require have_distinct_references(corrections)
+  claim have_distinct_references(result)
+  claim identical(result, corrections.filter(correction => is_rejected(current, correction)))
+
+  var rejected = List<read Statement>()
+  for correction in corrections {
+    if is_rejected(current, correction) { rejected.push(correction) }
+  }
+
+  rejected
+}
+
+fn find_due(
   ledger: Ledger,
   current: Map<Text, Sending>,
-  corrections: [Statement],
-  originals: Map<Text, Text>,
+  rejected: [read Statement],
   sends_unchanged: Bool,
-) -> Selection {
-  proved require have_distinct_references(corrections)
-  claim have_distinct_references(result.to_send)
-  claim result.to_send
-    == corrections.filter(correction => is_due(ledger, current, correction, sends_unchanged))
+) -> List<Statement> {
+  proved require have_distinct_references(rejected)
+  proved require every correction in rejected { is_rejected(current, correction) }
+  claim have_distinct_references(result)
+  claim result
+    == rejected.filter(correction => is_due(ledger, current, correction, sends_unchanged))
 
-  var to_send = List<Statement>(), omitted = List<(Statement, Omission)>()
-  for correction in corrections {
-    sending = current.get(correction.employee.reference) else {
-      omitted.push((correction, :unknown))
-      continue
-    }
-
-    is_changed = correction != ledger.statement(sending)
-    match sending.standing {
-      :rejected => {
-        if is_changed or sends_unchanged { to_send.push(correction) }
-        if originals.get(correction.employee.reference) is some(original) {
-          omitted.push((correction, :copy_of(original)))
-        } else if not is_changed and not sends_unchanged {
-          omitted.push((correction, :unchanged))
-        }
-      }
-      :accepted => if is_changed { omitted.push((correction, :accepted)) }
-      :unacknowledged => if is_changed { omitted.push((correction, :unacknowledged)) }
-      :withdrawn => omitted.push((correction, :withdrawn))
+  var due = List<Statement>()
+  for correction in rejected {
+    if sends_unchanged or correction != ledger.statement(current[correction.employee.reference]) {
+      due.push(correction)
     }
   }
 
-  Selection { to_send, omitted }
+  due
+}
+
+proof fn only_rejected_are_due(
+  ledger: Ledger,
+  current: Map<Text, Sending>,
+  corrections: [Statement],
+  rejected: [read Statement],
+  sends_unchanged: Bool,
+) {
+  require rejected == corrections.filter(correction => is_rejected(current, correction))
+  claim rejected.filter(correction => is_due(ledger, current, correction, sends_unchanged))
+    == corrections.filter(correction => is_due(ledger, current, correction, sends_unchanged))
+
+  if corrections.size > 0 {
+    last = corrections.size - 1
+    earlier = if is_rejected(current, corrections[last]) {
+      rejected.size - 1
+    } else {
+      rejected.size
+    }
+
+    only_rejected_are_due(
+      ledger,
+      current,
+      corrections[..last],
+      rejected[..earlier],
+      sends_unchanged,
+    )
+  }
+}
+
+// Returns none for a correction that's sent, or that's just what the receiver has already.
+fn why_omitted(
+  ledger: Ledger,
+  current: Map<Text, Sending>,
+  originals: Originals,
+  correction: Statement,
+  sends_unchanged: Bool,
+) -> Omission? {
+  sending = current.get(correction.employee.reference) else return :unknown
+  is_changed = correction != ledger.statement(sending)
+  match sending.standing {
+    :rejected if originals.reference_for(correction) is some(original) => :copy_of(original)
+    :rejected => if is_changed or sends_unchanged { none } else { :unchanged }
+    :accepted => if is_changed { :accepted } else { none }
+    :unacknowledged => if is_changed { :unacknowledged } else { none }
+    :withdrawn => :withdrawn
+  }
 }

@@ -57,8 +57,8 @@ test "renumbering can't resend somebody who shared a tax id from the start" {
   name = each("Ann", "Dee")
   ledger = answered_ledger(originals().map(original => with_placeholder(original)))
   correction = with_reference(with_placeholder(sample(name)), "rBen")
-  _ = select(ledger, [correction], false) catch Repeat(repeat) {
-    expect repeat == Repeat { correction, other_reference: "r{name}" }
+  _ = select(ledger, [correction], false) catch ChangedIntoCopy(found) {
+    expect found == ChangedIntoCopy { correction, other_reference: "r{name}" }
     return
   }
 
@@ -127,8 +127,8 @@ test "of several changes into copies, the last into the first sent is named" {
   names =
     each(["Ann", "Dee", "Ann", "Dee"], ["Ann", "Ann", "Ann", "Dee"], ["Dee", "Dee", "Ann", "Dee"])
   file = under_references(names).map(statement => with_placeholder(statement))
-  _ = select(ledger, file, false) catch Repeat(found) {
-    expect found == Repeat { correction: file[2], other_reference: "rAnn" }
+  _ = select(ledger, file, false) catch ChangedIntoCopy(found) {
+    expect found == ChangedIntoCopy { correction: file[2], other_reference: "rAnn" }
     return
   }
 
@@ -139,7 +139,7 @@ test "a change into a copy is refused even if the file shows an earlier original
   ledger = answered_ledger(originals().map(original => with_placeholder(original)))
   file =
     under_references(["Dee", "Dee", "Cyd", "Dee"]).map(statement => with_placeholder(statement))
-  expect select(ledger, file, false) fails Repeat { other_reference: "rDee", .. }
+  expect select(ledger, file, false) fails ChangedIntoCopy { other_reference: "rDee", .. }
 }
 
 test "a name may be corrected to one that somebody else has too" {

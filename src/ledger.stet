@@ -165,7 +165,7 @@ pub spec fn was_accepted(parts: [Part], reference: Str) -> Bool {
 }
 
 // Under some reference, the receiver has accepted this statement or may yet accept it.
-pub spec fn Ledger.has_filed(self, statement: Statement) -> Bool {
+pub spec fn Ledger.is_with_receiver(self, statement: Statement) -> Bool {
   any _, sending in @current() {
     (sending.standing is :accepted | :unacknowledged)
       and is_copy_of(@parts.get(sending.part)?.statements.get(sending.index), statement)
@@ -184,7 +184,7 @@ pub fn Ledger.send(
   proved require every statement in statements {
     was_always_rejected(@parts, statement.employee.reference)
       and not @withdrawals.has(statement.employee.reference)
-      and not @has_filed(statement)
+      and not @is_with_receiver(statement)
   }
 
   claim if succeeds {

@@ -4,7 +4,7 @@ import io
 import system
 import ./acknowledgments { Acknowledgment }
 import ./additions
-import ./corrections { Repeat }
+import ./corrections { ChangedIntoCopy }
 import ./dividing { TooLarge }
 import ./filing { Filing }
 import ./folder { Folder, FolderProblem }
@@ -182,7 +182,7 @@ fn send_selection(
   proved require every statement in selection.to_send {
     was_always_rejected(ledger.parts, statement.employee.reference)
       and not ledger.withdrawals.has(statement.employee.reference)
-      and not ledger.has_filed(statement)
+      and not ledger.is_with_receiver(statement)
   }
 
   if selection.to_send.is_empty() {
@@ -296,9 +296,9 @@ fn main() -> u8 {
         "{report.person(taken.statement)} would have the same employer, period and tax id as "
           + "statement {taken.other_reference}",
       )
-      Repeat(repeat) => stop(
+      ChangedIntoCopy(changed) => stop(
         exit_refused,
-        "{report.person(repeat.correction)} would be a copy of statement {repeat.other_reference}, "
+        "{report.person(changed.correction)} would be a copy of statement {changed.other_reference}, "
           + "which has been sent and not rejected",
       )
       Renumbered(moved) => stop(
