@@ -10,6 +10,8 @@ import ./ledger { Ledger }
 import ./ledger_file
 import ./part { Part }
 
+part folder/foreign_batches, folder/hidden_batches, folder/later_batches
+
 const ledger_name = "ledger"
 
 // These files hold tax ids and pay, so only their owner may read them.
@@ -19,14 +21,14 @@ const folder_mode = 0o700
 // Other runs wait for as long as this exists.
 pub type Folder { files: io.Folder, lock: io.Lock }
 
-pub type FolderProblem = damaged | out_of_date(batch: Text) | other_batch(batch: Text, part: Text)
+pub type FolderProblem = damaged | out_of_date(batch: Text) | foreign_batch(batch: Text, part: Text)
 
 pub fn FolderProblem.message(self) -> Text {
   match self {
     :damaged => "the ledger is damaged, or was saved by a newer version"
     :out_of_date(batch) =>
       "it has {batch}, which may have been sent, and no ledger that knows of it"
-    :other_batch(batch, part) => "it has {batch}, which may have been sent, and whose {part} has another submission than the ledger's"
+    :foreign_batch(batch, part) => "it has {batch}, which may have been sent, and whose {part} has another submission than the ledger's"
   }
 }
 
@@ -41,8 +43,14 @@ pub fn Folder.open_or_create(path: Path) -> Folder {
   Folder.open(path)
 }
 
-// Returns none if nothing has been divided here. Finishes the work of a run that was interrupted
-// after it had saved the ledger.
+// Reads the ledger, checks the folder against it, and only then may change the folder:
+//
+// 1. It refuses a damaged ledger.
+// 2. It refuses a foreign batch, which is one that another ledger made.
+// 3. It refuses a batch that's later than the ledger's last, or any batch if there's no ledger.
+// 4. It syncs the folder, and may publish or remove a hidden copy of the ledger's last batch.
+//
+// Returns none if nothing has been divided here.
 pub fn Folder.load(self) -> Ledger? {
   claim before Folder.publish(_, _) { io.Folder.sync returned _ }
   claim if succeeds and result is not none { io.Folder.sync returned _ }
@@ -68,14 +76,14 @@ pub fn Folder.load(self) -> Ledger? {
       and every part in loaded.parts { part.batch != batch or part.acknowledgment is none }
   }
 
-  // A batch that's finished here has the ledger's own parts, and no more files than that.
+  // A batch that's finished here has the ledger's parts, byte for byte, and no more files.
   claim before Folder.publish(_, batch) {
-    last ledger_file.decode returned some(loaded) and has_read_only_own_parts(loaded, batch)
+    last ledger_file.decode returned some(loaded) and has_read_exact_batch(loaded, batch)
   }
 
   // Nothing is changed or returned if a part's file gives another submission than the ledger's.
-  claim before Folder.settle_hidden(_, loaded) { has_seen_no_other_submission(loaded) }
-  claim if succeeds and result is some(loaded) { has_seen_no_other_submission(loaded) }
+  claim before Folder.settle_hidden(_, loaded) { has_seen_no_foreign_batch(loaded) }
+  claim if succeeds and result is some(loaded) { has_seen_no_foreign_batch(loaded) }
 
   saved = @files.read(ledger_name) catch io.Error { reason: :missing, .. } {
     @refuse_batches_after(0)
@@ -83,129 +91,17 @@ pub fn Folder.load(self) -> Ledger? {
   }
 
   ledger = ledger_file.decode(saved) else fail FolderProblem.damaged
-  @refuse_other_submissions(ledger)
+  @refuse_foreign_batches(ledger)
   @refuse_batches_after(ledger.last_batch())
-
-  // That run may not have synced it, and nothing may rely on a ledger that could still be lost.
-  @files.sync()
-  if @files.exists(hidden_name(ledger.last_batch())) { @settle_hidden(ledger) }
+  @finish_earlier_run(ledger)
   ledger
 }
 
-// A hidden copy of the ledger's last batch may be an interrupted run's, or come from a backup. If
-// the batch has appeared already, the copy has to go, or it would appear once that was moved away.
-// Other parts under that name are left alone, since they may be all there is of another ledger's.
-fn Folder.settle_hidden(self, ledger: Ledger) {
-  batch = ledger.last_batch()
-  is_answered = ledger.parts.any(part => part.batch == batch and part.acknowledgment is not none)
-  if is_answered or @files.exists(batch_name(batch)) {
-    @files.remove_tree(hidden_name(batch))
-  } else if @is_own_hidden_batch(ledger) {
-    @publish(batch)
-  }
-}
-
-// The hidden folder has the parts of the ledger's last batch, byte for byte, and nothing else.
-fn Folder.is_own_hidden_batch(self, ledger: Ledger) -> Bool {
-  claim if succeeds and result { has_read_only_own_parts(ledger, ledger.last_batch()) }
-
-  batch = ledger.last_batch()
-  hidden = hidden_name(batch)
-  if @files.stat(hidden)?.kind != :folder { return false }
-  if @files.list(hidden).size != ledger.parts.count(part => part.batch == batch) { return false }
-
-  for index, part in ledger.parts {
-    invariant every done in 0..index {
-      ledger.parts[done].batch != batch or has_read_part(ledger, done)
-    }
-
-    if part.batch != batch { continue }
-
-    file = hidden_file(batch, index + 1)
-    if @files.stat(file)?.kind != :file or @files.read(file) != ledger.part_text(index).bytes {
-      return false
-    }
-  }
-
-  true
-}
-
-spec fn has_read_only_own_parts(ledger: Ledger, batch: Int) -> Bool {
-  batch == ledger.last_batch()
-    and (any io.Folder.list(_, path) returned entries {
-      path == hidden_name(batch) and entries.size == ledger.parts.count(part => part.batch == batch)
-    })
-    and every index, part in ledger.parts { part.batch != batch or has_read_part(ledger, index) }
-}
-
-spec fn has_read_part(ledger: Ledger, index: Int) -> Bool {
-  any io.Folder.read(_, path) returned contents {
-    path == hidden_file(ledger.last_batch(), index + 1) and ledger.has_bytes(index, contents)
-  }
-}
-
-spec fn has_seen_no_other_submission(ledger: Ledger) -> Bool {
-  every index, part in ledger.parts { has_seen_own_submission(ledger, index, part) }
-}
-
-spec fn has_seen_own_submission(ledger: Ledger, index: Int, part: Part) -> Bool {
-  any Folder.submission_in(_, file) returned found {
-    file == part_file(part.batch, index + 1)
-      and (found is none or found == ledger.submission_of(part).bytes)
-  }
-}
-
-// After a restore, two ledgers may each have made a batch with one number. The statements in the
-// other's would look unsent to this one.
-fn Folder.refuse_other_submissions(self, ledger: Ledger) {
-  claim if succeeds { has_seen_no_other_submission(ledger) }
-
-  for index, part in ledger.parts {
-    found = @submission_in(part_file(part.batch, index + 1)) else continue
-    if found != ledger.submission_of(part).bytes {
-      fail FolderProblem.other_batch(batch_name(part.batch), part_name(index + 1))
-    }
-  }
-}
-
-// Returns none if there's no such file, or it doesn't begin with a PART record.
-fn Folder.submission_in(self, file: Str) -> List<u8>? {
-  opened = @files.open(file) catch io.Error {
-    reason: :missing | :not_folder | :is_folder | :not_file | :link,
-    ..,
-  } {
-    return none
-  }
-
-  var reader = opened.into_reader()
-  first_line = try reader.read_line()
-  copy try layout.submission_in(first_line)
-}
-
-spec fn has_no_batch_after(names: [Text], last: Int) -> Bool {
-  every batch: Int {
-    batch < 1 or batch <= last or not names.has(batch_name(batch))
-  }
-}
-
-// A batch gets its name only once a saved ledger has it, so a later one shows that this isn't the
-// latest ledger.
-fn Folder.refuse_batches_after(self, last: Int) {
-  later = @files.list_names().filter(name => is_batch_after(name, last))
-  if later.min_by(name => (name.size, name[..])) is some(earliest) {
-    fail FolderProblem.out_of_date(earliest)
-  }
-}
-
-// Only a number that's spelled as `batch_name` would spell it counts, however large it is.
-fn is_batch_after(name: Str, last: Int) -> Bool {
-  digits = name.strip_prefix("batch-") else return false
-  if digits.get(0) is not some('1'..='9') or not digits.bytes.all(c => c.is_digit()) {
-    return false
-  }
-
-  batch = digits.to_int() else return true
-  batch > last
+// An earlier run may have been interrupted after it had saved this ledger, and before it had synced
+// it or published its batch.
+fn Folder.finish_earlier_run(self, ledger: Ledger) {
+  @files.sync()  // Nothing may rely on a ledger that could still be lost.
+  if @files.exists(hidden_name(ledger.last_batch())) { @settle_hidden(ledger) }
 }
 
 // Saves a ledger whose last batch is new, and that batch's parts.
@@ -229,25 +125,8 @@ pub fn Folder.save(self, ledger: Ledger) {
   @files.save(ledger_name, ledger_file.encode(ledger), mode: file_mode)
 }
 
-fn Folder.write_hidden(self, batch: Int, parts: [Transmission]) {
-  claim if succeeds { io.Folder.sync_tree(path: hidden_name(batch)) returned _ }
-
-  hidden = hidden_name(batch)
-  @files.remove_tree(hidden)  // An interrupted run may have left other parts there.
-  @files.make_folders(hidden, mode: folder_mode)
-  for part in parts {
-    @files.save(hidden_file(batch, part.number), part.text, mode: file_mode, durable: false)
-  }
-
-  @files.sync_tree(hidden)
-}
-
-fn Folder.publish(self, batch: Int) { @files.rename_new(hidden_name(batch), batch_name(batch)) }
-
 // Where a part is, inside the submission's folder.
 pub fn part_file(batch: Int, number: Int) -> Text { "{batch_name(batch)}/{part_name(number)}" }
 
-fn hidden_file(batch: Int, number: Int) -> Text { "{hidden_name(batch)}/{part_name(number)}" }
 fn part_name(number: Int) -> Text { "part-{number.zero_pad(4)}.txt" }
 fn batch_name(batch: Int) -> Text { "batch-{batch}" }
-fn hidden_name(batch: Int) -> Text { ".unfinished-{batch}" }

@@ -1866,7 +1866,7 @@ test "a batch that isn't the ledger's is named before one that's later than the 
     with scenarios {
   after_making_batch_2_twice(() => {
     write_file("out/batch-3/part-0005.txt", "sent\n")
-    expect run_command("status out") == folder_problem(:other_batch("batch-2", "part-0004.txt"))
+    expect run_command("status out") == folder_problem(:foreign_batch("batch-2", "part-0004.txt"))
     move_away("batch-2")
     expect_stopped_by("batch-3")
   })
