@@ -1,9 +1,9 @@
 // Takes the program through a generated history, and compares what it writes and prints with a
 // model. Like the receiver's, this model uses nothing of the program's.
 import codec
-import io
 import sha256
 import server/scenarios { CommandResult, read_file, run_command, write_file }
+import ./end_to_end/helpers { refused, unpublish }
 import ./receiver { Amount, Answer, Person, Received, ReceivedPart }
 
 pub type People = List<Person> where 1 <= it.size <= 12
@@ -409,13 +409,6 @@ fn Model.send(
   true
 }
 
-// Leaves a batch as its run would have, if that had been killed just after it saved the ledger.
-pub fn unpublish(batch: Int) {
-  scenarios.main_host().run_function(() => {
-    io.rename("out/batch-{batch}", "out/.unfinished-{batch}") catch e { panic("{e}") }
-  })
-}
-
 fn run_with_options(command: Str, options: BatchOptions) -> CommandResult {
   limit = options.limit.map(bytes => " --limit {bytes}") else ""
   run_unaligned("{command}{limit}{ending_option(options.ending)}")
@@ -689,10 +682,6 @@ fn run_unaligned(command: Str) -> CommandResult {
 
   result.stdout = stdout
   result
-}
-
-fn refused(message: Str) -> CommandResult {
-  CommandResult { exit_code: 1, stderr: "divider: {message}\n" }
 }
 
 fn pick(options: [Int], choice: u8) -> Int? {

@@ -1,49 +1,21 @@
 // These tests run the real main on a simulated machine.
 import file_details
 import server/scenarios { CommandResult, read_file, run_command, write_file }
-import ./history { Ending, FirstLimit, People, Steps, Twins, unpublish }
+import ./end_to_end/helpers {
+  Contents, Payee, ack_text, after, all_files, alone, ann, answer_to, ben, copy_into, every_command,
+  example, example_acks, example_corrections, expect_as_usual, expect_stopped_by, files_in, flo,
+  folder_problem, follow_up_submission, move_away, one_submission_ledger, part_in, refused,
+  renumbered, run_ack, saved_ledger, split_example, submission, unpublish, with_example,
+  withdraw_ben,
+}
+import ./history { Ending, FirstLimit, People, Steps, Twins }
 
-const example: Str = embed "../example/filing.txt"
-const example_acks: Str = embed "../example/acks.txt"
-const example_corrections: Str = embed "../example/corrections.txt"
 const unchecked_ledger: [u8] = embed "golden/unchecked.ledger"
-const one_submission_ledger: [u8] = embed "golden/one_submission.ledger"
 const padded_ledger: [u8] = embed "golden/padded.ledger"
-const submission = "PAY26-29115c56"
-const follow_up_submission = "PAY26-3014d2a2"  // This is for the example's corrections in one part.
-const split_example = "split out filing --limit 300"
 
-fn with_example(scene: fn()) {
-  late = late_statement()
-  files: [(Str, [u8])] = [
-    ("filing", example),
-    ("acks", example_acks),
-    ("fixed", example_corrections),
-    ("late", late),
-  ]
+// Runs `scene` on a machine that has the program and these files.
+pub fn with_program(files: [(Str, [u8])], scene: fn()) {
   scenarios.run(main, autostart: false, files: files, scene)
-}
-
-// Runs these commands first, which have to succeed.
-fn after(commands: [Str], scene: fn()) {
-  with_example(() => {
-    for command in commands { expect run_command(command).exit_code == 0 }
-    scene()
-  })
-}
-
-fn ack_text(part: Int, verdict: Str, positions: [Int] = [], under: Str = submission) -> Text {
-  errors = positions.map(position => "ERROR|{position}|E{position}|wrong\n").join("")
-  "ACK|{under}|{part}|{verdict}\n{errors}END|{positions.size}\n"
-}
-
-fn run_ack(contents: Str) -> CommandResult {
-  write_file("answer", contents)
-  run_command("ack out answer")
-}
-
-fn refused(message: Str) -> CommandResult {
-  CommandResult { exit_code: 1, stderr: "divider: {message}\n" }
 }
 
 test "split writes the parts and lists their totals" with scenarios {
@@ -102,13 +74,9 @@ test "a folder takes only one filing, even if its ledger is damaged or gone" wit
   })
 }
 
-fn folder_problem(problem: FolderProblem) -> CommandResult {
-  CommandResult { exit_code: 2, stderr: "divider: can't use the folder: {problem.message()}\n" }
-}
-
 test "no command believes a ledger in which an error has moved to somebody else" with scenarios {
   after([split_example, "ack out acks"], () => {
-    var saved = scenarios.read_file_bytes("out/ledger") else panic("split saved it")
+    var saved = saved_ledger()
     position = (saved.find_bytes("E12") else panic("ack saved it")) + 3  // It follows the code.
     expect saved[position] == 6
     saved[position] = 4
@@ -118,7 +86,7 @@ test "no command believes a ledger in which an error has moved to somebody else"
       expect run_command(command) == folder_problem(:damaged)
     }
 
-    expect scenarios.read_file_bytes("out/ledger") == saved
+    expect saved_ledger() == saved
     expect read_file("out/batch-2/part-0004.txt") is none
   })
 }
@@ -189,7 +157,7 @@ test "nor can the receiver's code" with scenarios {
 
 test "ack records nothing if one answer doesn't fit" with scenarios {
   after([split_example, "ack out acks"], () => {
-    before = scenarios.read_file_bytes("out/ledger")
+    before = saved_ledger()
     good = ack_text(2, "ACCEPTED")
     expect run_ack(good + good.replace(submission, "PAY26-00000000"))
       == refused("answer: it answers PAY26-00000000, and not {submission}")
@@ -207,7 +175,7 @@ test "ack records nothing if one answer doesn't fit" with scenarios {
         == refused("answer: part 2 has records 1 to 7, and no record {position}")
     }
 
-    expect scenarios.read_file_bytes("out/ledger") == before
+    expect saved_ledger() == before
   })
 }
 
@@ -338,7 +306,7 @@ test "a follow-up's limit is kept for the next one" with scenarios {
 
 test "follow-up changes nothing if it can't use the corrections" with scenarios {
   after([split_example, "ack out acks"], () => {
-    before = scenarios.read_file_bytes("out/ledger")
+    before = saved_ledger()
     for header in ["PAY26|2025", "PAY25|2026"] {
       write_file("other", example_corrections.replace("PAY26|2026", header))
       expect run_command("follow-up out other")
@@ -354,7 +322,7 @@ test "follow-up changes nothing if it can't use the corrections" with scenarios 
       == refused("Ann Archer (S2) would have the same employer, period and tax id as statement S1")
     expect run_command("follow-up out fixed --limit 180")
       == refused("the statement of Di Moreau (S4) needs a part of 185 bytes, and the limit is 180")
-    expect scenarios.read_file_bytes("out/ledger") == before
+    expect saved_ledger() == before
   })
 }
 
@@ -365,9 +333,8 @@ test "follow-up refuses an accepted statement under another reference" with scen
       .replace("DETAIL|PENSION|2600.00\n", "")
       .replace("10150.15", "7550.15")
     write_file("shared", shared)
-    stamped =
-      run_command("split out shared --limit 300").stdout.split(' ').list()[1].trim_suffix(":")
-    expect run_ack(ack_text(1, "PARTIAL", [5]).replace(submission, stamped)).exit_code == 0
+    expect run_command("split out shared --limit 300").exit_code == 0
+    expect run_ack(answer_to(part_in("batch-1/part-0001.txt"), "PARTIAL", [5])).exit_code == 0
 
     write_file(
       "renumbered",
@@ -406,18 +373,6 @@ const twice_acks = """
 
   """
 
-fn ann_alone(reference: Str, tax_id: Str = "900-01-0001") -> Text {
-  """
-    FILING|PAY26|2026
-    EMPLOYER|11-111|Acme Tools
-    PERIOD|2026-01-01|2026-12-31
-    EMPLOYEE|{reference}|{tax_id}|Ann Archer|52000.00|7800.00
-    DETAIL|PENSION|2600.00
-    TOTAL|1|52000.00|7800.00|2600.00
-
-    """
-}
-
 // Ben and Ann's second statement are rejected. The export corrects Ben, and renames their employer.
 fn after_filing_twice(scene: fn()) {
   with_example(() => {
@@ -450,7 +405,7 @@ fn after_filing_twice(scene: fn()) {
 
 test "a rejected duplicate is left out, with or without --unchanged" with scenarios {
   after_filing_twice(() => {
-    write_file("twin", ann_alone("S6"))
+    write_file("twin", alone(Payee { ..ann, reference: "S6" }))
     expect run_command("follow-up out twin{each(" --unchanged", "")}") == CommandResult {
       stdout: """
         No new parts
@@ -479,7 +434,7 @@ test "a rejected duplicate is left out of an export that changes both" with scen
         """,
     }
 
-    write_file("twin", ann_alone("S6"))
+    write_file("twin", alone(Payee { ..ann, reference: "S6" }))
     expect run_command("follow-up out twin --unchanged") == CommandResult {
       stdout: """
         No new parts
@@ -494,11 +449,6 @@ test "a rejected duplicate is left out of an export that changes both" with scen
 
     expect run_command("withdraw out S6 --reason twice").stdout.ends_with(": 0 statements\n")
   })
-}
-
-fn renumbered(person: Str, old_reference: Str) -> CommandResult {
-  why = "so the references seem to have been renumbered"
-  refused("{person} has the name that statement {old_reference} had, {why}")
 }
 
 test "follow-up doesn't resend somebody who was renumbered and changed" with scenarios {
@@ -528,9 +478,8 @@ test "an employer's id can be corrected for people who share a tax id" with scen
   with_example(() => {
     shared = example.replace("900-01-0O02", "unknown").replace("900-01-0003", "unknown")
     write_file("shared", shared)
-    stamped =
-      run_command("split out shared --limit 999").stdout.split(' ').list()[1].trim_suffix(":")
-    expect run_ack(ack_text(1, "PARTIAL", [2]).replace(submission, stamped)).exit_code == 0
+    expect run_command("split out shared --limit 999").exit_code == 0
+    expect run_ack(answer_to(part_in("batch-1/part-0001.txt"), "PARTIAL", [2])).exit_code == 0
 
     write_file("corrected", shared.replace("11-111", "11-112"))
     result = run_command("follow-up out corrected")
@@ -594,8 +543,8 @@ fn placeholder_filing() -> Text {
 test "people who share a placeholder can't be copied, renumbered or joined by a newcomer"
     with scenarios {
   after_sharing_a_placeholder(() => {
-    write_file("copy", ann_alone("S2", "000-00-0000"))
-    write_file("joined", late_statement(tax_id: "000-00-0000"))
+    write_file("copy", alone(Payee { ..ann, reference: "S2", tax_id: "000-00-0000" }))
+    write_file("joined", alone(Payee { ..flo, tax_id: "000-00-0000" }))
     write_file(
       "swapped",
       """
@@ -659,38 +608,11 @@ test "an export that still has the placeholder sends just those whose employer i
   })
 }
 
-const ben_alone = """
-  FILING|PAY26|2026
-  EMPLOYER|11-111|Acme Tools
-  PERIOD|2026-01-01|2026-12-31
-  EMPLOYEE|S2|900-01-0002|Ben Okafor|48250.50|6900.25
-  TOTAL|1|48250.50|6900.25|0.00
-
-  """
-
-fn saved_ledger() -> List<u8> {
-  scenarios.read_file_bytes("out/ledger") else panic("split saved it")
-}
-
-fn move_away(name: Str) {
-  scenarios.main_host().run_function(() => {
-    io.remove_tree("out/{name}") catch e { panic("{e}") }
-  })
-}
-
-fn part_in(file: Str) -> Text { read_file("out/{file}") else panic("there's no {file}") }
-
-// The receiver's answer to a whole part, which repeats what its PART record says.
-fn answer_to(part: Str, verdict: Str) -> Text {
-  ["PART", carried, number, _] = part.cut('\n').0.split('|').list() else panic("no PART record")
-  "ACK|{carried}|{number}|{verdict}\nEND|0\n"
-}
-
 test "after a restore, an old answer isn't taken for a different part" with scenarios {
   after([split_example, "ack out acks"], () => {
     expect run_ack(ack_text(2, "ACCEPTED")).exit_code == 0
     backup = saved_ledger()
-    write_file("ben", ben_alone)
+    write_file("ben", alone(ben))
     expect run_command("follow-up out ben").exit_code == 0
     old_answer = answer_to(part_in("batch-2/part-0004.txt"), "ACCEPTED")
     expect run_ack(old_answer).exit_code == 0
@@ -758,7 +680,13 @@ test "an earlier build's follow-up is answered under the submission that it carr
 }
 
 // A follow-up of the example, with a draft of Ben's and of Di's tax id. Draft 0 is the filing's.
-data Attempt { ben: Draft, di: Draft, is_one_per_part: Bool, line_ends: LineEnds? = none }
+data Attempt {
+  ben_draft: Draft,
+  di_draft: Draft,
+  is_one_per_part: Bool,
+  line_ends: LineEnds? = none,
+}
+
 type Draft = Int where 0 <= it <= 2
 type Attempts = List<Attempt> where it.size <= 3
 
@@ -766,8 +694,8 @@ type Attempts = List<Attempt> where it.size <= 3
 // go.
 fn send_attempts(attempts: [Attempt]) -> List<Text> {
   var parts = List<Text>()
-  for Attempt { ben, di, is_one_per_part, line_ends } in attempts {
-    write_file("draft", example.replace("0O02", "0O{ben}2").replace("0004", "00{di}4"))
+  for Attempt { ben_draft, di_draft, is_one_per_part, line_ends } in attempts {
+    write_file("draft", example.replace("0O02", "0O{ben_draft}2").replace("0004", "00{di_draft}4"))
     limit = if is_one_per_part { 250 } else { 400 }
     option = line_ends.map(given => " --line-ends {given.name}") else ""
     result = run_command("follow-up out draft --limit {limit}{option}")
@@ -803,8 +731,6 @@ test "whatever follows a restore, a lost answer counts only for the part that it
     }
   })
 }
-
-const withdraw_ben = "withdraw out S2 --reason 'not ours'"
 
 test "withdraw lists each reference once, and keeps the first reason and place" with scenarios {
   after([split_example, "ack out acks"], () => {
@@ -894,21 +820,10 @@ test "a withdrawn statement is never sent, changed or not, and ack prints as bef
   })
 }
 
-fn late_statement(employer: Str = "11-111", tax_id: Str = "900-01-0007") -> Text {
-  """
-    FILING|PAY26|2026
-    EMPLOYER|{employer}|Acme Tools
-    PERIOD|2026-01-01|2026-12-31
-    EMPLOYEE|S7|{tax_id}|Flo Adeyemi|9200.00|610.50
-    TOTAL|1|9200.00|610.50|0.00
-
-    """
-}
-
 test "add sends a late statement once, and keeps its limit only if it sends" with scenarios {
   after([split_example, "ack out acks"], () => {
     expect run_command("add out late --limit 200").exit_code == 0
-    expect part_in("batch-2/part-0004.txt").cut('\n').1 == late_statement().cut('\n').1
+    expect part_in("batch-2/part-0004.txt").cut('\n').1 == alone(flo).cut('\n').1
     expect run_command("add out late --limit 999") == CommandResult {
       stdout: """
         No new parts
@@ -926,8 +841,8 @@ test "add sends a late statement once, and keeps its limit only if it sends" wit
 
 test "add changes nothing if it can't use its file" with scenarios {
   after([split_example, "ack out acks"], () => {
-    write_file("other", late_statement().replace("PAY26|2026", each("PAY26|2025", "PAY25|2026")))
-    write_file("twice", late_statement(tax_id: "900-01-0001"))
+    write_file("other", alone(flo).replace("PAY26|2026", each("PAY26|2025", "PAY25|2026")))
+    write_file("twice", alone(Payee { ..flo, tax_id: ann.tax_id }))
     write_file(
       "moved",
       example
@@ -949,7 +864,7 @@ test "add changes nothing if it can't use its file" with scenarios {
 
 test "an invisible space doesn't make a new person" with scenarios {
   after_filing_twice(() => {
-    write_file("padded", ann_alone("S1\u{a0}", "900-01-0001\u{a0}"))
+    write_file("padded", alone(Payee { ..ann, reference: "S1\u{a0}", tax_id: "900-01-0001\u{a0}" }))
     before = all_files()
     expect run_command("add out padded")
       == refused("padded:4: the reference begins or ends with a space")
@@ -973,13 +888,13 @@ test "padded ids that an earlier build took can be withdrawn or corrected" with 
 
 test "statements that were added with one tax id can be corrected together" with scenarios {
   after([split_example, "ack out acks"], () => {
-    both = late_statement("11-112", "unknown")
+    both = alone(Payee { ..flo, employer_id: "11-112", tax_id: "unknown" })
       .replace("TOTAL|1", "EMPLOYEE|S8|unknown|Gus Berg|0.00|0.00\nTOTAL|2")
     write_file("both", both)
     expect run_command("add out both").exit_code == 0
     expect run_ack(answer_to(part_in("batch-2/part-0004.txt"), "REJECTED")).exit_code == 0
 
-    write_file("joined", late_statement(tax_id: "900-01-0001"))
+    write_file("joined", alone(Payee { ..flo, tax_id: ann.tax_id }))
     expect run_command("follow-up out joined")
       == refused("Flo Adeyemi (S7) would have the same employer, period and tax id as statement S1")
     write_file("both", both.replace("11-112", "11-111"))
@@ -990,7 +905,7 @@ test "statements that were added with one tax id can be corrected together" with
 
 test "a withdrawal is undone by adding the statement under a new reference" with scenarios {
   after([split_example, "ack out acks", withdraw_ben], () => {
-    again = ben_alone.replace("S2|900-01-0002", "S8|900-01-0O02")  // As it was first sent.
+    again = alone(ben).replace("S2|900-01-0002", "S8|900-01-0O02")  // As it was first sent.
     write_file("again", again)
     expect run_command("add out again").exit_code == 0
     expect part_in("batch-2/part-0004.txt").cut('\n').1 == again.cut('\n').1
@@ -1177,7 +1092,8 @@ test "reconcile follows an added statement through each employer to its withdraw
       expect run_ack(answer_to(part, "REJECTED")).exit_code == 0
       if employer == "" { break }
 
-      write_file("moved", late_statement(employer).replace("Flo ", "Flora ").replace(".50", ".45"))
+      moved = Payee { ..flo, employer_id: employer, name: "Flora Adeyemi", withheld: "610.45" }
+      write_file("moved", alone(moved))
       expect run_command("follow-up out moved").exit_code == 0
     }
 
@@ -1211,8 +1127,7 @@ test "reconcile follows an added statement through each employer to its withdraw
 }
 
 // How every record of a part ends, or none if they don't all end in one way.
-fn line_ends_in(file: Str) -> LineEnds? {
-  part = read_file(file) else panic("there's no {file}")
+fn line_ends_of(part: Str) -> LineEnds? {
   if not part.ends_with("\n") { return none }
   if not part.contains("\r") { return :lf }
   if part.count("\r\n") == part.count("\n") == part.count("\r") { :crlf } else { none }
@@ -1311,7 +1226,7 @@ test "a filing that's rejected for its line ends is sent again with CR LF" with 
     expect run_command("add gateway filing.txt --line-ends lf")
       == CommandResult { stdout: "No new parts\nStill rejected: 1 statement\n" }
 
-    write_file("ben.txt", ben_alone)
+    write_file("ben.txt", alone(ben))
     expect run_command("follow-up gateway ben.txt") == CommandResult {
       stdout: """
         Submission PAY26-65692fbd: 1 part to send
@@ -1323,18 +1238,8 @@ test "a filing that's rejected for its line ends is sent again with CR LF" with 
         """,
     }
 
-    write_file(
-      "flo.txt",
-      """
-        FILING|PAY26|2026
-        EMPLOYER|22-222|Bolt Café
-        PERIOD|2026-07-01|2026-12-31
-        EMPLOYEE|S7|900-01-0007|Flo Adeyemi|9200.00|610.50
-        DETAIL|TIPS|410.25
-        TOTAL|1|9200.00|610.50|410.25
-
-        """,
-    )
+    at_bolt = Payee { ..flo, employer_id: "22-222", employer: "Bolt Café", first_day: "2026-07-01" }
+    write_file("flo.txt", alone(Payee { ..at_bolt, detail: ("TIPS", "410.25") }))
     expect run_command("add gateway flo.txt --line-ends cr") == wrong_line_ends()
 
     expect run_command("add gateway flo.txt --line-ends lf") == CommandResult {
@@ -1349,11 +1254,11 @@ test "a filing that's rejected for its line ends is sent again with CR LF" with 
     }
 
     for (batch, part) in [(1, 1), (1, 2), (4, 6)] {
-      expect line_ends_in("gateway/batch-{batch}/part-000{part}.txt") == :lf
+      expect line_ends_of(part_in("batch-{batch}/part-000{part}.txt", "gateway")) == :lf
     }
 
     for (batch, part) in [(2, 3), (2, 4), (3, 5)] {
-      expect line_ends_in("gateway/batch-{batch}/part-000{part}.txt") == :crlf
+      expect line_ends_of(part_in("batch-{batch}/part-000{part}.txt", "gateway")) == :crlf
     }
   })
 }
@@ -1388,14 +1293,14 @@ test "the line ends are kept unless a command sends something with others" with 
     expect run_command("follow-up out filing").stdout.starts_with("No new parts")
 
     expect run_command("add out late").exit_code == 0
-    expect line_ends_in("out/batch-2/part-0004.txt") == chosen
+    expect line_ends_of(part_in("batch-2/part-0004.txt")) == chosen
   })
 }
 
 test "an answer to the same filing with other line ends is refused" with scenarios {
   // Part 1 has three people with LF, but only two with CR LF.
   after(["split out filing --limit 345", "split other filing --limit 345 --line-ends crlf"], () => {
-    part = read_file("other/batch-1/part-0001.txt") else panic("split made it")
+    part = part_in("batch-1/part-0001.txt", "other")
     expect part_in("batch-1/part-0001.txt").contains("Cy Nguyen") and not part.contains("Cy Nguyen")
     result = run_ack(answer_to(part, "ACCEPTED"))
     expect result.exit_code == 1 and result.stderr.starts_with("divider: answer: it answers PAY26-")
@@ -1406,31 +1311,8 @@ test "a folder that an earlier build made goes on with LF" with scenarios {
   with_example(() => {
     write_file("out/ledger", one_submission_ledger)
     expect run_command("add out late").exit_code == 0
-    expect line_ends_in("out/batch-3/part-0005.txt") == :lf
+    expect line_ends_of(part_in("batch-3/part-0005.txt")) == :lf
   })
-}
-
-const every_command: List<Text> = [
-  "status out",
-  "reconcile out",
-  "ack out acks",
-  withdraw_ben,
-  "follow-up out fixed",
-  "add out late",
-  split_example,
-]
-
-fn all_files() -> Map<Text, List<u8>> { scenarios.main_host().edit_disk(disk => copy disk.files) }
-
-// Each command has to stop, name this batch and change nothing.
-fn expect_stopped_by(batch: Str) {
-  before = all_files()
-  for command in every_command {
-    result = run_command(command)
-    expect result.exit_code == 2 and result.stdout == "" and result.stderr.contains(" {batch},")
-  }
-
-  expect all_files() == before
 }
 
 test "an older ledger isn't believed beside a later batch" with scenarios {
@@ -1504,7 +1386,7 @@ test "a command goes on exactly when the ledger knows of every batch in the fold
     if known > 0 { expect run_command(split_example).exit_code == 0 }
     if known > 1 { expect run_command("ack out acks").exit_code == 0 }
     if known > 2 {
-      _ = send_attempts([Attempt { ben: 1, di: 0, is_one_per_part: false }])
+      _ = send_attempts([Attempt { ben_draft: 1, di_draft: 0, is_one_per_part: false }])
     }
 
     if known > 1 { expect run_command("add out late").exit_code == 0 }
@@ -1601,7 +1483,7 @@ test "an interrupted follow-up with new line ends makes one batch" with scenario
 
 test "a batch that was saved but not yet renamed is finished and listed" with scenarios {
   after([split_example, "ack out acks", "follow-up out fixed"], () => {
-    part = read_file("out/batch-2/part-0004.txt") else panic("the follow-up made it")
+    part = part_in("batch-2/part-0004.txt")
     unpublish(2)
     expect run_command("follow-up out fixed").stdout.contains("batch-2/part-0004.txt: 2 statements")
     expect read_file("out/batch-2/part-0004.txt") == part
@@ -1627,23 +1509,6 @@ test "what an interrupted follow-up left unsaved is never handed out" with scena
     expect run_command("follow-up out fixed").exit_code == 0
     expect read_file("out/batch-2/part-0009.txt") is none
   })
-}
-
-// The files in one of out's folders, by name.
-type Contents = Map<Text, List<u8>>
-
-fn files_in(name: Str) -> Contents {
-  var files = Contents()
-  for path, contents in all_files() {
-    if path.strip_prefix("out/{name}/") is some(file) { files[file] = contents }
-  }
-
-  files
-}
-
-// Copies these over whatever the folder has, as restoring a backup does.
-fn copy_into(name: Str, files: Contents) {
-  for file, contents in files { write_file("out/{name}/{file}", contents) }
 }
 
 // Leaves batch 2 as this command would, if it couldn't save the ledger.
@@ -1710,14 +1575,6 @@ fn Maker.make(self, line_ends: LineEnds) -> Contents {
 
   expect run_command("{@arguments} --line-ends {line_ends.name}").exit_code == 0
   files_in("batch-{@batch}")
-}
-
-// The command has to do what it does in a folder that has nothing but the ledger.
-fn expect_as_usual(command: Str) {
-  write_file("usual/ledger", saved_ledger())
-  usual = run_command(command.replace(" out", " usual"))
-  expect run_command(command)
-    == CommandResult { ..usual, stderr: usual.stderr.replace("usual", "out") }
 }
 
 type Whereabouts = in_place | emptied | moved
@@ -1846,7 +1703,7 @@ test "an earlier build's interrupted follow-up is finished" with scenarios {
 fn after_making_batch_2_twice(scene: fn()) {
   after([split_example, "ack out acks"], () => {
     older = saved_ledger()
-    write_file("ben", ben_alone)
+    write_file("ben", alone(ben))
     expect run_command("follow-up out ben").exit_code == 0
     newer = saved_ledger()
 
@@ -1922,11 +1779,13 @@ test "of the files that may be put in a folder, only another batch's part stops 
         """,
     }
 
-    own = ben_alone.replace("FILING|PAY26|", "PART|PAY26-598bd0b6|2|").replace("Tools", "Tools Ltd")
+    own = alone(ben)
+      .replace("FILING|PAY26|", "PART|PAY26-598bd0b6|2|")
+      .replace("Tools", "Tools Ltd")
     write_file("out/.unfinished-2/part-0002.txt", own)
     expect run_command("status out") == usual
 
-    other = ben_alone.replace("FILING|PAY26|", "PART|PAY26-a343ded0|2|")
+    other = alone(ben).replace("FILING|PAY26|", "PART|PAY26-a343ded0|2|")
     write_file("out/batch-2/part-0002.txt", other)
     expect_stopped_by("batch-2")
 
@@ -1971,8 +1830,9 @@ fn restamped(part: Str, stamp: Stamp) -> Text {
 }
 
 fn Fate.befall(self, batch: Int, number: Int) {
-  path = "out/batch-{batch}/part-000{number}.txt"
-  part = read_file(path) else panic("there's no {path}")
+  file = "batch-{batch}/part-000{number}.txt"
+  path = "out/{file}"
+  part = part_in(file)
   match self {
     :moved => scenarios.remove_file(path)
     :rewritten(spelling) => write_file(path, spelling.of(part))
