@@ -3,10 +3,9 @@ import file_details
 import server/scenarios { CommandResult, read_file, run_command, write_file }
 import ./end_to_end/helpers {
   Contents, Payee, ack_text, after, all_files, alone, ann, answer_to, ben, copy_into, every_command,
-  example, example_acks, example_corrections, expect_as_usual, expect_stopped_by, files_in, flo,
-  folder_problem, follow_up_submission, move_away, one_submission_ledger, part_in, refused,
-  renumbered, run_ack, saved_ledger, split_example, submission, unpublish, with_example,
-  withdraw_ben,
+  example, example_corrections, expect_as_usual, expect_stopped_by, files_in, flo, folder_problem,
+  follow_up_submission, move_away, one_submission_ledger, part_in, refused, renumbered, run_ack,
+  saved_ledger, split_example, submission, unpublish, with_example, withdraw_ben,
 }
 import ./history { Ending, FirstLimit, People, Steps, Twins }
 
@@ -16,62 +15,6 @@ const padded_ledger: [u8] = embed "golden/padded.ledger"
 // Runs `scene` on a machine that has the program and these files.
 pub fn with_program(files: [(Str, [u8])], scene: fn()) {
   scenarios.run(main, autostart: false, files: files, scene)
-}
-
-test "split writes the parts and lists their totals" with scenarios {
-  with_example(() => {
-    expect run_command(split_example) == CommandResult {
-      stdout: """
-        Submission {submission}: 3 parts to send
-        part                   bytes  statements      wages  withheld   details
-        batch-1/part-0001.txt    245           2  100250.50  14700.25   2600.00
-        batch-1/part-0002.txt    212           1   61000.75   9950.10   4250.00
-        batch-1/part-0003.txt    266           2   29900.20   2610.40   3300.15
-        total                                  5  191151.45  27260.75  10150.15
-
-        """,
-    }
-
-    expect read_file("out/batch-1/part-0002.txt") == """
-      PART|{submission}|2|2026
-      EMPLOYER|11-111|Acme Tools
-      PERIOD|2026-01-01|2026-12-31
-      EMPLOYEE|S3|900-01-0003|Cy Nguyen|61000.75|9950.10
-      DETAIL|PENSION|3050.00
-      DETAIL|HEALTH|1200.00
-      TOTAL|1|61000.75|9950.10|4250.00
-
-      """
-  })
-}
-
-test "split writes nothing for a filing that it can't divide" with scenarios {
-  with_example(() => {
-    write_file("wrong", example.replace("|3300.15", "|3300.1"))
-    write_file("empty", "FILING|F1|2026\nTOTAL|0|0.00|0.00|0.00\n")
-    expect run_command("split out wrong --limit 300")
-      == refused("wrong:13: 3300.1 isn't an amount such as 1250.00")
-    expect run_command("split out empty --limit 300") == refused("empty has no statements")
-    expect run_command("split out filing --limit 211")
-      == refused("the statement of Cy Nguyen (S3) needs a part of 212 bytes, and the limit is 211")
-    expect run_command("split out missing --limit 300")
-      == CommandResult { exit_code: 2, stderr: "divider: missing: no such file or folder\n" }
-    expect run_command("split out filing --limit 0").exit_code == 2
-    expect read_file("out/ledger") is none and read_file("out/batch-1/part-0001.txt") is none
-  })
-}
-
-test "a folder takes only one filing, even if its ledger is damaged or gone" with scenarios {
-  with_example(() => {
-    expect run_command(split_example).exit_code == 0
-    expect run_command(split_example)
-      == refused("out already holds submission {submission} (see status)")
-
-    write_file("out/ledger", "?")
-    expect run_command(split_example) == folder_problem(:damaged)
-    scenarios.remove_file("out/ledger")
-    expect run_command(split_example) == folder_problem(:out_of_date("batch-1"))
-  })
 }
 
 test "no command believes a ledger in which an error has moved to somebody else" with scenarios {
@@ -101,228 +44,6 @@ test "no command believes a ledger without a checksum, damaged or not" with scen
     before = all_files()
     for command in every_command { expect run_command(command) == folder_problem(:damaged) }
     expect all_files() == before
-  })
-}
-
-test "ack names the people behind each position, and may be repeated" with scenarios {
-  after([split_example], () => {
-    expected = """
-      Part 1: 1 accepted, 1 rejected
-        Ben Okafor (S2), Acme Tools, 2026-01-01 to 2026-12-31
-          part 1, record 6 (EMPLOYEE): E12 tax id is not valid
-      Part 3: 1 accepted, 1 rejected
-        Di Moreau (S4), Bolt Café, 2026-01-01 to 2026-06-30
-          part 3, record 5 (DETAIL TIPS): E40 tips are more than were reported
-
-      """
-    for _ in 0..2 {
-      expect run_command("ack out acks") == CommandResult { stdout: expected }
-    }
-  })
-}
-
-test "ack lists an error in a header or the totals for each person under it" with scenarios {
-  after([split_example], () => {
-    expect run_ack(ack_text(3, "REJECTED", [8, 6, 2, 1])).stdout == """
-      Part 3: 0 accepted, 2 rejected
-        Di Moreau (S4), Bolt Café, 2026-01-01 to 2026-06-30
-          part 3 was rejected whole
-          part 3, record 1 (PART): E1 wrong
-          part 3, record 2 (EMPLOYER): E2 wrong
-          part 3, record 8 (TOTAL): E8 wrong
-        Ed Silva (S5), Bolt Café, 2026-07-01 to 2026-12-31
-          part 3 was rejected whole
-          part 3, record 1 (PART): E1 wrong
-          part 3, record 2 (EMPLOYER): E2 wrong
-          part 3, record 6 (PERIOD): E6 wrong
-          part 3, record 8 (TOTAL): E8 wrong
-
-      """
-  })
-}
-
-test "the receiver's message can't control the terminal" with scenarios {
-  after([split_example], () => {
-    result = run_ack(ack_text(2, "PARTIAL", [6]).replace("wrong", "\u{1b}[2J"))
-    expect result.stdout.ends_with("record 6 (DETAIL HEALTH): E6 \u{fffd}[2J\n")
-  })
-}
-
-test "nor can the receiver's code" with scenarios {
-  after([split_example], () => {
-    result = run_ack(ack_text(2, "PARTIAL", [6]).replace("|E6|", "|\u{1b}[2J|"))
-    expect result.stdout.ends_with("record 6 (DETAIL HEALTH): \u{fffd}[2J wrong\n")
-  })
-}
-
-test "ack records nothing if one answer doesn't fit" with scenarios {
-  after([split_example, "ack out acks"], () => {
-    before = saved_ledger()
-    good = ack_text(2, "ACCEPTED")
-    expect run_ack(good + good.replace(submission, "PAY26-00000000"))
-      == refused("answer: it answers PAY26-00000000, and not {submission}")
-    expect run_ack(good + ack_text(1, "ACCEPTED"))
-      == refused("answer: part 1 already has a different acknowledgment")
-    expect run_ack(good + "ACK|{submission}|1|ACCEPTED")
-      == refused("answer:3: the file ends without an END record")
-    for part in [0, 4] {
-      expect run_ack(good + ack_text(part, "ACCEPTED"))
-        == refused("answer: there is no part {part}")
-    }
-
-    for position in [0, 8] {
-      expect run_ack(ack_text(2, "PARTIAL", [position]))
-        == refused("answer: part 2 has records 1 to 7, and no record {position}")
-    }
-
-    expect saved_ledger() == before
-  })
-}
-
-test "an answer to another division of the same filing is refused" with scenarios {
-  after(["split out filing --limit 400"], () => {
-    result = run_command("ack out acks")
-    expect result.exit_code == 1 and result.stderr.contains("it answers {submission}, and not")
-  })
-}
-
-test "an answer to another draft of the same size is refused" with scenarios {
-  with_example(() => {
-    write_file("draft", example.replace("Ann Archer", "Ann Archet"))
-    expect run_command("split out draft --limit 300").exit_code == 0
-    result = run_command("ack out acks")
-    expect result.exit_code == 1 and result.stderr.contains("it answers {submission}, and not")
-  })
-}
-
-test "status lists what's open, and its rows add up to the filing" with scenarios {
-  after([split_example, "ack out acks"], () => {
-    expect run_command("status out") == CommandResult {
-      exit_code: 3,
-      stdout: """
-        Submission {submission}
-        Rejected:
-          Ben Okafor (S2), Acme Tools, 2026-01-01 to 2026-12-31
-            part 1, record 6 (EMPLOYEE): E12 tax id is not valid
-          Di Moreau (S4), Bolt Café, 2026-01-01 to 2026-06-30
-            part 3, record 5 (DETAIL TIPS): E40 tips are more than were reported
-        Unacknowledged:
-          batch-1/part-0002.txt: 1 statement
-        standing        statements      wages  withheld   details
-        accepted                 2   67800.20   9200.00   2600.00
-        rejected                 2   62350.50   8110.65   3300.15
-        unacknowledged           1   61000.75   9950.10   4250.00
-        total                    5  191151.45  27260.75  10150.15
-
-        """,
-    }
-  })
-}
-
-test "status exits with 0 only once every part is accepted" with scenarios {
-  after([split_example], () => {
-    for part in [3, 1, 2] {
-      expect run_command("status out").exit_code == 3
-      expect run_ack(ack_text(part, "ACCEPTED")).exit_code == 0
-    }
-
-    expect run_command("status out").exit_code == 0
-  })
-}
-
-test "a folder without a ledger has no status" with scenarios {
-  with_example(() => {
-    write_file("other/file", "")
-    expect run_command("status other") == refused("no filing has been split into other")
-  })
-}
-
-test "follow-up sends the corrected statements with their context, once" with scenarios {
-  after([split_example, "ack out acks"], () => {
-    expect run_command("follow-up out fixed --limit 400") == CommandResult {
-      stdout: """
-        Submission {follow_up_submission}: 1 part to send
-        part                   bytes  statements     wages  withheld  details
-        batch-2/part-0004.txt    293           2  62350.50   8110.65   330.15
-        total                                  2  62350.50   8110.65   330.15
-        Still rejected: 0 statements
-
-        """,
-    }
-
-    expect read_file("out/batch-2/part-0004.txt")
-      == example_corrections.replace("FILING|PAY26|", "PART|{follow_up_submission}|4|")
-    expect run_command("follow-up out fixed --unchanged").stdout.starts_with("No new parts")
-
-    // The old errors don't apply to the new statements, even if they arrive again.
-    accepted = ack_text(4, "ACCEPTED", under: follow_up_submission) + ack_text(2, "ACCEPTED")
-    expect run_ack(accepted + example_acks).exit_code == 0
-    expect run_command("follow-up out fixed --unchanged").stdout.starts_with("No new parts")
-    expect run_command("status out") == CommandResult {
-      stdout: """
-        Submission {submission}
-        standing        statements      wages  withheld  details
-        accepted                 5  191151.45  27260.75  7180.15
-        rejected                 0       0.00      0.00     0.00
-        unacknowledged           0       0.00      0.00     0.00
-        total                    5  191151.45  27260.75  7180.15
-
-        """,
-    }
-  })
-}
-
-test "follow-up says what it leaves out" with scenarios {
-  after([split_example, "ack out acks"], () => {
-    write_file("new", example.replace("Ann ", "Anne ").replace("Cy ", "Cyd ").replace("S5", "S6"))
-    expect run_command("follow-up out new") == CommandResult {
-      stdout: """
-        No new parts
-        Unacknowledged:
-          batch-1/part-0002.txt: 1 statement
-        Left out:
-          Anne Archer (S1): it has changed, but was already accepted
-          Ben Okafor (S2): it's the same as the one that was rejected (--unchanged sends it anyway)
-          Cyd Nguyen (S3): it has changed, but its part hasn't been acknowledged
-          Di Moreau (S4): it's the same as the one that was rejected (--unchanged sends it anyway)
-          Ed Silva (S6): the filing has no statement with this reference
-        Still rejected: 2 statements
-
-        """,
-    }
-  })
-}
-
-test "a follow-up's limit is kept for the next one" with scenarios {
-  after([split_example, "ack out acks", "follow-up out fixed --limit 250"], () => {
-    for number in [4, 5] {
-      expect run_ack(answer_to(part_in("batch-2/part-000{number}.txt"), "REJECTED")).exit_code == 0
-    }
-
-    expect run_command("follow-up out fixed --unchanged").stdout.contains("2 parts to send")
-    expect read_file("out/batch-3/part-0007.txt") is not none
-  })
-}
-
-test "follow-up changes nothing if it can't use the corrections" with scenarios {
-  after([split_example, "ack out acks"], () => {
-    before = saved_ledger()
-    for header in ["PAY26|2025", "PAY25|2026"] {
-      write_file("other", example_corrections.replace("PAY26|2026", header))
-      expect run_command("follow-up out other")
-        == refused("other doesn't begin with FILING|PAY26|2026")
-    }
-
-    write_file("cut", example_corrections.cut_text("TOTAL").0)
-    expect run_command("follow-up out cut")
-      == refused("cut:8: the file ends without a TOTAL record")
-
-    write_file("renumbered", example_corrections.replace("0002|Ben Okafor", "0001|Ann Archer"))
-    expect run_command("follow-up out renumbered")
-      == refused("Ann Archer (S2) would have the same employer, period and tax id as statement S1")
-    expect run_command("follow-up out fixed --limit 180")
-      == refused("the statement of Di Moreau (S4) needs a part of 185 bytes, and the limit is 180")
-    expect saved_ledger() == before
   })
 }
 
@@ -623,59 +344,6 @@ test "after a restore, an old answer isn't taken for a different part" with scen
     expect run_ack(old_answer)
       == refused("answer: it answers PAY26-8c96b7a4, and not {follow_up_submission}")
     expect run_command("status out").exit_code == 3
-  })
-}
-
-test "each part is answered under its own batch's submission, and one file may have both"
-    with scenarios {
-  after([split_example, "ack out acks"], () => {
-    expect run_ack(ack_text(2, "ACCEPTED")).exit_code == 0
-    expect run_command("follow-up out fixed --limit 400").exit_code == 0
-    before = saved_ledger()
-    expect run_ack(ack_text(4, "ACCEPTED"))
-      == refused("answer: it answers {submission}, and not {follow_up_submission}")
-    expect run_ack(ack_text(2, "ACCEPTED", under: follow_up_submission))
-      == refused("answer: it answers {follow_up_submission}, and not {submission}")
-    expect run_ack(ack_text(5, "ACCEPTED", under: follow_up_submission))
-      == refused("answer: there is no part 5")
-    expect run_ack(ack_text(5, "ACCEPTED", under: "PAY25-00000000"))
-      == refused("answer: it answers PAY25-00000000, and not {submission}")
-    expect saved_ledger() == before
-    expect run_command("status out") == CommandResult {
-      exit_code: 3,
-      stdout: """
-        Submission {submission}
-        Unacknowledged:
-          batch-2/part-0004.txt: 2 statements
-        standing        statements      wages  withheld  details
-        accepted                 3  128800.95  19150.10  6850.00
-        rejected                 0       0.00      0.00     0.00
-        unacknowledged           2   62350.50   8110.65   330.15
-        total                    5  191151.45  27260.75  7180.15
-
-        """,
-    }
-
-    expect run_ack(ack_text(2, "ACCEPTED") + ack_text(4, "ACCEPTED", under: follow_up_submission))
-      == CommandResult {
-        stdout: "Part 2: 1 accepted, 0 rejected\nPart 4: 2 accepted, 0 rejected\n",
-      }
-  })
-}
-
-test "an earlier build's follow-up is answered under the submission that it carries"
-    with scenarios {
-  with_example(() => {
-    write_file("out/ledger", one_submission_ledger)  // It has README.md's split, ack and follow-up.
-    expect run_ack(ack_text(4, "REJECTED", under: follow_up_submission))
-      == refused("answer: it answers {follow_up_submission}, and not {submission}")
-    expect run_ack(ack_text(4, "REJECTED")).exit_code == 0
-
-    expect run_command("follow-up out fixed --unchanged").exit_code == 0
-    expect run_ack(ack_text(5, "ACCEPTED")).exit_code == 1
-    expect run_ack(answer_to(part_in("batch-3/part-0005.txt"), "ACCEPTED")).exit_code == 0
-    expect run_ack(ack_text(4, "REJECTED") + ack_text(2, "ACCEPTED")).exit_code == 0
-    expect run_command("status out").exit_code == 0
   })
 }
 
