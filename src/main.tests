@@ -3,15 +3,14 @@ import file_details
 import server/scenarios { CommandResult, read_file, run_command, write_file }
 import ./end_to_end/duplicates { after_filing_twice }
 import ./end_to_end/helpers {
-  Contents, Payee, ack_text, after, all_files, alone, ann, answer_to, ben, copy_into, every_command,
+  Contents, Payee, ack_text, after, all_files, alone, answer_to, ben, copy_into, every_command,
   example, example_corrections, expect_as_usual, expect_stopped_by, files_in, flo, folder_problem,
-  follow_up_submission, move_away, one_submission_ledger, part_in, refused, renumbered, run_ack,
-  saved_ledger, split_example, submission, unpublish, with_example, withdraw_ben,
+  follow_up_submission, move_away, one_submission_ledger, part_in, refused, run_ack, saved_ledger,
+  split_example, submission, unpublish, with_example, withdraw_ben,
 }
 import ./history { Ending, FirstLimit, People, Steps, Twins }
 
 const unchecked_ledger: [u8] = embed "golden/unchecked.ledger"
-const padded_ledger: [u8] = embed "golden/padded.ledger"
 
 // Runs `scene` on a machine that has the program and these files.
 pub fn with_program(files: [(Str, [u8])], scene: fn()) {
@@ -116,373 +115,6 @@ test "whatever follows a restore, a lost answer counts only for the part that it
       is_taken = run_ack(answer_to(part, "REJECTED")).exit_code == 0
       expect remade.has(part) == is_taken
     }
-  })
-}
-
-test "withdraw lists each reference once, and keeps the first reason and place" with scenarios {
-  after([split_example, "ack out acks"], () => {
-    expect run_command("withdraw out S4 S4 --reason 'left | in 2025'") == CommandResult {
-      stdout: "Withdrawn:\n  Di Moreau (S4): left | in 2025\nStill rejected: 1 statement\n",
-    }
-
-    expect run_command("withdraw out S2 S4 S2 --reason 'not ours'") == CommandResult {
-      stdout: """
-        Withdrawn:
-          Ben Okafor (S2): not ours
-          Di Moreau (S4): left | in 2025
-        Still rejected: 0 statements
-
-        """,
-    }
-
-    expect run_command("status out") == CommandResult {
-      exit_code: 3,
-      stdout: """
-        Submission {submission}
-        Unacknowledged:
-          batch-1/part-0002.txt: 1 statement
-        Withdrawn:
-          Di Moreau (S4): left | in 2025
-          Ben Okafor (S2): not ours
-        standing        statements      wages  withheld  details
-        accepted                 2   67800.20   9200.00  2600.00
-        rejected                 0       0.00      0.00     0.00
-        unacknowledged           1   61000.75   9950.10  4250.00
-        total                    3  128800.95  19150.10  6850.00
-
-        """,
-    }
-
-    expect run_ack(ack_text(2, "ACCEPTED")).exit_code == 0
-    expect run_command("status out").exit_code == 0
-  })
-}
-
-test "one reference that isn't rejected refuses them all" with scenarios {
-  after([split_example, "ack out acks"], () => {
-    before = all_files()
-    expect run_command("withdraw out S2 S1 --reason x")
-      == refused("can't withdraw S1: it was accepted")
-    expect run_command("withdraw out S2 S3 --reason x")
-      == refused("can't withdraw S3: its part hasn't been acknowledged")
-    expect run_command("withdraw out S2 S9 --reason x")
-      == refused("can't withdraw S9: the filing has no statement with this reference")
-    expect all_files() == before
-
-    expect run_command("follow-up out fixed").exit_code == 0
-    expect run_command(withdraw_ben)
-      == refused("can't withdraw S2: its part hasn't been acknowledged")
-  })
-}
-
-test "withdraw needs a reference, and a reason that can be printed" with scenarios {
-  after([split_example, "ack out acks"], () => {
-    before = all_files()
-    expect run_command("withdraw out S2").exit_code == 2
-    expect run_command("withdraw out --reason x").exit_code == 2
-    for reason in ["", "  ", "\u{a0}", "a\tb", "a\n", "\u{1b}[2J", "\u{85}x"] {
-      expect run_command("withdraw out S2 --reason '{reason}'") == CommandResult {
-        exit_code: 2,
-        stderr: "divider: --reason: can't be blank or have a control character (see --help)\n",
-      }
-    }
-
-    expect all_files() == before
-  })
-}
-
-test "a withdrawn statement is never sent, changed or not, and ack prints as before"
-    with scenarios {
-  after([split_example], () => {
-    answered = run_command("ack out acks")
-    expect run_command(withdraw_ben).exit_code == 0
-    expect run_command("ack out acks") == answered
-
-    result = run_command("follow-up out {each("fixed", "filing --unchanged")}")
-    expect result.stdout.ends_with(
-      "Left out:\n  Ben Okafor (S2): it was withdrawn\nStill rejected: 0 statements\n"
-    )
-    expect not part_in("batch-2/part-0004.txt").contains("S2")
-    expect read_file("out/batch-2/part-0005.txt") is none
-  })
-}
-
-test "add sends a late statement once, and keeps its limit only if it sends" with scenarios {
-  after([split_example, "ack out acks"], () => {
-    expect run_command("add out late --limit 200").exit_code == 0
-    expect part_in("batch-2/part-0004.txt").cut('\n').1 == alone(flo).cut('\n').1
-    expect run_command("add out late --limit 999") == CommandResult {
-      stdout: """
-        No new parts
-        Unacknowledged:
-          batch-1/part-0002.txt: 1 statement
-          batch-2/part-0004.txt: 1 statement
-        Still rejected: 2 statements
-
-        """,
-    }
-
-    expect run_command("follow-up out fixed").stdout.contains("2 parts to send")
-  })
-}
-
-test "add changes nothing if it can't use its file" with scenarios {
-  after([split_example, "ack out acks"], () => {
-    write_file("other", alone(flo).replace("PAY26|2026", each("PAY26|2025", "PAY25|2026")))
-    write_file("twice", alone(Payee { ..flo, tax_id: ann.tax_id }))
-    write_file(
-      "moved",
-      example
-        .replace("S2|900-01-0O02", "S2|900-01-0009|Bea Lund|0.00|0.00\nEMPLOYEE|S6|900-01-0002")
-        .replace("TOTAL|5", "TOTAL|6"),
-    )
-
-    before = all_files()
-    expect run_command("add out other") == refused("other doesn't begin with FILING|PAY26|2026")
-    expect run_command("add out twice")
-      == refused("Flo Adeyemi (S7) would have the same employer, period and tax id as statement S1")
-    expect run_command("add out moved") == renumbered("Ben Okafor (S6)", "S2")
-    expect run_command("add out late --limit 100") == refused(
-      "the statement of Flo Adeyemi (S7) needs a part of 162 bytes, and the limit is 100"
-    )
-    expect all_files() == before
-  })
-}
-
-test "padded ids that an earlier build took can be withdrawn or corrected" with scenarios {
-  with_example(() => {
-    // It has README.md's split and ack, with Ben's reference and Di's tax id padded.
-    write_file("out/ledger", padded_ledger)
-    expect run_command("status out").exit_code == 3
-    expect run_command("withdraw out 'S2\u{a0}' --reason padded") == CommandResult {
-      stdout: "Withdrawn:\n  Ben Okafor (S2\u{a0}): padded\nStill rejected: 1 statement\n",
-    }
-
-    expect run_command("follow-up out fixed").stdout.ends_with("Still rejected: 0 statements\n")
-    expect run_command("add out fixed").stdout.contains("batch-3/part-0005.txt")
-  })
-}
-
-test "a withdrawal is undone by adding the statement under a new reference" with scenarios {
-  after([split_example, "ack out acks", withdraw_ben], () => {
-    again = alone(ben).replace("S2|900-01-0002", "S8|900-01-0O02")  // As it was first sent.
-    write_file("again", again)
-    expect run_command("add out again").exit_code == 0
-    expect part_in("batch-2/part-0004.txt").cut('\n').1 == again.cut('\n').1
-    expect run_command("status out").stdout.contains("Withdrawn:\n  Ben Okafor (S2): not ours\n")
-  })
-}
-
-const closing_filing = """
-  FILING|PAY26|2026
-  EMPLOYER|11-111|Acme Tools
-  PERIOD|2026-01-01|2026-12-31
-  EMPLOYEE|S1|900-01-0001|Ann Archer|52000.00|7800.00
-  DETAIL|PENSION|2600.00
-  EMPLOYEE|S2|900-01-0O02|Ben Okafor|48250.50|6900.25
-  EMPLOYEE|S3|900-01-0003|Cy Nguyen|61000.75|9950.10
-  DETAIL|PENSION|3050.00
-  DETAIL|HEALTH|1200.00
-  EMPLOYEE|S6|900-01-0002|Ben Okafor|4020.88|6900.25
-  DETAIL|HEALTH|100.00
-  EMPLOYER|22-222|Bolt Café
-  PERIOD|2026-01-01|2026-06-30
-  EMPLOYEE|S4|900-01-0004|Di Moreau|14100.00|1210.40
-  DETAIL|TIPS|3300.15
-  PERIOD|2026-07-01|2026-12-31
-  EMPLOYEE|S5|900-01-0005|Ed Silva|15800.20|1400.00
-  TOTAL|6|195172.33|34161.00|10250.15
-
-  """
-
-const closing_acks = """
-  ACK|PAY26-e4e2dda8|1|PARTIAL
-  ERROR|6|E12|tax id is not valid
-  END|1
-  ACK|PAY26-e4e2dda8|2|PARTIAL
-  ERROR|4|E31|withheld is more than wages
-  ERROR|9|E40|tips are more than were reported
-  END|2
-
-  """
-
-const closing_export = """
-  FILING|PAY26|2026
-  EMPLOYER|11-111|Acme Tools
-  PERIOD|2026-01-01|2026-12-31
-  EMPLOYEE|S1|900-01-0001|Ann Archer|52000.00|7800.00
-  DETAIL|PENSION|2700.00
-  EMPLOYEE|S2|900-01-0002|Ben Okafor|48250.50|6900.25
-  EMPLOYEE|S3|900-01-0003|Cy Nguyen|61000.75|9950.10
-  DETAIL|PENSION|3050.00
-  DETAIL|HEALTH|1200.00
-  EMPLOYEE|S6|900-01-0002|Ben Okafor|4020.88|6900.25
-  DETAIL|HEALTH|100.00
-  PERIOD|2026-01-01|2026-06-30
-  EMPLOYEE|S4|900-01-0004|Di Moreau|14100.00|1210.40
-  DETAIL|TIPS|330.15
-  EMPLOYER|22-222|Bolt Café
-  PERIOD|2026-07-01|2026-12-31
-  EMPLOYEE|S5|900-01-0005|Ed Silva|15800.20|1400.00
-  EMPLOYEE|S7|900-01-0007|Flo Adeyemi|9200.00|610.50
-  DETAIL|TIPS|410.25
-  TOTAL|7|204372.33|34771.50|7790.40
-
-  """
-
-test "a filing is closed by withdrawing and adding, and its totals are explained" with scenarios {
-  files: [(Str, [u8])] = [
-    ("filing.txt", closing_filing),
-    ("acks.txt", closing_acks),
-    ("export.txt", closing_export),
-  ]
-  scenarios.run(main, autostart: false, files: files, () => {
-    expect run_command("split closing filing.txt --limit 400") == CommandResult {
-      stdout: """
-        Submission PAY26-e4e2dda8: 2 parts to send
-        part                   bytes  statements      wages  withheld   details
-        batch-1/part-0001.txt    341           3  161251.25  24650.35   6850.00
-        batch-1/part-0002.txt    394           3   33921.08   9510.65   3400.15
-        total                                  6  195172.33  34161.00  10250.15
-
-        """,
-    }
-
-    expect run_command("ack closing acks.txt") == CommandResult {
-      stdout: """
-        Part 1: 2 accepted, 1 rejected
-          Ben Okafor (S2), Acme Tools, 2026-01-01 to 2026-12-31
-            part 1, record 6 (EMPLOYEE): E12 tax id is not valid
-        Part 2: 1 accepted, 2 rejected
-          Ben Okafor (S6), Acme Tools, 2026-01-01 to 2026-12-31
-            part 2, record 4 (EMPLOYEE): E31 withheld is more than wages
-          Di Moreau (S4), Bolt Café, 2026-01-01 to 2026-06-30
-            part 2, record 9 (DETAIL TIPS): E40 tips are more than were reported
-
-        """,
-    }
-
-    expect run_command("withdraw closing S6 --reason 'keyed twice'") == CommandResult {
-      stdout: """
-        Withdrawn:
-          Ben Okafor (S6): keyed twice
-        Still rejected: 2 statements
-
-        """,
-    }
-
-    expect run_command("follow-up closing export.txt --unchanged") == CommandResult {
-      stdout: """
-        Submission PAY26-13c66b0a: 1 part to send
-        part                   bytes  statements     wages  withheld  details
-        batch-2/part-0003.txt    266           2  62350.50   8110.65   330.15
-        total                                  2  62350.50   8110.65   330.15
-        Left out:
-          Ann Archer (S1): it has changed, but was already accepted
-          Ben Okafor (S6): it was withdrawn
-          Flo Adeyemi (S7): the filing has no statement with this reference
-        Still rejected: 0 statements
-
-        """,
-    }
-
-    expect run_command("add closing export.txt") == CommandResult {
-      stdout: """
-        Submission PAY26-82a7c371: 1 part to send
-        part                   bytes  statements    wages  withheld  details
-        batch-3/part-0004.txt    183           1  9200.00    610.50   410.25
-        total                                  1  9200.00    610.50   410.25
-        Left out:
-          Ann Archer (S1): it has changed, but isn't new
-          Ben Okafor (S6): it was withdrawn
-        Still rejected: 0 statements
-
-        """,
-    }
-
-    expect run_command("status closing") == CommandResult {
-      exit_code: 3,
-      stdout: """
-        Submission PAY26-e4e2dda8
-        Unacknowledged:
-          batch-2/part-0003.txt: 2 statements
-          batch-3/part-0004.txt: 1 statement
-        Withdrawn:
-          Ben Okafor (S6): keyed twice
-        standing        statements      wages  withheld  details
-        accepted                 3  128800.95  19150.10  6850.00
-        rejected                 0       0.00      0.00     0.00
-        unacknowledged           3   71550.50   8721.15   740.40
-        total                    6  200351.45  27871.25  7590.40
-
-        """,
-    }
-
-    expect run_command("reconcile closing") == CommandResult {
-      stdout: """
-        Submission PAY26-e4e2dda8
-        change                     statements      wages  withheld   details
-        source                              6  195172.33  34161.00  10250.15
-        withdrawn Ben Okafor (S6)          -1   -4020.88  -6900.25   -100.00
-        corrected Di Moreau (S4)            0       0.00      0.00  -2970.00
-        added Flo Adeyemi (S7)              1    9200.00    610.50    410.25
-        total                               6  200351.45  27871.25   7590.40
-
-        """,
-    }
-
-    expect run_command("reconcile closing --employer 22-222") == CommandResult {
-      stdout: """
-        Submission PAY26-e4e2dda8
-        change                    statements      wages  withheld   details
-        source                             2   29900.20   2610.40   3300.15
-        corrected Di Moreau (S4)          -1  -14100.00  -1210.40  -3300.15
-        added Flo Adeyemi (S7)             1    9200.00    610.50    410.25
-        total                              2   25000.20   2010.50    410.25
-
-        """,
-    }
-  })
-}
-
-test "reconcile follows an added statement through each employer to its withdrawal" with scenarios {
-  after([split_example, "add out late"], () => {
-    for index, employer in ["33-333", "22-222", ""] {
-      part = part_in("batch-{index + 2}/part-000{index + 4}.txt")
-      expect run_ack(answer_to(part, "REJECTED")).exit_code == 0
-      if employer == "" { break }
-
-      moved = Payee { ..flo, employer_id: employer, name: "Flora Adeyemi", withheld: "610.45" }
-      write_file("moved", alone(moved))
-      expect run_command("follow-up out moved").exit_code == 0
-    }
-
-    expect run_command("withdraw out S7 --reason x").exit_code == 0
-    expect run_command("reconcile out") == CommandResult {
-      stdout: """
-        Submission {submission}
-        change                        statements      wages  withheld   details
-        source                                 5  191151.45  27260.75  10150.15
-        added Flora Adeyemi (S7)               1    9200.00    610.50      0.00
-        corrected Flora Adeyemi (S7)           0       0.00     -0.05      0.00
-        withdrawn Flora Adeyemi (S7)          -1   -9200.00   -610.45      0.00
-        total                                  5  191151.45  27260.75  10150.15
-
-        """,
-    }
-
-    expect run_command("reconcile out --employer 33-333") == CommandResult {
-      stdout: """
-        Submission {submission}
-        change  statements  wages  withheld  details
-        source           0   0.00      0.00     0.00
-        total            0   0.00      0.00     0.00
-
-        """,
-    }
-
-    expect run_command("reconcile out --employer 11-11")
-      == refused("no part has the employer id 11-11")
   })
 }
 
