@@ -372,3 +372,6 @@ The whole filing is held in memory. With a million statements, the slowest comma
 seconds and 1.2 GB, or 6 to 8 seconds and 2 GB to correct the employer of every one. Adding a million
 more took 7 seconds and 1.8 GB, and reconciling those 3 seconds and 1.3 GB. Every command opens
 each part that's still in the folder, which took half a second for 120,000.
+
+An error in a header is listed under every person beneath it, so many such errors make a huge report.
+With 5,000 errors on the EMPLOYER of 5,000 statements, `ack` and `status` each printed 2 GB.
