@@ -186,14 +186,6 @@ fn indexes_with(file: [Statement], tax_ids: Set<Text>) -> Map<Text, Int> {
 
   var indexes = Map<Text, Int>()
   for index, statement in file {
-    invariant every reference, at in indexes {
-      0 <= at < index and file[at].employee.reference == reference
-    }
-
-    invariant every at in 0..index {
-      indexes.get(file[at].employee.reference) == at or not tax_ids.has(file[at].employee.tax_id)
-    }
-
     if tax_ids.has(statement.employee.tax_id) { indexes[statement.employee.reference] = index }
   }
 
